@@ -1,0 +1,30 @@
+// A quilt in the show, with all that the judge has said about it alone.
+import json { Json }
+import ./makers { Maker }
+import ./ribbons { ClassId, ConditionId }
+
+// The number on the quilt's tag.
+pub type EntryNumber = Int where 1 <= it <= 999_999, "Use a number from 1 to 999999."
+
+pub type Verdict = unseen | held | released
+
+pub data Entry {
+  key number: EntryNumber,
+  title: Text,
+  maker: Maker,
+  class: ClassId,
+  conditions: List<ConditionId> = [],
+  verdict: Verdict = :unseen,
+  // The reason, if it's disqualified. The verdict is kept, in case it's reinstated.
+  disqualification: Text? = none,
+}
+
+pub Entry is Json
+
+pub fn Entry.is_disqualified(self) -> Bool { @disqualification is not none }
+
+pub fn Entry.is_in_the_running(self) -> Bool { @verdict == :held and not @is_disqualified() }
+
+pub fn Entry.needs_first_look(self) -> Bool { @verdict == :unseen and not @is_disqualified() }
+
+pub fn Entry.label(self) -> Text { "No. {@number}, {@title}" }

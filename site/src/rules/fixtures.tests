@@ -1,0 +1,45 @@
+// A small guild's schedule, which the tests of the rules share.
+import ./entries { Entry, EntryNumber }
+import ./makers { Maker }
+import ./ribbons { ClassId, ConditionId, Ribbon, SpecialId }
+import ./schedules { Class, Schedule, Special }
+
+pub const beds = ClassId(1)
+pub const walls = ClassId(2)
+pub const by_hand = ConditionId(3)
+pub const first_time = ConditionId(4)
+pub const best_hand = Ribbon.special(SpecialId(5))
+pub const best_debut = Ribbon.special(SpecialId(6))
+
+pub fn small_schedule() -> Schedule {
+  var schedule = Schedule {}
+  schedule.classes[beds] = Class { name: "Beds" }
+  schedule.classes[walls] = Class { name: "Walls", places: 2 }
+  schedule.conditions[by_hand] = "Hand quilted"
+  schedule.conditions[first_time] = "First-time maker"
+  schedule.specials[SpecialId(5)] = Special { name: "Best Hand", conditions: [by_hand] }
+  schedule.specials[SpecialId(6)] = Special {
+    name: "Best Debut",
+    conditions: [by_hand, first_time],
+    class: walls,
+  }
+
+  schedule
+}
+
+// A held quilt. Unless it's given a maker, it has one to itself.
+pub fn quilt(
+  number: EntryNumber,
+  class: ClassId,
+  maker: Str? = none,
+  conditions: List<ConditionId> = [],
+) -> Entry {
+  Entry {
+    number,
+    title: "Quilt {number}",
+    maker: Maker(maker else "Maker {number}"),
+    class,
+    conditions,
+    verdict: :held,
+  }
+}

@@ -1,0 +1,88 @@
+// The guild's schedule of awards: its classes, its special awards and its limit for each maker.
+import json { Json }
+import ./entries { Entry }
+import ./ribbons { ClassId, ConditionId, Contest, Place, Ribbon, SpecialId, place_name }
+
+pub data Class { name: Text, places: Place = 3 }
+
+// A quilt has to meet all of `conditions`, and be in `class` if there is one.
+pub data Special { name: Text, conditions: List<ConditionId> = [], class: ClassId? = none }
+
+pub type Limit = Int where it >= 1, "The limit has to be 1 or more."
+
+pub data Schedule {
+  classes: Map<ClassId, Class> = Map(),
+  conditions: Map<ConditionId, Text> = Map(),
+  specials: Map<SpecialId, Special> = Map(),
+  // The most ribbons that one maker may take home, if the guild has a limit.
+  limit: Limit? = none,
+  limit_counts_best_of_show: Bool = true,
+}
+
+pub Schedule is Json
+
+// Whether the quilt is of the kind that the ribbon is for, whatever the judge thinks of it.
+pub fn Schedule.fits(self, entry: Entry, ribbon: Ribbon) -> Bool {
+  match ribbon {
+    :place(id, place) => entry.class == id and place <= (@classes.get(id)?.places else 0)
+    :best_of_show => true
+    :special(id) => {
+      special = @specials.get(id) else return false
+      (special.class is none or special.class == entry.class)
+        and special.conditions.all(condition => entry.conditions.has(condition))
+    }
+  }
+}
+
+pub fn Schedule.counts_toward_limit(self, ribbon: Ribbon) -> Bool {
+  @limit_counts_best_of_show or ribbon != :best_of_show
+}
+
+// The order of judging. Best of Show comes before the special awards, so that a lesser ribbon
+// doesn't use up the limit of a maker who might have won it.
+pub fn Schedule.contests(self) -> List<Contest> {
+  @classes.map((id, _) => Contest.class(id))
+    + [Contest.best_of_show]
+    + @specials.map((id, _) => Contest.special(id))
+}
+
+pub fn Schedule.ribbons_in(self, contest: Contest) -> List<Ribbon> {
+  match contest {
+    :class(id) => {
+      class = @classes.get(id) else return []
+      List.filled_by(class.places, index => Ribbon.place(id, index + 1))
+    }
+    :best_of_show => [:best_of_show]
+    :special(id) => if @specials.has(id) { [:special(id)] } else { [] }
+  }
+}
+
+// Every ribbon, in the order of judging.
+pub fn Schedule.ribbons(self) -> List<Ribbon> {
+  @contests().flat_map(contest => @ribbons_in(contest))
+}
+
+pub fn Schedule.class_name(self, id: ClassId) -> Text { @classes.get(id)?.name else "No class" }
+
+pub fn Schedule.condition_names(self, ids: [ConditionId]) -> List<Text> {
+  @conditions.filter((id, _) => ids.has(id)).values()
+}
+
+pub fn Schedule.contest_name(self, contest: Contest) -> Text {
+  match contest {
+    :class(id) => @class_name(id)
+    :best_of_show => "Best of Show"
+    :special(id) => @specials.get(id)?.name else "Special award"
+  }
+}
+
+// What a ribbon is called within its contest, such as "First place".
+pub fn Schedule.short_name(self, ribbon: Ribbon) -> Text {
+  if ribbon is :place(_, place) { place_name(place) } else { @contest_name(ribbon.contest()) }
+}
+
+// What a ribbon is called in the whole show, such as "First place, Bed Quilts".
+pub fn Schedule.full_name(self, ribbon: Ribbon) -> Text {
+  :place(class, place) = ribbon else return @short_name(ribbon)
+  "{place_name(place)}, {@class_name(class)}"
+}
