@@ -2,7 +2,8 @@
 import ./entries { Entry, EntryNumber }
 import ./makers { Maker }
 import ./ribbons { ClassId, ConditionId, Ribbon, SpecialId }
-import ./schedules { Class, Schedule, Special }
+import ./schedules { Class, Limit, Schedule, Special }
+import ./shows { Show }
 
 pub const beds = ClassId(1)
 pub const walls = ClassId(2)
@@ -42,4 +43,25 @@ pub fn quilt(
     conditions,
     verdict: :held,
   }
+}
+
+pub fn show_of(entries: [Entry], limit: Limit? = none) -> Show {
+  var show = Show(Schedule { ..small_schedule(), limit })
+  for entry in entries { show.put_entry(entry) }
+  show
+}
+
+// Who has each ribbon, as "1 2 - | 4 w | 1 | - | -". That's Beds, Walls, Best of Show and the two
+// special awards, with "-" for an open ribbon and "w" for one that's withheld.
+pub fn board(show: Show) -> Text {
+  show.schedule.contests()
+    .map(contest => {
+      show.schedule.ribbons_in(contest).map(ribbon => holder_of(show, ribbon)).join(" ")
+    })
+    .join(" | ")
+}
+
+fn holder_of(show: Show, ribbon: Ribbon) -> Text {
+  if show.winners.get(ribbon) is some(number) { return "{number}" }
+  if show.withheld.has(ribbon) { "w" } else { "-" }
 }

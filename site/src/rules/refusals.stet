@@ -1,0 +1,20 @@
+// Why a change to a show was refused. A refused change leaves the show as it was.
+import ./entries { EntryNumber }
+
+pub type Refusal =
+  | not_eligible
+  | no_such_entry
+  | no_such_class
+  | number_taken(EntryNumber)
+  | over_limit(maker: Text)
+
+pub fn Refusal.sentence(self) -> Text {
+  match self {
+    :not_eligible => "That quilt isn't eligible for this ribbon."
+    :no_such_entry => "That entry is no longer in the show."
+    :no_such_class => "Every entry has to be in one of the show's classes."
+    :number_taken(number) => "There's already an entry No. {number}."
+    :over_limit(maker) =>
+      "That would put {maker} over the award limit. Take back one of their ribbons first."
+  }
+}

@@ -1,0 +1,164 @@
+// A show's entries and its ribbons. Only this file can change them, and each function here has to
+// keep the claims on Show.
+import json { Json }
+import ./eligibility {
+  Entries, Winners, is_within_limit, may_hold, meets_conditions, tally_grows_only_by_gains,
+}
+import ./entries { Entry, EntryNumber }
+import ./refusals { Refusal }
+import ./ribbons { Ribbon }
+import ./schedules { Schedule }
+
+pub type Show {
+  pub readonly schedule: Schedule,
+  pub readonly entries: Entries = Map(),
+  pub readonly winners: Winners = Map(),
+  pub readonly withheld: Set<Ribbon> = Set(),
+}
+  claim every number, entry in @entries {
+    entry.number == number and @schedule.classes.has(entry.class)
+  }
+  // A ribbon goes only to a quilt that meets its conditions.
+  claim every ribbon, number in @winners {
+    @entries.get(number) is some(entry) and meets_conditions(@schedule, entry, ribbon)
+  }
+  // Best of Show is on the winner of a class.
+  claim if @winners.get(:best_of_show) is some(number) and @entries.get(number) is some(entry) {
+    @winners.get(:place(entry.class, 1)) == number
+  }
+  // No maker exceeds the guild's award limit.
+  claim every _, entry in @entries {
+    is_within_limit(@schedule, @entries, @winners, entry.maker.identity)
+  }
+  // No quilt has two places.
+  // allow(slow-guard): A show has a few hundred ribbons at most.
+  claim every ribbon, number in @winners {
+    every lower, other in @winners { not ribbon.is_above(lower) or number != other }
+  }
+  // Nobody has a ribbon that was withheld.
+  claim every ribbon, _ in @winners { not @withheld.has(ribbon) }
+
+pub Show is Json
+
+pub fn Show.new(take schedule: Schedule) -> Show { Show { schedule } }
+
+// Whether the ribbon could go to this quilt now, in place of any other that has it.
+pub fn Show.is_eligible(self, entry: Entry, ribbon: Ribbon) -> Bool {
+  may_hold(@schedule, @entries, @winners, ribbon, entry.number)
+    and not @is_placed_above(entry.number, ribbon)
+    and is_within_limit(
+      @schedule,
+      @entries,
+      @winners_with(ribbon, entry.number),
+      entry.maker.identity,
+    )
+}
+
+pub fn Show.is_placed_above(self, number: EntryNumber, ribbon: Ribbon) -> Bool {
+  @winners.any((higher, holder) => holder == number and higher.is_above(ribbon))
+}
+
+// Who would hold each ribbon if this one were given. A quilt that moves up leaves its lower place,
+// and one that loses first place loses Best of Show with it.
+fn Show.winners_with(self, ribbon: Ribbon, number: EntryNumber) -> Winners {
+  claim result.get(ribbon) == number
+  claim every other, holder in result { other == ribbon or @winners.get(other) == holder }
+
+  var winners =
+    @winners.filter((other, holder) => not (holder == number and ribbon.is_above(other)))
+  displaced = @winners.get(ribbon)
+  if ribbon is :place(_, 1) and displaced != number and displaced == @winners.get(:best_of_show) {
+    winners.swap_remove(:best_of_show)
+  }
+
+  winners[ribbon] = number
+  winners
+}
+
+pub fn Show.give(edit self, ribbon: Ribbon, number: EntryNumber) {
+  claim succeeds == (@entries.get(number) is some(entry) and (old self).is_eligible(entry, ribbon))
+  claim if fails { identical(self, old self) } else { @winners.get(ribbon) == number }
+
+  entry = @entries.get(number) else fail Refusal.no_such_entry
+  if not @is_eligible(entry, ribbon) { fail Refusal.not_eligible }
+  winners = @winners_with(ribbon, number)
+  prove every _, other in @entries {
+    is_within_limit(@schedule, @entries, winners, other.maker.identity)
+  } by {
+    if other.maker.identity != entry.maker.identity {
+      tally_grows_only_by_gains(
+        @schedule, @entries, @winners, @entries, winners, other.maker.identity,
+      )
+    }
+  }
+
+  @winners = winners
+  @withheld.swap_remove(ribbon)
+}
+
+// Makes a ribbon undecided, whether it was given or withheld.
+pub fn Show.reopen(edit self, ribbon: Ribbon) {
+  claim not @winners.has(ribbon) and not @withheld.has(ribbon)
+
+  if ribbon is :place(_, 1) and @winners.get(ribbon) == @winners.get(:best_of_show) {
+    @winners.swap_remove(:best_of_show)
+  }
+
+  @winners.swap_remove(ribbon)
+  @withheld.swap_remove(ribbon)
+}
+
+// The judge may withhold any ribbon, at any time.
+pub fn Show.withhold(edit self, ribbon: Ribbon) {
+  claim @withheld.has(ribbon) and not @winners.has(ribbon)
+
+  // Nobody loses another ribbon by it, except a Best of Show that rested on this first place.
+  claim every other, number in old @winners {
+    other == ribbon
+      or @winners.get(other) == number
+      or (other == :best_of_show
+        and ribbon is :place(_, 1)
+        and (old @winners).get(ribbon) == number)
+  }
+
+  @reopen(ribbon)
+  @withheld.add(ribbon)
+}
+
+// Adds an entry, or replaces the one with its number. It loses any ribbon that it may no longer
+// hold.
+pub fn Show.put_entry(edit self, entry: Entry) {
+  claim if fails { identical(self, old self) } else { @entries.get(entry.number) == entry }
+
+  var entries = @entries
+  entries[entry.number] = entry
+  @revise(@schedule, entries)
+}
+
+pub fn Show.remove_entry(edit self, number: EntryNumber) {
+  @revise(@schedule, @entries.filter((other, _) => other != number))
+}
+
+// A ribbon is taken back if the new schedule doesn't offer it, or its quilt no longer qualifies.
+pub fn Show.set_schedule(edit self, schedule: Schedule) {
+  claim if fails { identical(self, old self) } else { identical(@schedule, schedule) }
+
+  @revise(schedule, @entries)
+}
+
+// Changes the entries or the schedule, and keeps the ribbons that can stand. If a maker would
+// then have too many, it's for the judge to say which one goes, so the change is refused.
+fn Show.revise(edit self, take schedule: Schedule, take entries: Entries) {
+  proved require every number, entry in entries { entry.number == number }
+
+  winners =
+    @winners.filter((ribbon, number) => may_hold(schedule, entries, @winners, ribbon, number))
+  for _, entry in entries {
+    if not schedule.classes.has(entry.class) { fail Refusal.no_such_class }
+    if not is_within_limit(schedule, entries, winners, entry.maker.identity) {
+      fail Refusal.over_limit(entry.maker.name)
+    }
+  }
+
+  (@schedule, @entries, @winners) = (schedule, entries, winners)
+}
