@@ -3,6 +3,7 @@ import ./entries { EntryNumber }
 
 pub type Refusal =
   | not_eligible
+  | contradiction
   | no_such_entry
   | no_such_class
   | number_taken(EntryNumber)
@@ -11,6 +12,7 @@ pub type Refusal =
 pub fn Refusal.sentence(self) -> Text {
   match self {
     :not_eligible => "That quilt isn't eligible for this ribbon."
+    :contradiction => "That contradicts an earlier verdict."
     :no_such_entry => "That entry is no longer in the show."
     :no_such_class => "Every entry has to be in one of the show's classes."
     :number_taken(number) => "There's already an entry No. {number}."

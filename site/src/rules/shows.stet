@@ -1,6 +1,7 @@
 // A show's entries and its ribbons. Only this file can change them, and each function here has to
 // keep the claims on Show.
 import json { Json }
+import ./comparisons { Comparisons }
 import ./eligibility {
   Entries, Winners, is_within_limit, may_hold, meets_conditions, tally_grows_only_by_gains,
 }
@@ -14,6 +15,7 @@ pub type Show {
   pub readonly entries: Entries = Map(),
   pub readonly winners: Winners = Map(),
   pub readonly withheld: Set<Ribbon> = Set(),
+  pub comparisons: Comparisons = Comparisons(),
 }
   claim every number, entry in @entries {
     entry.number == number and @schedule.classes.has(entry.class)
