@@ -1,0 +1,122 @@
+// The judging queue. It's worked out from the show, so it can't fall out of step with it.
+import ./eligibility { meets_conditions }
+import ./entries { Entry, EntryNumber }
+import ./ribbons { Contest, Ribbon }
+import ./shows { Show }
+
+// Where a ribbon stands. One that has been given goes back to `compare` or `confirm` if it gets a
+// contender that its holder hasn't beaten. The holder keeps it until the judge says otherwise.
+pub type Step =
+  | waiting
+  | compare(EntryNumber, EntryNumber)
+  | confirm(EntryNumber)
+  | given(EntryNumber)
+  | withheld
+  | no_contenders
+
+pub fn Step.needs_judge(self) -> Bool { self is :compare(_, _) | :confirm(_) }
+
+pub fn Step.is_settled(self) -> Bool { self is :given(_) | :withheld | :no_contenders }
+
+// What the judge should do next in one contest.
+pub type Task =
+  | first_look(EntryNumber)
+  | compare(Ribbon, EntryNumber, EntryNumber)
+  | confirm(Ribbon, EntryNumber)
+  | wait
+  | done
+
+pub type Queue {
+  pub readonly steps: Map<Ribbon, Step> = Map(),
+  pub readonly tasks: Map<Contest, Task> = Map(),
+}
+
+pub fn Queue.new(show: Show) -> Queue {
+  var queue = Queue {}
+  for contest in show.schedule.contests() { queue.add(show, contest) }
+  queue
+}
+
+pub fn Queue.step(self, ribbon: Ribbon) -> Step { @steps.get(ribbon) else :waiting }
+
+// The first contest that isn't finished. It never has to wait for another.
+pub fn Queue.next_contest(self) -> Contest? {
+  @tasks.keys().first_where(contest => @tasks[contest] != :done)
+}
+
+fn Queue.add(edit self, show: Show, contest: Contest) {
+  var task = Task.done
+  if waits_its_turn(show, contest) and @next_contest() is not none {
+    task = :wait
+  } else if field(show, contest).first_where(entry => entry.needs_first_look()) is some(entry) {
+    task = :first_look(entry.number)
+  }
+
+  for ribbon in show.schedule.ribbons_in(contest) {
+    step = step_for(show, ribbon, is_due: task == :done)
+    @steps[ribbon] = step
+    if step is :compare(one, other) { task = :compare(ribbon, one, other) }
+    if step is :confirm(leader) { task = :confirm(ribbon, leader) }
+  }
+
+  @tasks[contest] = task
+}
+
+// Under a limit, the special awards wait so that they can't cost a maker a place or Best of Show.
+fn waits_its_turn(show: Show, contest: Contest) -> Bool {
+  match contest {
+    :class(_) => false
+    :best_of_show => true
+    :special(_) => show.schedule.limit is not none
+  }
+}
+
+fn step_for(show: Show, ribbon: Ribbon, is_due: Bool) -> Step {
+  // Only eligible contenders are brought up.
+  claim if result is :compare(one, other) {
+    is_contender(show, one, ribbon) and is_contender(show, other, ribbon)
+  }
+
+  claim if result is :confirm(leader) { is_contender(show, leader, ribbon) }
+
+  if show.withheld.has(ribbon) { return :withheld }
+  holder = show.winners.get(ribbon)
+  if not is_due {
+    return if holder is some(number) { :given(number) } else { :waiting }
+  }
+
+  match show.comparisons.unbeaten(contenders(show, ribbon), ribbon.contest()) {
+    [] => :no_contenders
+    [leader] => if holder == leader { :given(leader) } else { :confirm(leader) }
+    [one, other, ..] => :compare(min(one, other), max(one, other))
+  }
+}
+
+// The quilts that could be given this ribbon now, by number.
+pub fn contenders(show: Show, ribbon: Ribbon) -> List<EntryNumber> {
+  claim every number, entry in show.entries {
+    result.has(number) == show.is_eligible(entry, ribbon)
+  }
+
+  claim every number in result { is_contender(show, number, ribbon) }
+
+  show.entries.keys().filter(number => show.is_eligible(show.entries[number], ribbon)).sorted()
+}
+
+spec fn is_contender(show: Show, number: EntryNumber, ribbon: Ribbon) -> Bool {
+  show.entries.get(number) is some(entry)
+    and show.is_eligible(entry, ribbon)
+    and meets_conditions(show.schedule, entry, ribbon)
+}
+
+// The quilts that a contest is about, whether or not they're still in the running, by number.
+pub fn field(show: Show, contest: Contest) -> List<Entry> {
+  show.entries
+    .filter((number, entry) => match contest {
+      :class(id) => entry.class == id
+      :best_of_show => show.winners.get(:place(entry.class, 1)) == number
+      :special(id) => show.schedule.fits(entry, :special(id))
+    })
+    .values()
+    .sorted_by(entry => entry.number)
+}
