@@ -1,6 +1,8 @@
 // A small guild's schedule, which the tests of the rules share.
 import ./entries { Entry, EntryNumber }
+import ./judging
 import ./makers { Maker }
+import ./queues { Queue }
 import ./ribbons { ClassId, ConditionId, Ribbon, SpecialId }
 import ./schedules { Class, Limit, Schedule, Special }
 import ./shows { Show }
@@ -64,4 +66,28 @@ pub fn board(show: Show) -> Text {
 fn holder_of(show: Show, ribbon: Ribbon) -> Text {
   if show.winners.get(ribbon) is some(number) { return "{number}" }
   if show.withheld.has(ribbon) { "w" } else { "-" }
+}
+
+// Works through the queue as a judge who holds every quilt, and prefers the lower number. Returns
+// how many comparisons that took.
+pub fn judge_all(edit show: Show) -> ignorable Int {
+  asked_before = show.comparisons.made.size
+  loop {
+    queue = Queue(show)
+    match queue.tasks[queue.next_contest() else break] {
+      :first_look(number) => show.put_entry(Entry { ..show.entries[number], verdict: :held })
+      :compare(ribbon, one, other) =>
+        judging.prefer(edit show, ribbon, min(one, other), max(one, other))
+      :confirm(ribbon, leader) => judging.pin(edit show, ribbon, leader)
+      :wait | :done => panic("the next contest always has something to do")
+    }
+  }
+
+  show.comparisons.made.size - asked_before
+}
+
+pub fn judged(entries: [Entry], limit: Limit? = none) -> Show {
+  var show = show_of(entries, limit)
+  judge_all(edit show)
+  show
 }

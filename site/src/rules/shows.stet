@@ -77,9 +77,26 @@ fn Show.winners_with(self, ribbon: Ribbon, number: EntryNumber) -> Winners {
   winners
 }
 
+// No other ribbon has changed, except a lower place that this ribbon's quilt has left.
+pub spec fn only_fills(before: Show, after: Show, ribbon: Ribbon) -> Bool {
+  every other: Ribbon {
+    other == ribbon
+      or after.winners.get(other) == before.winners.get(other)
+      or (ribbon.is_above(other)
+        and not after.winners.has(other)
+        and before.winners.get(other) == after.winners.get(ribbon))
+  }
+}
+
 pub fn Show.give(edit self, ribbon: Ribbon, number: EntryNumber) {
   claim succeeds == (@entries.get(number) is some(entry) and (old self).is_eligible(entry, ribbon))
   claim if fails { identical(self, old self) } else { @winners.get(ribbon) == number }
+  claim identical(@schedule, old @schedule) and identical(@entries, old @entries)
+  claim every other: Ribbon {
+    other == ribbon or @withheld.has(other) == (old @withheld).has(other)
+  }
+
+  claim if not (old @winners).has(ribbon) { only_fills(old self, self, ribbon) }
 
   entry = @entries.get(number) else fail Refusal.no_such_entry
   if not @is_eligible(entry, ribbon) { fail Refusal.not_eligible }
@@ -127,10 +144,23 @@ pub fn Show.withhold(edit self, ribbon: Ribbon) {
   @withheld.add(ribbon)
 }
 
+// An entry that keeps its maker can't put anyone over the limit.
+pub spec fn Show.is_sure_to_accept(self, entry: Entry) -> Bool {
+  @schedule.classes.has(entry.class) and @entries.get(entry.number)?.maker == entry.maker
+}
+
 // Adds an entry, or replaces the one with its number. It loses any ribbon that it may no longer
 // hold.
 pub fn Show.put_entry(edit self, entry: Entry) {
+  claim if (old self).is_sure_to_accept(entry) { succeeds }
   claim if fails { identical(self, old self) } else { @entries.get(entry.number) == entry }
+  claim identical(@schedule, old @schedule) and identical(@withheld, old @withheld)
+
+  // No quilt gains a ribbon, and no other quilt loses one.
+  claim every ribbon, number in @winners { (old @winners).get(ribbon) == number }
+  claim every ribbon, number in old @winners {
+    number == entry.number or @winners.get(ribbon) == number
+  }
 
   var entries = @entries
   entries[entry.number] = entry

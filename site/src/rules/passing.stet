@@ -1,0 +1,79 @@
+// Passing ribbons down, when a quilt is moved, disqualified or corrected after it has won them.
+import ./entries { Entry, EntryNumber }
+import ./queues { Queue }
+import ./refusals { Refusal }
+import ./ribbons { ClassId, Ribbon }
+import ./shows { Show, only_fills }
+
+// The awards that a quilt affects are its own, and the places below its own in its class.
+spec fn affects(show: Show, number: EntryNumber, ribbon: Ribbon) -> Bool {
+  any own, holder in show.winners { holder == number and (own == ribbon or own.is_above(ribbon)) }
+}
+
+spec fn changes_only_what_it_affects(before: Show, after: Show, number: EntryNumber) -> Bool {
+  every ribbon: Ribbon {
+    after.withheld.has(ribbon) == before.withheld.has(ribbon)
+      and (affects(before, number, ribbon)
+        or after.winners.get(ribbon) == before.winners.get(ribbon))
+  }
+}
+
+// Every other quilt keeps each of its ribbons, or trades it for a better place.
+spec fn harms_no_other_quilt(before: Show, after: Show, number: EntryNumber) -> Bool {
+  every ribbon, holder in before.winners { holder == number or affects(after, holder, ribbon) }
+}
+
+pub fn disqualify(edit show: Show, number: EntryNumber, reason: Str) {
+  claim succeeds == (old show).entries.has(number)
+  claim if succeeds { show.entries.get(number)?.disqualification == reason }
+  claim every _, holder in show.winners { holder != number }
+  claim changes_only_what_it_affects(old show, show, number)
+  claim harms_no_other_quilt(old show, show, number)
+
+  entry = show.entries.get(number) else fail Refusal.no_such_entry
+  amend(edit show, Entry { ..entry, disqualification: reason })
+}
+
+// The quilt keeps its verdict. If it's held, the queue brings it up against its new class.
+pub fn move(edit show: Show, number: EntryNumber, class: ClassId) {
+  claim succeeds == ((old show).entries.has(number) and (old show).schedule.classes.has(class))
+  claim if succeeds { show.entries.get(number)?.class == class }
+  claim changes_only_what_it_affects(old show, show, number)
+  claim harms_no_other_quilt(old show, show, number)
+
+  entry = show.entries.get(number) else fail Refusal.no_such_entry
+  amend(edit show, Entry { ..entry, class })
+}
+
+// Replaces an entry, and passes down the ribbons that it can no longer hold.
+pub fn amend(edit show: Show, entry: Entry) {
+  claim if (old show).is_sure_to_accept(entry) { succeeds }
+  claim if succeeds { show.entries.get(entry.number) == entry }
+  claim identical(show.schedule, (old show).schedule)
+  claim changes_only_what_it_affects(old show, show, entry.number)
+  claim harms_no_other_quilt(old show, show, entry.number)
+
+  before = copy show
+  show.put_entry(entry)
+  for ribbon in before.schedule.ribbons() {
+    invariant show.entries.get(entry.number) == entry and identical(show.schedule, before.schedule)
+    invariant changes_only_what_it_affects(before, show, entry.number)
+    invariant harms_no_other_quilt(before, show, entry.number)
+
+    if before.winners.has(ribbon) and not show.winners.has(ribbon) { pass_on(edit show, ribbon) }
+  }
+}
+
+// Gives a ribbon to the next quilt in line, if the judge's verdicts already say which that is.
+// Otherwise it's left for the queue.
+pub fn pass_on(edit show: Show, ribbon: Ribbon) {
+  claim identical(show.schedule, (old show).schedule)
+    and identical(show.entries, (old show).entries)
+  claim every other: Ribbon { show.withheld.has(other) == (old show).withheld.has(other) }
+  claim if not (old show).winners.has(ribbon) { only_fills(old show, show, ribbon) }
+
+  // A judge who withheld a place has found the class wanting, and may withhold this one too.
+  if show.withheld.any(other => other.contest() == ribbon.contest()) { return }
+  :confirm(heir) = Queue(show).step(ribbon) else return
+  show.give(ribbon, heir) catch _ { panic("the queue brings up only eligible quilts") }
+}
