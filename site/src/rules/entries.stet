@@ -1,5 +1,6 @@
 // A quilt in the show, with all that the judge has said about it alone.
 import json { Json }
+import ./critiques { Critique }
 import ./makers { Maker }
 import ./ribbons { ClassId, ConditionId }
 
@@ -17,6 +18,7 @@ pub data Entry {
   verdict: Verdict = :unseen,
   // The reason, if it's disqualified. The verdict is kept, in case it's reinstated.
   disqualification: Text? = none,
+  critique: Critique = Critique {},
 }
 
 pub Entry is Json
