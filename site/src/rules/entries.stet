@@ -1,5 +1,6 @@
 // A quilt in the show, with all that the judge has said about it alone.
 import json { Json }
+import ../art/looks { Look }
 import ./critiques { Critique }
 import ./makers { Maker }
 import ./ribbons { ClassId, ConditionId }
@@ -15,6 +16,7 @@ pub data Entry {
   maker: Maker,
   class: ClassId,
   conditions: List<ConditionId> = [],
+  look: Look = Look {},
   verdict: Verdict = :unseen,
   // The reason, if it's disqualified. The verdict is kept, in case it's reinstated.
   disqualification: Text? = none,
