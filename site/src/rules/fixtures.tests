@@ -15,7 +15,7 @@ pub const best_hand = Ribbon.special(SpecialId(5))
 pub const best_debut = Ribbon.special(SpecialId(6))
 
 pub fn small_schedule() -> Schedule {
-  var schedule = Schedule {}
+  var schedule = Schedule { last_id: 6 }
   schedule.classes[beds] = Class { name: "Beds" }
   schedule.classes[walls] = Class { name: "Walls", places: 2 }
   schedule.conditions[by_hand] = "Hand quilted"

@@ -1,6 +1,7 @@
 // The guild's schedule of awards: its classes, its special awards and its limit for each maker.
 import json { Json }
 import ./entries { Entry }
+import ./makers { name_key, tidy }
 import ./ribbons { ClassId, ConditionId, Contest, Place, Ribbon, SpecialId, place_name }
 
 pub data Class { name: Text, places: Place = 3 }
@@ -17,9 +18,38 @@ pub data Schedule {
   // The most ribbons that one maker may take home, if the guild has a limit.
   limit: Limit? = none,
   limit_counts_best_of_show: Bool = true,
+  // Ids are never used twice, so a new award can't inherit the verdicts of one that was removed.
+  last_id: Int = 0,
 }
 
 pub Schedule is Json
+
+pub fn Schedule.new_id(edit self) -> Int {
+  @last_id += 1
+  @last_id
+}
+
+// Adds the class if there's none of that name.
+pub fn Schedule.class_named(edit self, name: Str) -> ignorable ClassId {
+  for id, class in @classes {
+    if name_key(class.name) == name_key(name) { return id }
+  }
+
+  id = ClassId(@new_id())
+  @classes[id] = Class { name: tidy(name) }
+  id
+}
+
+// Adds the condition if there's none of that name.
+pub fn Schedule.condition_named(edit self, name: Str) -> ignorable ConditionId {
+  for id, condition in @conditions {
+    if name_key(condition) == name_key(name) { return id }
+  }
+
+  id = ConditionId(@new_id())
+  @conditions[id] = tidy(name)
+  id
+}
 
 // Whether the quilt is of the kind that the ribbon is for, whatever the judge thinks of it.
 pub fn Schedule.fits(self, entry: Entry, ribbon: Ribbon) -> Bool {

@@ -167,6 +167,13 @@ pub fn Show.put_entry(edit self, entry: Entry) {
   @revise(@schedule, entries)
 }
 
+pub fn Show.add_entry(edit self, entry: Entry) {
+  if @entries.has(entry.number) { fail Refusal.number_taken(entry.number) }
+  @put_entry(entry)
+}
+
+pub fn Show.next_number(self) -> Int { (@entries.keys().max() else 100) + 1 }
+
 pub fn Show.remove_entry(edit self, number: EntryNumber) {
   @revise(@schedule, @entries.filter((other, _) => other != number))
 }

@@ -1,0 +1,34 @@
+import ./fixtures { beds, by_hand, quilt, show_of }
+
+fn read(sheet: Str) -> Show { with_entries_from(show_of([quilt(7, beds)]), sheet) }
+
+test "pasted rows find their class and conditions by name, and add those that are new" {
+  show = read(
+    "Maker\tTITLE\tClass\tConditions\nAnn\tStars, Again\t beds\thand quilted; Wool\n\t\t\t\nBea\tTiny\tMinis\t"
+  )
+  expect show.entries.keys() == [7, 8, 9]
+  expect show.entries[8].title == "Stars, Again" and show.entries[8].class == beds
+  expect show.entries[8].conditions.has(by_hand)
+  expect show.schedule.condition_names(show.entries[8].conditions) == ["Hand quilted", "Wool"]
+  expect show.schedule.classes.map((_, class) => class.name) == ["Beds", "Walls", "Minis"]
+}
+
+test "a sheet may give numbers and pictures" {
+  show = read("Number,Title,Maker,Class,Block,Fabrics\n40,Pines,Ann,Beds,pine tree,Forest")
+  expect show.entries[40].look == Look { block: :pine, fabrics: :forest }
+}
+
+test "a bad sheet is refused, with its row" {
+  start = "Number,Title,Maker,Class\n1,Stars,Ann,Beds\n"
+  expect read(start + "7,Geese,Bea,Beds") fails BadSheet {
+    problem: "Row 3: There's already an entry No. 7.",
+  }
+
+  expect read(start + "2,Geese,,Beds") fails BadSheet { problem: "Row 3: The maker is missing." }
+  expect read(start + "B2,Geese,Bea,Beds") fails BadSheet {
+    problem: "Row 3: The number has to be from 1 to 999999.",
+  }
+
+  expect read(start + "2,Geese,Lee, Bea,Beds") fails BadSheet { .. }
+  expect read(each("", "Stars,Ann,Beds")) fails BadSheet { .. }
+}
