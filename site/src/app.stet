@@ -1,14 +1,10 @@
-import ./art/looks { Block, look_for }
-import ./art/patchwork { Patchwork }
-import ./art/rosette { Rosette }
+import calls { CallError }
+import ./frame { Frame }
+import ./screens/awards
 
-view Page() {
-  <main class="flow">
-    <h1 class="row"><Rosette ribbon={:best_of_show}/>"Quilt Show Ribbons"</h1>
-    <div class="row">
-      for number in 0..Block.all.size {
-        <div style.width="13rem"><Patchwork look={look_for(number)}/></div>
-      }
-    </div>
+view NotFound(error: CallError) at else in Frame {
+  <main class="flow narrow">
+    <h1>{error.message}</h1>
+    <p><a href="/">"Go to the judging table"</a></p>
   </main>
 }

@@ -1,5 +1,7 @@
-import test_tabs { css, open_tab }
+import test_tabs { open_tab }
 
-test "each block is drawn as a quilt" with test_tabs {
-  expect open_tab("/").count(css(".patchwork")) == 13
+with test_tabs
+
+test "an unknown address offers a way back" {
+  expect open_tab("/attic").is_visible("Go to the judging table")
 }

@@ -5,7 +5,6 @@ import ./fixtures {
   beds, best_hand, board, by_hand, first_time, judge_all, judged, quilt, show_of, walls,
 }
 import ./passing
-import ./queues { Queue }
 
 type Few = Int where 1 <= it <= 4
 type Pick = Int where 0 <= it <= 11

@@ -11,6 +11,9 @@ import ./ribbons { Ribbon }
 import ./schedules { Schedule }
 
 pub type Show {
+  pub title: Text = "",
+  pub judge: Text = "",
+  pub is_sample: Bool = false,
   pub readonly schedule: Schedule,
   pub readonly entries: Entries = Map(),
   pub readonly winners: Winners = Map(),
@@ -43,6 +46,12 @@ pub type Show {
 pub Show is Json
 
 pub fn Show.new(take schedule: Schedule) -> Show { Show { schedule } }
+
+pub fn Show.name(self) -> Str {
+  if @title.is_blank() { "Our Quilt Show" } else { @title }
+}
+
+pub fn Show.winner_of(self, ribbon: Ribbon) -> Entry? { @entries.get(try @winners.get(ribbon)) }
 
 // Whether the ribbon could go to this quilt now, in place of any other that has it.
 pub fn Show.is_eligible(self, entry: Entry, ribbon: Ribbon) -> Bool {

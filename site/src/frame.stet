@@ -1,0 +1,19 @@
+import icons { Icon }
+import router
+import ./art/rosette { Rosette }
+
+pub view Frame(children: view()) {
+  <div class="shell">
+    <header class="screen-only">
+      <a class="brand" href="/"><Rosette ribbon={:best_of_show}/>"Quilt Show Ribbons"</a>
+      <nav>
+        <a href="/awards" aria-current={current("awards")}><Icon name={icons.award}/>"Awards"</a>
+      </nav>
+    </header>
+    children()
+  </div>
+}
+
+fn current(segment: Str) -> Literal? {
+  if (router.segments().first() else "") == segment { "page" } else { none }
+}
