@@ -1,5 +1,6 @@
 import icons { Icon }
 import router
+import widgets/toasts
 import ./art/rosette { Rosette }
 
 pub view Frame(children: view()) {
@@ -7,10 +8,12 @@ pub view Frame(children: view()) {
     <header class="screen-only">
       <a class="brand" href="/"><Rosette ribbon={:best_of_show}/>"Quilt Show Ribbons"</a>
       <nav>
+        <a href="/" aria-current={current("")}><Icon name={icons.gavel}/>"Judging"</a>
         <a href="/awards" aria-current={current("awards")}><Icon name={icons.award}/>"Awards"</a>
       </nav>
     </header>
     children()
+    <toasts.ToastList/>
   </div>
 }
 

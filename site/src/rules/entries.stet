@@ -8,7 +8,11 @@ import ./ribbons { ClassId, ConditionId }
 // The number on the quilt's tag.
 pub type EntryNumber = Int where 1 <= it <= 999_999, "Use a number from 1 to 999999."
 
-pub type Verdict = unseen | held | released
+pub table Verdict | label: Str {
+  unseen          | "Not yet seen"
+  held            | "Held"
+  released        | "Released"
+}
 
 pub data Entry {
   key number: EntryNumber,

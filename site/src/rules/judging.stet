@@ -1,10 +1,14 @@
-// The judge's verdicts on a ribbon.
+// The judge's verdicts.
 import ./comparisons { Comparison }
-import ./entries { EntryNumber }
-import ./passing { pass_on }
+import ./entries { Entry, EntryNumber, Verdict }
+import ./passing { amend, pass_on }
 import ./queues { field }
 import ./ribbons { Contest, Ribbon }
 import ./shows { Show }
+
+pub fn set_verdict(edit show: Show, number: EntryNumber, verdict: Verdict) {
+  amend(edit show, Entry { ..show.entry(number), verdict })
+}
 
 pub fn prefer(edit show: Show, ribbon: Ribbon, winner: EntryNumber, loser: EntryNumber) {
   show.comparisons.record(Comparison { contest: ribbon.contest(), winner, loser })

@@ -1,7 +1,6 @@
 // Passing ribbons down, when a quilt is moved, disqualified or corrected after it has won them.
 import ./entries { Entry, EntryNumber }
 import ./queues { Queue }
-import ./refusals { Refusal }
 import ./ribbons { ClassId, Ribbon }
 import ./shows { Show, only_fills }
 
@@ -30,8 +29,7 @@ pub fn disqualify(edit show: Show, number: EntryNumber, reason: Str) {
   claim changes_only_what_it_affects(old show, show, number)
   claim harms_no_other_quilt(old show, show, number)
 
-  entry = show.entries.get(number) else fail Refusal.no_such_entry
-  amend(edit show, Entry { ..entry, disqualification: reason })
+  amend(edit show, Entry { ..show.entry(number), disqualification: reason })
 }
 
 // The quilt keeps its verdict. If it's held, the queue brings it up against its new class.
@@ -41,8 +39,7 @@ pub fn move(edit show: Show, number: EntryNumber, class: ClassId) {
   claim changes_only_what_it_affects(old show, show, number)
   claim harms_no_other_quilt(old show, show, number)
 
-  entry = show.entries.get(number) else fail Refusal.no_such_entry
-  amend(edit show, Entry { ..entry, class })
+  amend(edit show, Entry { ..show.entry(number), class })
 }
 
 // Replaces an entry, and passes down the ribbons that it can no longer hold.

@@ -51,6 +51,10 @@ pub fn Show.name(self) -> Str {
   if @title.is_blank() { "Our Quilt Show" } else { @title }
 }
 
+pub fn Show.entry(self, number: EntryNumber) -> Entry {
+  @entries.get(number) else fail Refusal.no_such_entry
+}
+
 pub fn Show.winner_of(self, ribbon: Ribbon) -> Entry? { @entries.get(try @winners.get(ribbon)) }
 
 // Whether the ribbon could go to this quilt now, in place of any other that has it.

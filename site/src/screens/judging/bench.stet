@@ -1,0 +1,54 @@
+// Which contest is in front of the judge, and the calls that the helper taps in.
+import ../../desk
+import ../../rules/entries { EntryNumber, Verdict }
+import ../../rules/judging
+import ../../rules/ribbons { Contest, Ribbon }
+
+pub type Call =
+  | look(EntryNumber, Verdict)
+  | prefer(ribbon: Ribbon, winner: EntryNumber, loser: EntryNumber)
+  | pin(Ribbon, EntryNumber)
+  | withhold(Ribbon)
+  | go_to(Contest)
+
+var chosen: Contest? = none
+
+pub live contest = if @chosen is some(chosen) and desk.queue.tasks.has(chosen) {
+  chosen
+} else {
+  desk.queue.next_contest() else :best_of_show
+}
+
+pub live next_task = desk.queue.tasks[@contest]
+
+pub fn choose(contest: Contest) { @chosen = contest }
+
+// The next question appears under the same finger, so a double tap mustn't answer that one too.
+pub action tap(call: Call) {
+  skip if running
+
+  enter(call)
+  await sleep(300ms)
+}
+
+pub fn enter(call: Call) {
+  // A contest stays up when it ends, so that its ribbons can be seen.
+  @chosen = @contest
+
+  match call {
+    :look(number, verdict) => desk.change(
+      "No. {number}: {verdict.label}",
+      show => judging.set_verdict(edit show, number, verdict),
+    )
+    :prefer(ribbon, winner, loser) => desk.change(
+      "No. {winner} over No. {loser}",
+      show => judging.prefer(edit show, ribbon, winner, loser),
+    )
+    :pin(ribbon, number) =>
+      desk.change("No. {number}: {name_of(ribbon)}", show => judging.pin(edit show, ribbon, number))
+    :withhold(ribbon) => desk.change("Withheld {name_of(ribbon)}", show => show.withhold(ribbon))
+    :go_to(next) => choose(next)
+  }
+}
+
+fn name_of(ribbon: Ribbon) -> Text { desk.schedule.full_name(ribbon) }

@@ -1,0 +1,135 @@
+// The one question that's in front of the judge. Makers' names are kept off it, as at a real show.
+import icons { Icon }
+import ../../desk
+import ../../rules/entries { Entry }
+import ../../rules/queues
+import ../../rules/ribbons { Contest, Ribbon }
+import ./bench
+import ./hung_quilt { HungQuilt }
+
+pub view Stage() {
+  entries = desk.show.entries
+
+  <div class="stage wall" tabindex="-1">
+    match bench.next_task {
+      :first_look(number) => <FirstLook entry={entries[number]}/>
+      :compare(ribbon, one, other) => <HeadToHead
+        ribbon={ribbon}
+        one={entries[one]}
+        other={entries[other]}
+      />
+      :confirm(ribbon, number) => <Confirm ribbon={ribbon} leader={entries[number]}/>
+      :wait => <Waiting contest={bench.contest}/>
+      :done => <Results contest={bench.contest}/>
+    }
+  </div>
+}
+
+view Question(context: Str, question: Str) {
+  <hgroup aria-live="polite"><p class="eyebrow">{context}</p><h2>{question}</h2></hgroup>
+}
+
+view FirstLook(entry: Entry) {
+  left = queues.field(desk.show, bench.contest).count(other => other.needs_first_look())
+  chances = desk.schedule.specials.filter((id, _) => desk.schedule.fits(entry, :special(id)))
+
+  <Question context="First look · {left} to see" question="Hold it, or release it?"/>
+  <HungQuilt key={entry.number} entry={entry}/>
+  if not chances.is_empty() {
+    <p class="note">
+      "If it's held, it also contends for {chances.map((_, special) => special.name).join(" and ")}."
+    </p>
+  }
+  <div class="calls">
+    <button class="primary" on.click={bench.tap(:look(entry.number, :held))}>"Hold"</button>
+    <button on.click={bench.tap(:look(entry.number, :released))}>"Release"</button>
+  </div>
+}
+
+view HeadToHead(ribbon: Ribbon, one: Entry, other: Entry) {
+  left = desk.show.comparisons.unbeaten(queues.contenders(desk.show, ribbon), ribbon.contest()).size
+
+  <Question
+    context="{desk.schedule.short_name(ribbon)} · {left} unbeaten"
+    question="Which does the judge prefer?"
+  />
+  <div class="pair">
+    <Choice ribbon={ribbon} entry={one} rival={other}/>
+    <span class="or">"or"</span>
+    <Choice ribbon={ribbon} entry={other} rival={one}/>
+  </div>
+  <button class="ghost" on.click={bench.tap(:withhold(ribbon))}>"Withhold this ribbon"</button>
+}
+
+view Choice(ribbon: Ribbon, entry: Entry, rival: Entry) {
+  <button
+    class="plain choice"
+    aria-label="Prefer {entry.label()}"
+    on.click={bench.tap(:prefer(ribbon, entry.number, rival.number))}
+  >
+    <HungQuilt
+      key={entry.number}
+      entry={entry}
+      ribbon={if desk.show.winners.get(ribbon) == entry.number { ribbon } else { none }}
+    />
+  </button>
+}
+
+view Confirm(ribbon: Ribbon, leader: Entry) {
+  is_alone = queues.contenders(desk.show, ribbon).size == 1
+
+  <Question
+    context={if is_alone { "The only contender" } else { "Ahead of every other contender" }}
+    question="{desk.schedule.short_name(ribbon)} to No. {leader.number}?"
+  />
+  <HungQuilt key={leader.number} entry={leader} ribbon={ribbon}/>
+  if desk.show.winner_of(ribbon) is some(holder) {
+    <p class="note">"It would take this ribbon from {holder.label()}."</p>
+  }
+  <div class="calls">
+    <button class="primary" on.click={bench.tap(:pin(ribbon, leader.number))}>
+      "Pin the ribbon"
+    </button>
+    <button on.click={bench.tap(:withhold(ribbon))}>"Withhold it"</button>
+  </div>
+}
+
+view Waiting(contest: Contest) {
+  <Question context="Not yet" question="This one waits its turn"/>
+  <p class="note">
+    if contest == :best_of_show {
+      "The winner of each class comes here once all the classes are placed."
+    } else {
+      "The guild has an award limit, so the ribbons that come before this one are decided first."
+    }
+  </p>
+  <Onward/>
+}
+
+view Results(contest: Contest) {
+  ribbons = desk.schedule.ribbons_in(contest)
+  has_winner = ribbons.any(ribbon => desk.show.winners.has(ribbon))
+
+  <Question
+    context={if desk.is_finished { "All the judging is done" } else { "Finished" }}
+    question={if has_winner { "Pinned and ready to hang" } else { "No ribbon was given" }}
+  />
+  <div class="winners">
+    for ribbon in ribbons key ribbon {
+      if desk.show.winner_of(ribbon) is some(entry) { <HungQuilt entry={entry} ribbon={ribbon}/> }
+    }
+  </div>
+  <Onward/>
+}
+
+view Onward() {
+  <div class="calls">
+    if desk.queue.next_contest() is some(next) {
+      <button class="primary" on.click={bench.tap(:go_to(next))}>
+        "Next: {desk.schedule.contest_name(next)}"<Icon name={icons.arrow_right}/>
+      </button>
+    } else {
+      <a class="button primary" href="/awards">"See the awards"</a>
+    }
+  </div>
+}
