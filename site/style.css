@@ -12,8 +12,18 @@
 }
 
 body { overflow-wrap: anywhere; }
-h1, h2, h3 { letter-spacing: 0; }
+h1, h2, h3 { font-family: var(--font-heading); letter-spacing: 0; }
 h1 { font-size: 2rem; }
+
+/* The bar ends in a row of prairie points. */
+.shell > header {
+  padding: 0.2rem max(clamp(0.75rem, 2vw, 1.5rem), 50% - 50.5rem) 0.6rem;
+  border: 0;
+  background:
+    conic-gradient(from -45deg at 50% 100%, var(--primary) 90deg, var(--background) 0) 0 100% / 14px 7px repeat-x,
+    var(--card);
+  box-shadow: none;
+}
 
 .brand {
   --rosette-size: 1.5rem;

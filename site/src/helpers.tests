@@ -1,5 +1,5 @@
 // Steps that the page tests share.
-import test_tabs { BrowserTab, css, wait }
+import test_tabs { BrowserTab, css, role, wait }
 
 // Leaves the pause that a person would between two verdicts.
 pub fn call(tab: BrowserTab, label: Str) {
@@ -12,6 +12,8 @@ pub fn prefer(tab: BrowserTab, number: Int) {
   wait(1s)
 }
 
+pub fn go_to_contest(tab: BrowserTab, name: Str) { tab.click(css(".contest .name", text: name)) }
+
 pub fn question(tab: BrowserTab) -> Text { tab.texts(css(".stage h2")).join("") }
 
 pub fn on_stage(tab: BrowserTab) -> List<Int> {
@@ -21,7 +23,7 @@ pub fn on_stage(tab: BrowserTab) -> List<Int> {
 // Judges the contest that's up, holding every quilt and preferring the lower number.
 pub fn finish_contest(tab: BrowserTab) {
   loop {
-    if tab.is_visible("Hold") {
+    if tab.is_visible(role(:button, "Hold")) {
       call(tab, "Hold")
     } else if tab.is_visible("Pin the ribbon") {
       call(tab, "Pin the ribbon")

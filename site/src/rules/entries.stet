@@ -35,4 +35,8 @@ pub fn Entry.is_in_the_running(self) -> Bool { @verdict == :held and not @is_dis
 
 pub fn Entry.needs_first_look(self) -> Bool { @verdict == :unseen and not @is_disqualified() }
 
+pub fn Entry.status(self) -> Text {
+  if @is_disqualified() { "Disqualified" } else { @verdict.label }
+}
+
 pub fn Entry.label(self) -> Text { "No. {@number}, {@title}" }

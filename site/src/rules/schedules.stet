@@ -106,6 +106,23 @@ pub fn Schedule.contest_name(self, contest: Contest) -> Text {
   }
 }
 
+// Which quilts a contest is for.
+pub fn Schedule.terms_of(self, contest: Contest) -> Text {
+  match contest {
+    :class(_) => "Held quilts go head to head for each place"
+    :best_of_show => "First-place winners only"
+    :special(id) => {
+      special = @specials.get(id) else return ""
+      var terms = @condition_names(special.conditions)
+      terms.insert(
+        0,
+        if special.class is some(class) { "{@class_name(class)} only" } else { "Any class" },
+      )
+      terms.join(" · ")
+    }
+  }
+}
+
 // What a ribbon is called within its contest, such as "First place".
 pub fn Schedule.short_name(self, ribbon: Ribbon) -> Text {
   if ribbon is :place(_, place) { place_name(place) } else { @contest_name(ribbon.contest()) }

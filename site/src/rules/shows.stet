@@ -6,6 +6,7 @@ import ./eligibility {
   Entries, Winners, is_within_limit, may_hold, meets_conditions, tally_grows_only_by_gains,
 }
 import ./entries { Entry, EntryNumber }
+import ./makers { Maker }
 import ./refusals { Refusal }
 import ./ribbons { Ribbon }
 import ./schedules { Schedule }
@@ -56,6 +57,11 @@ pub fn Show.entry(self, number: EntryNumber) -> Entry {
 }
 
 pub fn Show.winner_of(self, ribbon: Ribbon) -> Entry? { @entries.get(try @winners.get(ribbon)) }
+
+// How many of a maker's ribbons count toward the limit.
+pub fn Show.tally_of(self, maker: Maker) -> Int {
+  eligibility.tally(@schedule, @entries, @winners, maker.identity)
+}
 
 // Whether the ribbon could go to this quilt now, in place of any other that has it.
 pub fn Show.is_eligible(self, entry: Entry, ribbon: Ribbon) -> Bool {

@@ -9,6 +9,8 @@ pub type Call =
   | prefer(ribbon: Ribbon, winner: EntryNumber, loser: EntryNumber)
   | pin(Ribbon, EntryNumber)
   | withhold(Ribbon)
+  | reopen(Ribbon)
+  | judge_again(Contest)
   | go_to(Contest)
 
 var chosen: Contest? = none
@@ -47,6 +49,11 @@ pub fn enter(call: Call) {
     :pin(ribbon, number) =>
       desk.change("No. {number}: {name_of(ribbon)}", show => judging.pin(edit show, ribbon, number))
     :withhold(ribbon) => desk.change("Withheld {name_of(ribbon)}", show => show.withhold(ribbon))
+    :reopen(ribbon) => desk.change("Reopened {name_of(ribbon)}", show => show.reopen(ribbon))
+    :judge_again(again) => desk.change(
+      "Began {desk.schedule.contest_name(again)} again",
+      show => judging.judge_again(edit show, again),
+    )
     :go_to(next) => choose(next)
   }
 }

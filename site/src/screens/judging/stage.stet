@@ -58,7 +58,7 @@ view HeadToHead(ribbon: Ribbon, one: Entry, other: Entry) {
     <span class="or">"or"</span>
     <Choice ribbon={ribbon} entry={other} rival={one}/>
   </div>
-  <button class="ghost" on.click={bench.tap(:withhold(ribbon))}>"Withhold this ribbon"</button>
+  <button on.click={bench.tap(:withhold(ribbon))}>"Withhold this ribbon"</button>
 }
 
 view Choice(ribbon: Ribbon, entry: Entry, rival: Entry) {

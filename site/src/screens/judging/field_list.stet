@@ -1,0 +1,29 @@
+import ../../art/patchwork { Patchwork }
+import ../../desk
+import ../../rules/entries { Entry }
+import ../../rules/queues
+import ../../rules/ribbons { Contest }
+
+// Every quilt that a contest is about, so that the helper can see why one wasn't brought up.
+pub view FieldList(contest: Contest) {
+  <ul class="bare field" aria-label="The quilts in this contest">
+    for entry in queues.field(desk.show, contest) {
+      <li class="tile" class.out={entry.verdict == :released or entry.is_disqualified()}>
+        <Patchwork look={entry.look} across={2}/>
+        <b>"No. {entry.number}"</b>
+        <small class="standing">{standing(entry, contest)}</small>
+      </li>
+    }
+  </ul>
+}
+
+fn standing(entry: Entry, contest: Contest) -> Text {
+  ribbons = desk.schedule.ribbons_in(contest)
+  if ribbons.first_where(ribbon => desk.show.winners.get(ribbon) == entry.number) is some(won) {
+    return if contest is :class(_) { desk.schedule.short_name(won) } else { "Winner" }
+  }
+
+  is_at_limit = desk.schedule.limit == desk.show.tally_of(entry.maker)
+    and ribbons.all(ribbon => desk.schedule.counts_toward_limit(ribbon))
+  if entry.is_in_the_running() and is_at_limit { "Maker at the limit" } else { entry.status() }
+}

@@ -1,0 +1,22 @@
+.judging {
+  display: grid;
+  grid-template-columns: 14.5rem minmax(0, 1fr) 22rem;
+  align-content: start;
+  align-items: start;
+  gap: 1.4rem;
+  width: min(100%, 104rem);
+  margin-inline: auto;
+  padding: 1.25rem clamp(0.75rem, 2vw, 1.5rem);
+}
+
+.center, .beside { display: grid; grid-template-columns: minmax(0, 1fr); gap: 0.9rem; }
+hgroup { display: flex; flex-flow: row wrap; align-items: baseline; gap: 0 1rem; }
+
+@media (width < 72rem) {
+  .judging { grid-template-columns: 14.5rem minmax(0, 1fr); }
+  .beside { grid-column: -2; }
+}
+
+@media (width < 56rem) {
+  .judging { grid-template-columns: minmax(0, 1fr); gap: 0.9rem; }
+}
