@@ -1,7 +1,38 @@
 import test_tabs { open_tab }
+import ./helpers { on_stage, prefer }
 
 with test_tabs
 
 test "an unknown address offers a way back" {
   expect open_tab("/attic").is_visible("Go to the judging table")
+}
+
+test "a mistaken verdict can be undone and redone" {
+  tab = open_tab("/")
+  expect tab.is_disabled("Undo")
+  prefer(tab, 203)
+  tab.click("Undo")
+  expect on_stage(tab) == [201, 203] and tab.is_visible("Undid “No. 203 over No. 201”")
+  tab.click("Redo")
+  expect on_stage(tab) == [204, 205]
+  tab.press("ctrl+z")
+  tab.reload()
+  expect on_stage(tab) == [201, 203]
+}
+
+test "two tabs share the show, and neither can undo the other's verdict" {
+  (first, second) = (open_tab("/"), open_tab("/"))
+  prefer(first, 203)
+  prefer(second, 205)
+  expect on_stage(first) == [203, 205]
+  expect first.is_disabled("Undo") and second.is_enabled("Undo")
+}
+
+test "a verdict from a tab that's behind can't contradict one that it hasn't heard of" {
+  (tab, other) = (open_tab("/"), open_tab("/", browser: "other"))
+  prefer(other, 203)
+  tab.store(:unsent, "show", other.stored(:unsent, "show"), is_heard: false)
+  prefer(tab, 201)
+  expect tab.is_visible("That contradicts an earlier verdict.")
+  expect on_stage(tab) == [204, 205]
 }

@@ -1,5 +1,6 @@
 // The show that's open. It's kept in the browser, and is the same in every tab.
 import storage
+import extra/undo { History }
 import widgets/toasts
 import ./rules/queues { Queue }
 import ./rules/refusals { Refusal }
@@ -7,7 +8,7 @@ import ./rules/shows { Show }
 import ./sample/sample { sample_show }
 
 // The area :unsent outlasts a crash of the browser, and a day's judging can't be done again.
-live saved = storage.slot("show", sample_show(), area: :unsent)
+live saved = storage.slot("show", sample_show(), area: :unsent, on.outside_change: forget_history())
 
 pub live show = @saved.value
 pub live schedule = @show.schedule
@@ -15,16 +16,69 @@ pub live queue = Queue(@show)
 pub live open_count = @queue.steps.count((_, step) => not step.is_settled())
 pub live is_finished = @queue.next_contest() is none
 
-// What the latest change was, such as "Held No. 301".
+// A show, and the change that led to it.
+data Version { show: Show, label: Text }
+
+var history = History<Version>.new(max_steps: 200)
+
+// What the latest change was, such as "No. 301: Held".
 pub var last_change = ""
 
-// Makes a change and saves it. If the rules refuse it, this says why and returns false.
-pub fn change(label: Str, make_change: pure fn(edit Show) fails Refusal) -> ignorable Bool {
-  @saved.change(make_change) catch refusal {
+pub live can_undo = @history.can_undo()
+pub live can_redo = @history.can_redo()
+
+// Makes a change and saves it. With `merges`, a run of changes with one label is undone together,
+// as suits typing.
+pub fn try_change(label: Str, make_change: pure fn(edit Show) fails Refusal, merges: Bool = false) {
+  before = @saved.change(show => {
+    earlier = copy show
+    make_change(edit show)
+    earlier
+  })
+
+  is_same_step = merges and label == @last_change and not @history.can_redo()
+  if not is_same_step {
+    @history.record(Version { show: before, label: @last_change })
+  }
+
+  @last_change = label
+}
+
+// The same, but if the rules refuse the change, this says why and returns false.
+pub fn change(
+  label: Str,
+  make_change: pure fn(edit Show) fails Refusal,
+  merges: Bool = false,
+) -> ignorable Bool {
+  try_change(label, make_change, merges) catch refusal {
     toasts.show(refusal.sentence(), kind: :error, duration: 8s)
     return false
   }
 
-  @last_change = label
   true
+}
+
+pub fn undo_change() {
+  var version = Version { show: @show, label: @last_change }
+  if not @history.undo(edit version) { return }
+  toasts.show("Undid “{@last_change}”")
+  restore(version)
+}
+
+pub fn redo_change() {
+  var version = Version { show: @show, label: @last_change }
+  if not @history.redo(edit version) { return }
+  toasts.show("Redid “{version.label}”")
+  restore(version)
+}
+
+fn restore(version: Version) {
+  @saved.set(version.show)
+  @last_change = version.label
+}
+
+// Once another tab has changed the show, Undo here would erase its work.
+fn forget_history() {
+  @history.clear()
+  @last_change = ""
 }

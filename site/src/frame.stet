@@ -1,16 +1,52 @@
 import icons { Icon }
 import router
+import widgets/shortcuts { Command }
 import widgets/toasts
 import ./art/rosette { Rosette }
+import ./desk
+
+type Travel = back | forward
+
+const travel_keys: List<Command<Travel>> = [
+  Command { id: Travel.back, label: "Undo", keys: "mod+z" },
+  Command { id: Travel.forward, label: "Redo", keys: "mod+shift+z" },
+]
 
 pub view Frame(children: view()) {
-  <div class="shell">
+  var listener = shortcuts.Listener()
+
+  fn press(key: KeyEvent) {
+    match @listener.press(key, travel_keys) else return {
+      :back => desk.undo_change()
+      :forward => desk.redo_change()
+    }
+  }
+
+  <div class="shell" on.keydown={press(event)}>
     <header class="screen-only">
       <a class="brand" href="/"><Rosette ribbon={:best_of_show}/>"Quilt Show Ribbons"</a>
       <nav>
         <a href="/" aria-current={current("")}><Icon name={icons.gavel}/>"Judging"</a>
         <a href="/awards" aria-current={current("awards")}><Icon name={icons.award}/>"Awards"</a>
       </nav>
+      <div class="row">
+        <button
+          class="ghost"
+          aria-label="Undo"
+          disabled={not desk.can_undo}
+          on.click={desk.undo_change()}
+        >
+          <Icon name={icons.undo_2}/><span class="wide-only">"Undo"</span>
+        </button>
+        <button
+          class="ghost icon"
+          aria-label="Redo"
+          disabled={not desk.can_redo}
+          on.click={desk.redo_change()}
+        >
+          <Icon name={icons.redo_2}/>
+        </button>
+      </div>
     </header>
     children()
     <toasts.ToastList/>

@@ -20,3 +20,5 @@ hgroup { display: flex; flex-flow: row wrap; align-items: baseline; gap: 0 1rem;
 @media (width < 56rem) {
   .judging { grid-template-columns: minmax(0, 1fr); gap: 0.9rem; }
 }
+
+.muted { --gap: 1rem; font-size: 0.87rem; }

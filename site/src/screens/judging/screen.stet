@@ -1,14 +1,22 @@
+import widgets/shortcuts
 import ../../desk
 import ../../frame { Frame }
 import ./bench
 import ./field_list { FieldList }
+import ./keys
 import ./ribbon_board { RibbonBoard }
 import ./running_order { RunningOrder }
 import ./stage { Stage }
 
 view Judging() at "/" in Frame {
+  var listener = shortcuts.Listener()
+
+  fn press(key: KeyEvent) {
+    if not key.repeat and @listener.press(key, keys.commands) is some(call) { bench.tap(call) }
+  }
+
   <title>"Judging · {desk.show.name()}"</title>
-  <main class="judging">
+  <main class="judging" on.keydown={press(event)}>
     <RunningOrder/>
     <div class="center">
       <hgroup>
@@ -16,6 +24,16 @@ view Judging() at "/" in Frame {
         <p class="terms">{desk.schedule.terms_of(bench.contest)}</p>
       </hgroup>
       <Stage/>
+      <div class="row muted">
+        <p class="last-change" role="status">
+          if not desk.last_change.is_empty() { "Recorded “{desk.last_change}”" }
+        </p>
+        <p class="row end wide-only">
+          for command in keys.commands key command.keys {
+            <span><shortcuts.KeyCaps keys={command.keys}/>" {command.label}"</span>
+          }
+        </p>
+      </div>
     </div>
     <div class="beside">
       <RibbonBoard contest={bench.contest}/>

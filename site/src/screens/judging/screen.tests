@@ -1,4 +1,4 @@
-import test_tabs { css, open_tab }
+import test_tabs { css, open_tab, wait }
 import ../../helpers { call, finish_contest, go_to_contest, on_stage, question }
 
 with test_tabs
@@ -51,4 +51,33 @@ test "comparing a class again starts from its held quilts" {
   go_to_contest(tab, "Bed Quilts")
   tab.click("Compare these again")
   expect on_stage(tab) == [101, 102] and tab.texts(css(".progress")) == ["0 of 13 ribbons decided"]
+}
+
+test "the keys give the verdicts that the page shows for them" {
+  tab = open_tab("/")
+  for (key, recorded) in [
+    ("right", "No. 203 over No. 201"),
+    ("left", "No. 204 over No. 205"),
+    ("h", "No. 204 over No. 205"),
+    ("left", "No. 203 over No. 204"),
+    ("p", "No. 203: First place, Wall Quilts"),
+    ("w", "Withheld Second place, Wall Quilts"),
+    ("w", "Withheld Third place, Wall Quilts"),
+    ("n", "Withheld Third place, Wall Quilts"),
+    ("h", "No. 301: Held"),
+    ("r", "No. 302: Released"),
+  ] {
+    tab.press(key)
+    wait(1s)
+    expect tab.texts(css(".last-change")) == ["Recorded “{recorded}”"]
+  }
+}
+
+test "a key that's held down gives one verdict" {
+  tab = open_tab("/")
+  go_to_contest(tab, "Miniatures")
+  tab.key_down("h")
+  wait(1s)
+  tab.key_repeat("h")
+  expect on_stage(tab) == [302]
 }
