@@ -28,6 +28,9 @@ pub view Frame(children: view()) {
       <nav>
         <a href="/" aria-current={current("")}><Icon name={icons.gavel}/>"Judging"</a>
         <a href="/awards" aria-current={current("awards")}><Icon name={icons.award}/>"Awards"</a>
+        <a href="/cards" aria-current={current("cards")}>
+          <Icon name={icons.message_square_text}/>"Cards"
+        </a>
       </nav>
       <div class="row">
         <button

@@ -1,6 +1,7 @@
 import widgets/shortcuts
 import ../../desk
 import ../../frame { Frame }
+import ../../parts/critique_form { CritiqueForm }
 import ./bench
 import ./field_list { FieldList }
 import ./keys
@@ -36,6 +37,12 @@ view Judging() at "/" in Frame {
       </div>
     </div>
     <div class="beside">
+      if bench.next_task is :first_look(number) {
+        <article class="panel">
+          <h2>"Card for No. {number}"</h2>
+          <CritiqueForm entry={desk.show.entries[number]}/>
+        </article>
+      }
       <RibbonBoard contest={bench.contest}/>
       <FieldList contest={bench.contest}/>
     </div>

@@ -1,0 +1,11 @@
+import widgets/dialog { Dialog }
+import ../rules/entries { Entry }
+import ./critique_form { CritiqueForm }
+
+pub view CritiqueDialog(entry: Entry, on.close) {
+  <Dialog aria-label="Comment card" on.close={on.close()}>
+    <h2>{entry.label()}</h2>
+    <CritiqueForm entry={entry}/>
+    <footer><button type="button" class="primary" on.click={on.close()}>"Done"</button></footer>
+  </Dialog>
+}

@@ -1,0 +1,42 @@
+import test_tabs { css, open_tab }
+import ../helpers { call, finish_show, go_to_contest }
+
+with test_tabs
+
+test "every entry has one card, in the order of the makers, with its own ribbons" {
+  tab = open_tab("/")
+  finish_show(tab)
+  tab.click("Cards")
+  expect tab.texts(css("hgroup p")) == ["18 cards for 11 makers · 5 without a comment"]
+  numbers = tab.texts(css(".comment-card .eyebrow")).map(text => Text(text[4..7]))
+  expect numbers.join(" ")
+    == "104 102 202 107 301 106 305 303 201 205 105 206 203 101 204 302 103 304"
+  expect tab.texts(css("[data-number='104'] .won b")) == ["Best of Show", "First place"]
+  expect tab.texts(css("[data-number='203'] .won b")) == ["Second place", "Best Hand Quilting"]
+  expect tab.count(css(".won b")) == 13
+}
+
+test "what's entered at a first look is on that quilt's card, and not the next one's" {
+  tab = open_tab("/")
+  go_to_contest(tab, "Miniatures")
+  tab.click("Piecing: Needs work")
+  tab.type("Judge's comments", "Her hand work shines.")
+  call(tab, "Release")
+  expect tab.value("Judge's comments") == "" and tab.count(css("[aria-pressed=true]")) == 0
+
+  tab.click("Cards")
+  expect tab.texts(css("[data-number='301'] .comment")) == ["Her hand work shines."]
+  expect tab.texts(css("[data-number='301'] .given.piecing")) == ["Needs work"]
+  expect tab.count(css("[data-number='301'] .given, [data-number='302'] .given")) == 1
+}
+
+test "a card can be edited later, and the typing is undone as one step" {
+  tab = open_tab("/cards")
+  tab.click("Edit card 305")
+  tab.type("Judge's comments", "Love")
+  tab.type("Judge's comments", "Lovely.")
+  tab.press("escape")
+  expect tab.texts(css("hgroup p")) == ["18 cards for 11 makers · 4 without a comment"]
+  tab.click("Undo")
+  expect tab.texts(css("hgroup p")) == ["18 cards for 11 makers · 5 without a comment"]
+}
