@@ -32,6 +32,9 @@ h1 { font-size: 2rem; }
 
 .bare { margin: 0; padding: 0; list-style: none; }
 
+.tight { --gap: 0.35rem; }
+dialog.roomy { width: min(46rem, 100vw - 1.5rem); max-width: none; }
+
 .eyebrow {
   color: var(--muted-foreground);
   font: 600 0.72rem / 1.5 var(--font-sans);

@@ -2,6 +2,7 @@ import calls { CallError }
 import ./frame { Frame }
 import ./screens/awards
 import ./screens/comment_cards
+import ./screens/entry_list
 import ./screens/judging/screen
 
 view NotFound(error: CallError) at else in Frame {

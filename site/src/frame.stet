@@ -26,6 +26,9 @@ pub view Frame(children: view()) {
     <header class="screen-only">
       <a class="brand" href="/"><Rosette ribbon={:best_of_show}/>"Quilt Show Ribbons"</a>
       <nav>
+        <a href="/entries" aria-current={current("entries")}>
+          <Icon name={icons.layout_grid}/>"Entries"
+        </a>
         <a href="/" aria-current={current("")}><Icon name={icons.gavel}/>"Judging"</a>
         <a href="/awards" aria-current={current("awards")}><Icon name={icons.award}/>"Awards"</a>
         <a href="/cards" aria-current={current("cards")}>

@@ -2,7 +2,7 @@
 import json { Json }
 import ../art/looks { Look }
 import ./critiques { Critique }
-import ./makers { Maker }
+import ./makers { Maker, tidy }
 import ./ribbons { ClassId, ConditionId }
 
 // The number on the quilt's tag.
@@ -28,6 +28,31 @@ pub data Entry {
 }
 
 pub Entry is Json
+
+// What the helper types about a quilt.
+pub data Details {
+  title: Text = "",
+  maker: Text = "",
+  conditions: List<ConditionId> = [],
+  look: Look,
+}
+
+pub fn Details.is_complete(self) -> Bool {
+  not tidy(@title).is_empty() and not tidy(@maker).is_empty()
+}
+
+pub fn Entry.new(number: EntryNumber, class: ClassId, details: Details) -> Entry {
+  Entry { number, class, title: "", maker: Maker("") }.with_details(details)
+}
+
+pub fn Entry.details(self) -> Details {
+  Details { title: @title, maker: @maker.name, conditions: @conditions, look: @look }
+}
+
+pub fn Entry.with_details(self, details: Details) -> Entry {
+  Details { title, maker, conditions, look } = details
+  Entry { ..self, title: tidy(title), maker: Maker(maker), conditions, look }
+}
 
 pub fn Entry.is_disqualified(self) -> Bool { @disqualification is not none }
 

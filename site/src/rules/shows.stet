@@ -58,6 +58,14 @@ pub fn Show.entry(self, number: EntryNumber) -> Entry {
 
 pub fn Show.winner_of(self, ribbon: Ribbon) -> Entry? { @entries.get(try @winners.get(ribbon)) }
 
+// Each maker once, in the order of their names.
+pub fn Show.makers(self) -> List<Maker> {
+  Map
+    .of(@entries.values(), entry => (entry.maker.identity, entry.maker))
+    .values()
+    .sorted_by(maker => maker.identity[..])
+}
+
 // How many of a maker's ribbons count toward the limit.
 pub fn Show.tally_of(self, maker: Maker) -> Int {
   eligibility.tally(@schedule, @entries, @winners, maker.identity)

@@ -1,0 +1,29 @@
+import text_search
+import widgets/combobox { MultiSelect, Option }
+import ../desk
+import ../rules/ribbons { ConditionId }
+
+pub view ConditionPicker(label: Str, edit chosen: List<ConditionId>) {
+  var search = ""
+  live conditions = desk.schedule.conditions
+
+  fn choose(options: [Option]) {
+    @chosen = @conditions.keys().filter(id => options.any(option => option.value == "{Int(id)}"))
+  }
+
+  <div class="stack tight">
+    <label for="conditions">{label}</label>
+    <MultiSelect
+      id="conditions"
+      chosen={as_options(@conditions.filter((id, _) => @chosen.has(id)))}
+      options={as_options(@conditions.filter((_, name) => text_search.contains(name, @search)))}
+      no_options="Add more conditions under Setup."
+      on.search={@search = value}
+      on.change={choose(value)}
+    />
+  </div>
+}
+
+fn as_options(conditions: Map<ConditionId, Text>) -> List<Option> {
+  conditions.map((id, name) => Option { value: "{Int(id)}", label: name })
+}
