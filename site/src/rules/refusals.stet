@@ -6,6 +6,7 @@ pub type Refusal =
   | contradiction
   | no_such_entry
   | no_such_class
+  | has_competed
   | number_taken(EntryNumber)
   | over_limit(maker: Text)
 
@@ -15,6 +16,7 @@ pub fn Refusal.sentence(self) -> Text {
     :contradiction => "That contradicts an earlier verdict."
     :no_such_entry => "That entry is no longer in the show."
     :no_such_class => "Every entry has to be in one of the show's classes."
+    :has_competed => "That quilt has competed, so it can only be disqualified."
     :number_taken(number) => "There's already an entry No. {number}."
     :over_limit(maker) =>
       "That would put {maker} over the award limit. Take back one of their ribbons first."

@@ -201,7 +201,14 @@ pub fn Show.add_entry(edit self, entry: Entry) {
 
 pub fn Show.next_number(self) -> Int { (@entries.keys().max() else 100) + 1 }
 
+pub fn Show.has_competed(self, number: EntryNumber) -> Bool {
+  @winners.any((_, holder) => holder == number)
+    or @comparisons.made.any(made => made.winner == number or made.loser == number)
+}
+
+// A quilt that has competed has to stay, or the next to have its number would inherit its verdicts.
 pub fn Show.remove_entry(edit self, number: EntryNumber) {
+  if @has_competed(number) { fail Refusal.has_competed }
   @revise(@schedule, @entries.filter((other, _) => other != number))
 }
 

@@ -6,6 +6,7 @@ import ../art/rosette { Rosette }
 import ../desk
 import ../frame { Frame }
 import ../parts/entry_form { AddEntries }
+import ../parts/entry_menu { EntryDialogs, EntryMenu, Request }
 import ../rules/cards { ribbons_of }
 import ../rules/entries { Entry, EntryNumber }
 
@@ -38,6 +39,7 @@ fn row_for(entry: Entry) -> Row {
 
 view EntryList() at "/entries" in Frame {
   var is_adding = false
+  var request: Request? = none
   live columns = [
     data_table.column("number", "No."),
     data_table.column("title", "Quilt", cell_class: "wrap", also_shows: ["conditions"]),
@@ -45,6 +47,7 @@ view EntryList() at "/entries" in Frame {
     data_table.column("class", "Class", filter: true),
     data_table.column("status", "Status", filter: true),
     data_table.column("ribbons", "Ribbons", cell_class: "wrap"),
+    data_table.actions_column("Changes"),
   ]
   live rows = desk.show.entries.map((_, entry) => row_for(entry))
   live table = data_table.table(@rows, row => "{row.number}", @columns, default_sort: "number")
@@ -80,11 +83,15 @@ view EntryList() at "/entries" in Frame {
             {row.status}
           </span>
           "ribbons" => <RibbonsCell row={row}/>
+          "actions" => <EntryMenu class="ghost icon" entry={entry} request={edit @request}>
+            <Icon name={icons.ellipsis_vertical}/>
+          </EntryMenu>
           else => "{@table.cell_text(row, field)}"
         }
       }
     </DataTable>
     if @is_adding { <AddEntries on.close={@is_adding = false}/> }
+    <EntryDialogs request={edit @request}/>
   </main>
 }
 

@@ -21,3 +21,5 @@
 b { margin-top: 0.4rem; font-size: 0.87rem; }
 .standing { color: var(--muted-foreground); font-size: 0.8rem; }
 .out :global(.patchwork) { opacity: 0.4; }
+.tile:hover { background: var(--card); }
+.hint { margin-block: 0.3rem -0.5rem; text-align: center; }

@@ -1,0 +1,76 @@
+// Changes to an entry that may have been judged. Each is tried on a copy of the show first, so the
+// helper sees what it will do to the ribbons before it's made.
+import widgets/dialog { AlertDialog }
+import widgets/toasts
+import ../art/rosette { Rosette }
+import ../desk
+import ../rules/consequences { Consequence, consequences_of }
+import ../rules/corrections { Correction }
+import ../rules/entries { Entry, EntryNumber }
+
+type Forecast = allowed(List<Consequence>) | refused(Text)
+
+fn forecast(number: EntryNumber, correction: Correction) -> Forecast {
+  var trial = copy desk.show
+  correction.apply(edit trial, number) catch refusal { return :refused(refusal.sentence()) }
+  :allowed(consequences_of(desk.show, trial))
+}
+
+pub view ChangeDialog(
+  entry: Entry,
+  correction: Correction,
+  is_ready: Bool = true,
+  on.close,
+  children: view(),
+) {
+  live outlook = forecast(entry.number, correction)
+
+  fn accept() {
+    number = entry.number
+    label = "{correction.past_tense} No. {number}"
+    made = copy correction
+    if desk.change(label, show => made.apply(edit show, number)) {
+      toasts.show(label, kind: :success)
+      on.close()
+    }
+  }
+
+  <AlertDialog
+    class.roomy={correction is :describe(_)}
+    aria-label="{correction.verb} No. {entry.number}"
+    on.close={on.close()}
+  >
+    <h2>"{correction.verb} {entry.label()}"</h2>
+    <form on.submit={accept()}>
+      children()
+      match @outlook {
+        :allowed(consequences) => <Consequences consequences={consequences}/>
+        :refused(why) => <p class="alert danger" role="alert">{why}</p>
+      }
+      <footer>
+        <button type="button" on.click={on.close()}>"Cancel"</button>
+        <button class="primary" disabled={not is_ready or @outlook is :refused(_)}>
+          {correction.verb}
+        </button>
+      </footer>
+    </form>
+  </AlertDialog>
+}
+
+view Consequences(consequences: [Consequence]) {
+  <div class="consequences" role="status">
+    for consequence in consequences {
+      <div class="consequence">
+        <Rosette ribbon={consequence.ribbon}/>
+        <p><b>{desk.schedule.full_name(consequence.ribbon)}</b><span>{consequence.words}</span></p>
+      </div>
+    }
+    <p class="muted">
+      if consequences.is_empty() {
+        "No ribbon changes hands."
+      } else {
+        "No other ribbon changes hands."
+      }
+    </p>
+  </div>
+}
