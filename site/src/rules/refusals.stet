@@ -7,6 +7,9 @@ pub type Refusal =
   | no_such_entry
   | no_such_class
   | has_competed
+  | class_has_entries
+  | needed_by(award: Text)
+  | name_taken
   | number_taken(EntryNumber)
   | over_limit(maker: Text)
 
@@ -17,6 +20,9 @@ pub fn Refusal.sentence(self) -> Text {
     :no_such_entry => "That entry is no longer in the show."
     :no_such_class => "Every entry has to be in one of the show's classes."
     :has_competed => "That quilt has competed, so it can only be disqualified."
+    :class_has_entries => "This class has entries. Move them to another class first."
+    :needed_by(award) => "{award} depends on this. Change that award first."
+    :name_taken => "There's already one with that name."
     :number_taken(number) => "There's already an entry No. {number}."
     :over_limit(maker) =>
       "That would put {maker} over the award limit. Take back one of their ribbons first."

@@ -217,6 +217,7 @@ pub fn Show.set_schedule(edit self, schedule: Schedule) {
   claim if fails { identical(self, old self) } else { identical(@schedule, schedule) }
 
   @revise(schedule, @entries)
+  @withheld.retain(ribbon => schedule.ribbons_in(ribbon.contest()).has(ribbon))
 }
 
 // Changes the entries or the schedule, and keeps the ribbons that can stand. If a maker would

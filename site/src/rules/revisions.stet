@@ -1,0 +1,76 @@
+// The ways in which the helper can change the schedule.
+import ./makers { name_key, tidy }
+import ./refusals { Refusal }
+import ./ribbons { ClassId, ConditionId, SpecialId }
+import ./schedules { Class, Limit, Schedule, Special }
+import ./shows { Show }
+
+// A `put` with no id adds something new.
+pub type Revision =
+  | put_class(ClassId?, Class)
+  | put_condition(ConditionId?, Text)
+  | put_special(SpecialId?, Special)
+  | remove_class(ClassId)
+  | remove_condition(ConditionId)
+  | remove_special(SpecialId)
+  | order_classes(List<ClassId>)
+  | order_specials(List<SpecialId>)
+  | set_limit(limit: Limit?, counts_best_of_show: Bool)
+
+pub fn Revision.apply(self, edit show: Show) {
+  var schedule = copy show.schedule
+  match self {
+    :put_class(id, class) => {
+      check_name(
+        class.name,
+        schedule.classes.filter((other, _) => other != id).map((_, other) => other.name),
+      )
+      key = id else ClassId(schedule.new_id())
+      schedule.classes[key] = Class { ..class, name: tidy(class.name) }
+    }
+    :put_condition(id, name) => {
+      check_name(name, schedule.conditions.filter((other, _) => other != id).values())
+      key = id else ConditionId(schedule.new_id())
+      schedule.conditions[key] = tidy(name)
+    }
+    :put_special(id, special) => {
+      check_name(
+        special.name,
+        schedule.specials.filter((other, _) => other != id).map((_, other) => other.name),
+      )
+      key = id else SpecialId(schedule.new_id())
+      schedule.specials[key] = Special { ..special, name: tidy(special.name) }
+    }
+    :remove_class(id) => {
+      if show.entries.any((_, entry) => entry.class == id) { fail Refusal.class_has_entries }
+      check_unused(schedule, special => special.class == id)
+      schedule.classes.retain((other, _) => other != id)
+    }
+    :remove_condition(id) => {
+      check_unused(schedule, special => special.conditions.has(id))
+      schedule.conditions.retain((other, _) => other != id)
+    }
+    :remove_special(id) => schedule.specials.retain((other, _) => other != id)
+    :order_classes(ids) => schedule.classes = in_order(schedule.classes, ids)
+    :order_specials(ids) => schedule.specials = in_order(schedule.specials, ids)
+    :set_limit(limit, counts) =>
+      (schedule.limit, schedule.limit_counts_best_of_show) = (limit, counts)
+  }
+
+  show.set_schedule(schedule)
+}
+
+fn check_name(name: Str, taken: [Text]) {
+  if taken.any(other => name_key(other) == name_key(name)) { fail Refusal.name_taken }
+}
+
+// To drop one of an award's terms unseen would open it to quilts that it isn't meant for.
+fn check_unused(schedule: Schedule, depends: fn(Special) -> Bool) {
+  for _, special in schedule.specials {
+    if depends(special) { fail Refusal.needed_by(special.name) }
+  }
+}
+
+fn in_order<K: Key + Copy, V: Copy>(items: Map<K, V>, ids: [K]) -> Map<K, V> {
+  Map.of(items.keys().sorted_by(id => ids.find(id) else ids.size), id => (id, items[id]))
+}
