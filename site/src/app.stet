@@ -4,6 +4,7 @@ import ./screens/awards
 import ./screens/comment_cards
 import ./screens/entry_list
 import ./screens/judging/screen
+import ./screens/setup/setup
 
 view NotFound(error: CallError) at else in Frame {
   <main class="flow narrow">

@@ -26,6 +26,7 @@ pub view Frame(children: view()) {
     <header class="screen-only">
       <a class="brand" href="/"><Rosette ribbon={:best_of_show}/>"Quilt Show Ribbons"</a>
       <nav>
+        <a href="/setup" aria-current={current("setup")}><Icon name={icons.scissors}/>"Setup"</a>
         <a href="/entries" aria-current={current("entries")}>
           <Icon name={icons.layout_grid}/>"Entries"
         </a>

@@ -1,0 +1,164 @@
+import widgets/dialog { AlertDialog }
+import ../../desk
+import ../../parts/condition_picker { ConditionPicker }
+import ../../rules/revisions { Revision }
+import ../../rules/ribbons { ClassId, ConditionId, Place, SpecialId }
+import ../../rules/schedules { Class, Limit, Special }
+
+pub type Subject =
+  | class(ClassId?)
+  | condition(ConditionId?)
+  | special(SpecialId?)
+  | limit
+  | removal(name: Text, revision: Revision)
+
+pub view SetupDialog(subject: Subject, on.close) {
+  match subject {
+    :class(id) => <ClassDialog key={id} id={id} on.close={on.close()}/>
+    :condition(id) => <ConditionDialog key={id} id={id} on.close={on.close()}/>
+    :special(id) => <SpecialDialog key={id} id={id} on.close={on.close()}/>
+    :limit => <LimitDialog on.close={on.close()}/>
+    :removal(name, revision) => <RevisionDialog
+      heading="Remove {name}"
+      revision={revision}
+      verb="Remove"
+      on.close={on.close()}
+    />
+  }
+}
+
+pub table places_offered(places: Place) -> Str {
+  1    => "First only"
+  2    => "First and second"
+  3    => "First to third"
+  else => "First to third, and honorable mention"
+}
+
+fn existing<K: Key, V: Copy>(items: Map<K, V>, id: K?) -> V? { items.get(try id) }
+
+view ClassDialog(id: ClassId?, on.close) {
+  var class = existing(desk.schedule.classes, id) else Class { name: "" }
+
+  <RevisionDialog
+    heading={if id is none { "Add a class" } else { "Edit a class" }}
+    revision={:put_class(id, @class)}
+    is_ready={not @class.name.is_blank()}
+    on.close={on.close()}
+  >
+    <label>"Name" <input value={edit @class.name}/></label>
+    <label>
+      "Places"
+      <select value={edit @class.places}>
+        for places in 1..=4 { <option value={places}>{places_offered(places)}</option> }
+      </select>
+    </label>
+  </RevisionDialog>
+}
+
+view ConditionDialog(id: ConditionId?, on.close) {
+  var name = existing(desk.schedule.conditions, id) else ""
+
+  <RevisionDialog
+    heading={if id is none { "Add a condition" } else { "Edit a condition" }}
+    revision={:put_condition(id, @name)}
+    is_ready={not @name.is_blank()}
+    on.close={on.close()}
+  >
+    <label>"Name" <input value={edit @name}/></label>
+  </RevisionDialog>
+}
+
+view SpecialDialog(id: SpecialId?, on.close) {
+  var special = existing(desk.schedule.specials, id) else Special { name: "" }
+
+  <RevisionDialog
+    heading={if id is none { "Add a special award" } else { "Edit a special award" }}
+    revision={:put_special(id, @special)}
+    is_ready={not @special.name.is_blank()}
+    on.close={on.close()}
+  >
+    <label>"Name" <input value={edit @special.name}/></label>
+    <ConditionPicker label="A quilt must meet all of" chosen={edit @special.conditions}/>
+    <label>
+      "Open to"
+      <select
+        value={@special.class.map(class => Int(class))}
+        on.change={@special.class = value.map(class => ClassId(class))}
+      >
+        <option value="">"Any class"</option>
+        for class_id, class in desk.schedule.classes key class_id {
+          <option value={Int(class_id)}>{class.name}</option>
+        }
+      </select>
+    </label>
+  </RevisionDialog>
+}
+
+view LimitDialog(on.close) {
+  var limit: Limit? = desk.schedule.limit
+  var counts_best = desk.schedule.limit_counts_best_of_show
+
+  <RevisionDialog
+    heading="Change the award limit"
+    revision={:set_limit(@limit, @counts_best)}
+    on.close={on.close()}
+  >
+    <label>
+      "Most ribbons for one maker"
+      <select value={edit @limit}>
+        <option value="">"No limit"</option>
+        for most in 1..=10 { <option value={most}>"{most}"</option> }
+      </select>
+    </label>
+    <label>
+      <input type="checkbox" disabled={@limit is none} checked={edit @counts_best}/>
+      "Best of Show counts toward it"
+    </label>
+    if @limit == 1 and @counts_best {
+      <p class="alert warning">
+        "Every class winner will be at the limit, so nobody can win Best of Show."
+      </p>
+    }
+  </RevisionDialog>
+}
+
+type Forecast = takes_back(List<Text>) | refused(Text)
+
+fn forecast(revision: Revision) -> Forecast {
+  var trial = copy desk.show
+  revision.apply(edit trial) catch refusal { return :refused(refusal.sentence()) }
+  lost = desk.show.winners.filter((ribbon, _) => not trial.winners.has(ribbon))
+  :takes_back(lost.map((ribbon, number) => "{desk.schedule.short_name(ribbon)} from No. {number}"))
+}
+
+view RevisionDialog(
+  heading: Str,
+  revision: Revision,
+  verb: Str = "Save",
+  is_ready: Bool = true,
+  on.close,
+  children: view(),
+) {
+  live outlook = forecast(revision)
+
+  <AlertDialog aria-label={heading} on.close={on.close()}>
+    <h2>{heading}</h2>
+    <form on.submit={if revise(heading, revision) { on.close() }}>
+      children()
+      match @outlook {
+        :takes_back(lost) => if not lost.is_empty() {
+          <p class="alert warning" role="alert">"This takes back {lost.join(" and ")}."</p>
+        }
+        :refused(why) => <p class="alert danger" role="alert">{why}</p>
+      }
+      <footer>
+        <button type="button" on.click={on.close()}>"Cancel"</button>
+        <button class="primary" disabled={not is_ready or @outlook is :refused(_)}>{verb}</button>
+      </footer>
+    </form>
+  </AlertDialog>
+}
+
+pub fn revise(label: Str, revision: Revision) -> ignorable Bool {
+  desk.change(label, show => revision.apply(edit show))
+}

@@ -1,0 +1,71 @@
+import test_tabs { css, open_tab, role }
+import ../../helpers { finish_contest, go_to_contest }
+
+with test_tabs
+
+test "a new award brings up only the quilts that meet its terms" {
+  tab = open_tab("/setup")
+  tab.click("Add an award")
+  expect tab.is_disabled("Save")
+  tab.type("Name", "Founder's Thimble")
+  tab.type("Open to", "Wall Quilts")
+  tab.type("A quilt must meet all of", "first")
+  tab.click(role(:option, "First-time maker"))
+  tab.press_in("Name", "enter")
+  tab.click("Judging")
+  go_to_contest(tab, "Founder's Thimble")
+  expect tab.texts(css(".terms")) == ["Wall Quilts only · First-time maker"]
+  expect tab.texts(css(".tile b")) == ["No. 203", "No. 205"]
+}
+
+test "the limit can't be set below what a maker already has" {
+  tab = open_tab("/")
+  finish_contest(tab)
+  tab.click("Setup")
+  expect tab.texts(css(".tally")) == [
+    "Alma Whitfield: 1 of 2",
+    "Inés Ortega: 1 of 2",
+    "Keiko Mori: 1 of 2",
+    "Priya Raman: 1 of 2",
+    "Ruth Yoder: 2 of 2",
+  ]
+  tab.click("Change the limit")
+  tab.type("Most ribbons for one maker", "1")
+  expect tab.has_text(css(".alert.danger"), "Ruth Yoder over the award limit")
+    and tab.is_disabled("Save")
+  tab.type("Most ribbons for one maker", "3")
+  tab.click("Best of Show counts toward it")
+  tab.click("Save")
+  expect tab.is_visible("No maker may win more than 3 ribbons, not counting Best of Show.")
+}
+
+test "a change says which ribbons it will take back" {
+  tab = open_tab("/setup")
+  tab.click("Edit Bed Quilts")
+  tab.type("Places", "First and second")
+  expect tab.is_visible("This takes back Third place from No. 106.")
+  tab.click("Save")
+  expect tab.texts(css(".item small"))[..2]
+    == ["7 quilts · First and second", "6 quilts · First to third"]
+}
+
+test "a condition can be added and removed, unless an award needs it" {
+  tab = open_tab("/setup")
+  tab.click("Add a condition")
+  tab.type("Name", "Under 18")
+  tab.click("Save")
+  expect tab.texts(css(".item small"))[6..] == ["6 quilts", "5 quilts", "4 quilts", "0 quilts"]
+  tab.click("Remove Under 18")
+  tab.click("Remove")
+  expect tab.count(css(".item")) == 9
+  tab.click("Remove Hand quilted")
+  expect tab.is_visible("Best Hand Quilting depends on this. Change that award first.")
+}
+
+test "the classes are judged in the order that they're put in" {
+  tab = open_tab("/setup")
+  tab.focus(css("[aria-label='Order of classes'] li:first-child button:not(.icon)"))
+  for key in ["space", "down", "space"] { tab.press(key) }
+  tab.click("Judging")
+  expect tab.texts(css(".contest .name"))[..3] == ["Wall Quilts", "Bed Quilts", "Miniatures"]
+}
