@@ -10,6 +10,7 @@ pub type Refusal =
   | class_has_entries
   | needed_by(award: Text)
   | name_taken
+  | bad_sheet(problem: Text)
   | number_taken(EntryNumber)
   | over_limit(maker: Text)
 
@@ -23,6 +24,7 @@ pub fn Refusal.sentence(self) -> Text {
     :class_has_entries => "This class has entries. Move them to another class first."
     :needed_by(award) => "{award} depends on this. Change that award first."
     :name_taken => "There's already one with that name."
+    :bad_sheet(problem) => problem
     :number_taken(number) => "There's already an entry No. {number}."
     :over_limit(maker) =>
       "That would put {maker} over the award limit. Take back one of their ribbons first."

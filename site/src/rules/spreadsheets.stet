@@ -3,20 +3,19 @@ import csv
 import ../art/looks { Block, Fabrics, Look, look_for }
 import ./entries { Entry, EntryNumber }
 import ./makers { Maker, name_key, tidy }
+import ./refusals { Refusal }
 import ./shows { Show }
-
-pub data BadSheet { problem: Text }
 
 // Returns the show with the sheet's entries added, and any classes and conditions that are new.
 pub fn with_entries_from(take show: Show, sheet: Str) -> Show {
   separator = csv.guess_separator(sheet)
   rows = csv.rows(csv.repair(sheet, separator), separator) catch error {
-    fail BadSheet { problem: "The quotation marks on line {error.line} don't match up." }
+    fail Refusal.bad_sheet("The quotation marks on line {error.line} don't match up.")
   }
 
   headings = (rows.first() else []).map(heading => name_key(heading))
   if not ["title", "maker", "class"].all(needed => headings.has(needed)) {
-    fail BadSheet { problem: "The first row has to name the columns Title, Maker and Class." }
+    fail Refusal.bad_sheet("The first row has to name the columns Title, Maker and Class.")
   }
 
   for index in 1..rows.size {
@@ -40,7 +39,7 @@ fn Row.required(self, heading: Str) -> Text {
   cell
 }
 
-fn Row.bad(self, problem: Str) -> BadSheet { BadSheet { problem: "Row {@number}: {problem}" } }
+fn Row.bad(self, problem: Str) -> Refusal { Refusal.bad_sheet("Row {@number}: {problem}") }
 
 fn add_row(edit show: Show, row: Row) {
   if row.cells.size > row.headings.size {

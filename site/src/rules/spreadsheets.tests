@@ -20,15 +20,15 @@ test "a sheet may give numbers and pictures" {
 
 test "a bad sheet is refused, with its row" {
   start = "Number,Title,Maker,Class\n1,Stars,Ann,Beds\n"
-  expect read(start + "7,Geese,Bea,Beds") fails BadSheet {
-    problem: "Row 3: There's already an entry No. 7.",
-  }
+  expect read(start + "7,Geese,Bea,Beds") fails Refusal.bad_sheet(
+    "Row 3: There's already an entry No. 7."
+  )
 
-  expect read(start + "2,Geese,,Beds") fails BadSheet { problem: "Row 3: The maker is missing." }
-  expect read(start + "B2,Geese,Bea,Beds") fails BadSheet {
-    problem: "Row 3: The number has to be from 1 to 999999.",
-  }
+  expect read(start + "2,Geese,,Beds") fails Refusal.bad_sheet("Row 3: The maker is missing.")
+  expect read(start + "B2,Geese,Bea,Beds") fails Refusal.bad_sheet(
+    "Row 3: The number has to be from 1 to 999999."
+  )
 
-  expect read(start + "2,Geese,Lee, Bea,Beds") fails BadSheet { .. }
-  expect read(each("", "Stars,Ann,Beds")) fails BadSheet { .. }
+  expect read(start + "2,Geese,Lee, Bea,Beds") fails Refusal.bad_sheet(_)
+  expect read(each("", "Stars,Ann,Beds")) fails Refusal.bad_sheet(_)
 }

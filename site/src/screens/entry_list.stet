@@ -7,6 +7,7 @@ import ../desk
 import ../frame { Frame }
 import ../parts/entry_form { AddEntries }
 import ../parts/entry_menu { EntryDialogs, EntryMenu, Request }
+import ../parts/import_dialog { ImportDialog }
 import ../rules/cards { ribbons_of }
 import ../rules/entries { Entry, EntryNumber }
 
@@ -39,6 +40,7 @@ fn row_for(entry: Entry) -> Row {
 
 view EntryList() at "/entries" in Frame {
   var is_adding = false
+  var is_importing = false
   var request: Request? = none
   live columns = [
     data_table.column("number", "No."),
@@ -61,13 +63,16 @@ view EntryList() at "/entries" in Frame {
           "{@rows.size.with_noun("quilt", "quilts")} from {desk.show.makers().size.with_noun("maker", "makers")}"
         </p>
       </hgroup>
-      <button
-        class="primary"
-        disabled={desk.schedule.classes.is_empty()}
-        on.click={@is_adding = true}
-      >
-        <Icon name={icons.plus}/>"Add entries"
-      </button>
+      <div class="row">
+        <button on.click={@is_importing = true}><Icon name={icons.sheet}/>"Import"</button>
+        <button
+          class="primary"
+          disabled={desk.schedule.classes.is_empty()}
+          on.click={@is_adding = true}
+        >
+          <Icon name={icons.plus}/>"Add entries"
+        </button>
+      </div>
     </header>
     <DataTable table={@table} label="Quilts" empty="No quilts have been entered yet.">
       view cell(row, field) {
@@ -91,6 +96,7 @@ view EntryList() at "/entries" in Frame {
       }
     </DataTable>
     if @is_adding { <AddEntries on.close={@is_adding = false}/> }
+    if @is_importing { <ImportDialog on.close={@is_importing = false}/> }
     <EntryDialogs request={edit @request}/>
   </main>
 }

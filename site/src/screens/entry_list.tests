@@ -43,3 +43,27 @@ test "a number that's taken is refused, and what was typed is kept" {
   tab.type("Number", "B4")
   expect tab.is_disabled("Add this entry")
 }
+
+test "a pasted sheet is added whole, or not at all" {
+  tab = open_tab("/entries")
+  tab.click("Import")
+  sheet = "Title\tMaker\tClass\tConditions\nOak\tAnn Lee\tbed quilts\tWool\nElm\tRuth Yoder\t"
+  tab.type("Paste rows from a spreadsheet", sheet)
+  expect tab.is_visible("Row 3: The class is missing.") and tab.is_disabled("Add them")
+  tab.type("Paste rows from a spreadsheet", sheet + "Crib")
+  expect tab.is_visible("This adds 2 entries. New classes: Crib. New conditions: Wool.")
+  tab.click("Add them")
+  expect tab.texts(css("hgroup p")) == ["20 quilts from 12 makers"]
+}
+
+test "a CSV file from Excel is read" {
+  tab = open_tab("/entries")
+  tab.click("Import")
+  tab.add_file(
+    "entries.csv",
+    "text/csv",
+    "\u{feff}Title,Maker,Class\r\nOak,\"Lee, Ann\",Miniatures\r\n".bytes,
+  )
+  tab.type(css("input[type=file]"), "entries.csv")
+  expect tab.is_visible("This adds 1 entry.")
+}
