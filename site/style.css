@@ -30,6 +30,8 @@ h1 { font-size: 2rem; }
   font: bold 1.25rem var(--font-heading);
 }
 
+.below-bar { min-width: 0; }
+.trouble { margin: 0.75rem; }
 .bare { margin: 0; padding: 0; list-style: none; }
 
 .tight { --gap: 0.35rem; }

@@ -8,9 +8,17 @@ import ./rules/shows { Show }
 import ./sample/sample { sample_show }
 
 // The area :unsent outlasts a crash of the browser, and a day's judging can't be done again.
-live saved = storage.slot("show", sample_show(), area: :unsent, on.outside_change: forget_history())
+live saved = storage.slot(
+  "show",
+  sample_show(),
+  area: :unsent,
+  shows_notice: false,
+  on.outside_change: forget_history(),
+)
 
 pub live show = @saved.value
+pub live is_unreadable = @saved.is_unreadable
+pub live has_save_failed = @saved.has_failed
 pub live schedule = @show.schedule
 pub live queue = Queue(@show)
 pub live open_count = @queue.steps.count((_, step) => not step.is_settled())

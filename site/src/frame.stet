@@ -55,9 +55,24 @@ pub view Frame(children: view()) {
         </button>
       </div>
     </header>
-    children()
+    <div class="below-bar">
+      <Trouble/>
+      children()
+    </div>
     <toasts.ToastList/>
   </div>
+}
+
+view Trouble() {
+  if desk.has_save_failed {
+    <p class="alert danger trouble screen-only" role="alert">
+      "This browser couldn't save the last change. Save a backup under Setup before you close the page."
+    </p>
+  } else if desk.is_unreadable {
+    <p class="alert danger trouble screen-only" role="alert">
+      "The saved show couldn't be read, so this is the sample. You can open a backup under Setup."
+    </p>
+  }
 }
 
 fn current(segment: Str) -> Literal? {

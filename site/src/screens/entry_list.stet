@@ -74,6 +74,11 @@ view EntryList() at "/entries" in Frame {
         </button>
       </div>
     </header>
+    if desk.schedule.classes.is_empty() {
+      <p class="alert">
+        "Add a class under Setup first, or import a sheet that names the classes."
+      </p>
+    }
     <DataTable table={@table} label="Quilts" empty="No quilts have been entered yet.">
       view cell(row, field) {
         entry = desk.show.entries.get(row.number) else return

@@ -10,6 +10,9 @@
 }
 
 .center, .beside { display: grid; grid-template-columns: minmax(0, 1fr); gap: 0.9rem; }
+.welcome { grid-column: 1 / -1; padding-block: 0.5rem; }
+.welcome p { flex: 1 1 16rem; }
+.no-quilts { --quilt-size: 12rem; display: grid; justify-items: center; gap: 1.25rem; padding: 3rem 1.5rem; text-align: center; }
 hgroup { display: flex; flex-flow: row wrap; align-items: baseline; gap: 0 1rem; }
 
 @media (width < 72rem) {

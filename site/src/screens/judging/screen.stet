@@ -1,7 +1,10 @@
 import widgets/shortcuts
+import ../../art/looks { Look }
+import ../../art/patchwork { Patchwork }
 import ../../desk
 import ../../frame { Frame }
 import ../../parts/critique_form { CritiqueForm }
+import ../../parts/show_file { NewShowButton }
 import ./bench
 import ./field_list { FieldList }
 import ./keys
@@ -10,14 +13,37 @@ import ./running_order { RunningOrder }
 import ./stage { Stage }
 
 view Judging() at "/" in Frame {
+  <title>"Judging · {desk.show.name()}"</title>
+  if desk.show.entries.is_empty() { <NoQuilts/> } else { <JudgingTable/> }
+}
+
+view NoQuilts() {
+  <main class="flow narrow">
+    <div class="wall no-quilts">
+      <Patchwork look={Look {}}/>
+      <h1>"No quilts have been entered yet"</h1>
+      <a class="button primary" href="/entries">"Enter the quilts"</a>
+    </div>
+  </main>
+}
+
+view JudgingTable() {
   var listener = shortcuts.Listener()
 
   fn press(key: KeyEvent) {
     if not key.repeat and @listener.press(key, keys.commands) is some(call) { bench.tap(call) }
   }
 
-  <title>"Judging · {desk.show.name()}"</title>
   <main class="judging" on.keydown={press(event)}>
+    if desk.show.is_sample {
+      <div class="panel row welcome">
+        <p>
+          <b>"This is a sample show. "</b>
+          "Play the judge: pick the better quilt, pin the ribbons, then disqualify a winner and watch them pass down."
+        </p>
+        <NewShowButton class="small end">"Start your own"</NewShowButton>
+      </div>
+    }
     <RunningOrder/>
     <div class="center">
       <hgroup>

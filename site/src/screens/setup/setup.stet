@@ -2,6 +2,7 @@ import icons { Icon }
 import extra/sortable { Move, Sortable }
 import ../../desk
 import ../../frame { Frame }
+import ../../parts/show_file { ShowFile }
 import ../../rules/revisions { Revision }
 import ./dialogs { SetupDialog, Subject, places_offered, revise }
 
@@ -54,6 +55,7 @@ view Setup() at "/setup" in Frame {
           />
         }
       </Panel>
+      <ShowFile/>
     </div>
     if @subject is some(subject) {
       <SetupDialog subject={subject} on.close={@subject = none}/>

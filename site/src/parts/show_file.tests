@@ -1,0 +1,71 @@
+import test_tabs { becomes_true, css, open_tab }
+import ../helpers { finish_show, on_stage, prefer, question }
+
+with test_tabs
+
+test "a guild starts its own show, and takes one quilt from entry to Best of Show" {
+  tab = open_tab("/")
+  tab.click("Start your own")
+  tab.click("Replace")
+  tab.type("Name of the show", "Piecemakers 2027")
+  tab.click("Cards")
+  expect tab.is_disabled("Print the cards")
+  tab.click("Judging")
+  expect tab.is_visible("No quilts have been entered yet") and not tab.is_visible("Start your own")
+
+  tab.click("Enter the quilts")
+  tab.click("Import")
+  tab.type("Paste rows from a spreadsheet", "Title,Maker,Class\nOak,Ann Lee,Miniatures")
+  tab.click("Add them")
+  tab.click("Judging")
+  expect question(tab) == "Hold it, or release it?"
+  finish_show(tab)
+  tab.click("Awards")
+  expect tab.texts(css("h1, .best h2")) == ["Piecemakers 2027", "Oak"]
+  expect tab.count(css(".outcome", text: "No eligible quilt")) == 11
+}
+
+test "a show is replaced only if the helper agrees, and Undo brings it back" {
+  tab = open_tab("/")
+  tab.click("Start your own")
+  tab.click("Cancel")
+  expect on_stage(tab) == [201, 203]
+  tab.click("Start your own")
+  tab.click("Replace")
+  tab.click("Undo")
+  expect tab.value("Name of the show") == "Cedar Valley Quilt Show"
+}
+
+test "a backup carries the judging to another device, and a damaged one is refused" {
+  laptop = open_tab("/")
+  prefer(laptop, 203)
+  laptop.click("Setup")
+  laptop.click("Save a backup")
+  backup = laptop.downloads()[0].body
+
+  tablet = open_tab("/setup", browser: "tablet")
+  tablet.add_file("cut.json", "application/json", backup[..500])
+  tablet.type(css("input[type=file]"), "cut.json")
+  expect becomes_true(
+    10s,
+    () => tablet.is_visible("That file isn't a show's backup, or it's damaged."),
+  )
+  tablet.add_file("show.json", "application/json", backup)
+  tablet.type(css("input[type=file]"), "show.json")
+  expect becomes_true(10s, () => tablet.count(css("dialog")) == 1)
+  tablet.click("Replace")
+  tablet.click("Judging")
+  expect on_stage(tablet) == [204, 205]
+}
+
+test "the helper is told if the show can't be read, or can't be saved" {
+  tab = open_tab("/")
+  tab.store(:unsent, "show", "not a show")
+  tab.reload()
+  expect tab.has_text(css(".trouble"), "couldn't be read")
+  prefer(tab, 203)
+  expect tab.count(css(".trouble")) == 0
+  tab.set_storage_full(true)
+  prefer(tab, 204)
+  expect tab.has_text(css(".trouble"), "couldn't save")
+}
