@@ -7,6 +7,9 @@
   --font-size: 15px;
   --background: light-dark(#f8f3e8, #1b1816);
   --card: light-dark(#fffdf8, #262220);
+  --popover: var(--card);
+  --secondary: light-dark(#f0e8d7, #38322d);
+  --muted: light-dark(#f1eadb, #302b27);
   --thread: light-dark(#d5c7aa, #4d453c);
   --stitch: 1px dashed var(--thread);
 }
@@ -52,7 +55,9 @@ dialog.roomy { width: min(46rem, 100vw - 1.5rem); max-width: none; }
   break-inside: avoid;
 }
 
-.panel h2 { font-size: 1.3rem; }
+:is(.panel, .wall) :is(h1, h2, p) { margin: 0; }
+.panel.stack { --gap: 0.65rem; align-content: start; }
+.panel h2, dialog h2 { font-size: 1.3rem; }
 
 /* The cloth that quilts are hung against, with a line of stitches round its edge. */
 .wall {

@@ -1,4 +1,4 @@
-import test_tabs { open_tab }
+import test_tabs { css, open_tab }
 import ./helpers { on_stage, prefer }
 
 with test_tabs
@@ -35,4 +35,14 @@ test "a verdict from a tab that's behind can't contradict one that it hasn't hea
   prefer(tab, 201)
   expect tab.is_visible("That contradicts an earlier verdict.")
   expect on_stage(tab) == [204, 205]
+}
+
+test "every screen fits a phone" {
+  set_time_limit(120s)
+  tab = open_tab("/")
+  tab.resize(360, 740)
+  for screen in ["Setup", "Entries", "Judging", "Awards", "Cards"] {
+    tab.click(screen)
+    expect not tab.overflows_horizontally(css("html"))
+  }
 }

@@ -15,6 +15,7 @@ pub view ConditionPicker(label: Str, edit chosen: List<ConditionId>) {
     <label for="conditions">{label}</label>
     <MultiSelect
       id="conditions"
+      placeholder="Choose…"
       chosen={as_options(@conditions.filter((id, _) => @chosen.has(id)))}
       options={as_options(@conditions.filter((_, name) => text_search.contains(name, @search)))}
       no_options="Add more conditions under Setup."

@@ -5,6 +5,7 @@ with test_tabs
 
 test "a guild starts its own show, and takes one quilt from entry to Best of Show" {
   tab = open_tab("/")
+  prefer(tab, 203)
   tab.click("Start your own")
   tab.click("Replace")
   tab.type("Name of the show", "Piecemakers 2027")

@@ -48,7 +48,7 @@ fn summary() -> Text {
 }
 
 view BestOfShow(entry: Entry) {
-  <article class="best wall">
+  <div class="best wall">
     <Patchwork look={entry.look}/>
     <div class="best-words">
       <p class="eyebrow">"Best of Show"</p>
@@ -57,14 +57,14 @@ view BestOfShow(entry: Entry) {
       <p>"No. {entry.number} · {desk.schedule.class_name(entry.class)}"</p>
     </div>
     <Rosette ribbon={:best_of_show}/>
-  </article>
+  </div>
 }
 
 view Group(name: Str, ribbons: [Ribbon]) {
-  <article class="panel">
+  <div class="panel">
     <h2>{name}</h2>
     <ul class="bare">
       for ribbon in ribbons key ribbon { <RibbonLine ribbon={ribbon} names_maker={true}/> }
     </ul>
-  </article>
+  </div>
 }

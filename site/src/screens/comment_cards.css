@@ -39,7 +39,7 @@ dd::before { content: "○ "; }
 
 .comment {
   flex: 1;
-  min-height: 4.8rem;
+  min-height: 78px;
   background: linear-gradient(transparent calc(100% - 1px), var(--thread) 0) 0 0 / 100% 26px;
   font: italic 1.05rem / 26px var(--font-heading);
   white-space: pre-line;
@@ -56,6 +56,7 @@ dd::before { content: "○ "; }
 
 /* Four cards fit on a sheet of Letter or A4. */
 @media print {
+  main { padding: 0; }
   .cards { grid-template-columns: repeat(2, minmax(0, 1fr)); gap: 4mm; margin: 0; }
   .comment-card { min-height: 115mm; }
   .marks { column-gap: 0.4rem; font-size: 0.72rem; }

@@ -49,7 +49,7 @@ fn summary(all_cards: [Card]) -> Text {
 view CommentCard(card: Card, on.edit) {
   entry = card.entry
 
-  <article class="panel comment-card" data-number={entry.number}>
+  <div class="panel comment-card" data-number={entry.number}>
     <div class="top">
       <Patchwork look={entry.look} across={2}/>
       <div class="names">
@@ -81,7 +81,7 @@ view CommentCard(card: Card, on.edit) {
       <span>{desk.show.name()}</span>
       if not desk.show.judge.is_blank() { <span>"{desk.show.judge}, judge"</span> }
     </div>
-  </article>
+  </div>
 }
 
 // Every choice is printed, so that a card left blank can be filled in by hand.

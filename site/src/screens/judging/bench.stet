@@ -23,6 +23,12 @@ pub live contest = if @chosen is some(chosen) and desk.queue.tasks.has(chosen) {
 
 pub live next_task = desk.queue.tasks[@contest]
 
+task start_a_new_show_from_the_top {
+  run while desk.show.entries.is_empty()
+
+  @chosen = none
+}
+
 pub fn choose(contest: Contest) { @chosen = contest }
 
 // The next question appears under the same finger, so a double tap mustn't answer that one too.

@@ -1,6 +1,6 @@
 .field {
   display: grid;
-  grid-template-columns: repeat(auto-fill, minmax(5.4rem, 1fr));
+  grid-template-columns: repeat(auto-fill, minmax(5.2rem, 1fr));
   gap: 0.25rem;
 }
 

@@ -3,7 +3,7 @@
   position: relative;
   display: grid;
   align-content: start;
-  width: var(--hung-width, 17rem);
+  width: var(--hung-width, 15rem);
   min-width: 0;
   max-width: 100%;
   text-align: center;
@@ -29,7 +29,7 @@
 
 .tag { margin-top: 0.9rem; font-size: 0.85rem; }
 .title { font: bold 1.2rem / 1.25 var(--font-heading); }
-.conditions { color: var(--muted-foreground); font-size: 0.85rem; font-weight: normal; }
+.conditions { min-height: 1lh; color: var(--muted-foreground); font-size: 0.85rem; font-weight: normal; }
 
 @media (prefers-reduced-motion: no-preference) {
   .hung { animation: hang 0.3s ease-out; }

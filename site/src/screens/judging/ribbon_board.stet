@@ -11,7 +11,7 @@ pub view RibbonBoard(contest: Contest) {
   has_begun = ribbons.any(ribbon => is_decided(ribbon))
     or desk.show.comparisons.made.any(made => made.contest == contest)
 
-  <article class="panel">
+  <div class="panel">
     <h2>"Ribbons"</h2>
     <ul class="bare">
       for ribbon in ribbons key ribbon {
@@ -23,7 +23,7 @@ pub view RibbonBoard(contest: Contest) {
         <Icon name={icons.rotate_ccw}/>"Compare these again"
       </button>
     }
-  </article>
+  </div>
 }
 
 fn is_decided(ribbon: Ribbon) -> Bool {

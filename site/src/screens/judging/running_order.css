@@ -21,7 +21,14 @@ li { margin: 0; }
 .name { font: bold 1.05rem / 1.3 var(--font-heading); }
 small { display: flex; align-items: center; gap: 0.2rem; color: var(--muted-foreground); }
 
-@media (width < 56rem) {
+@media (width < 72rem) {
+  .running-order { grid-column: 1 / -1; gap: 0.5rem; }
   ol { display: flex; overflow-x: auto; }
   li { flex: none; }
+}
+
+/* On a phone the question comes first. */
+@media (width < 40rem) {
+  .running-order { order: 1; }
+  ol { display: grid; }
 }

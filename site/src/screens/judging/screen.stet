@@ -64,10 +64,10 @@ view JudgingTable() {
     </div>
     <div class="beside">
       if bench.next_task is :first_look(number) {
-        <article class="panel">
+        <div class="panel">
           <h2>"Card for No. {number}"</h2>
           <CritiqueForm entry={desk.show.entries[number]}/>
-        </article>
+        </div>
       }
       <RibbonBoard contest={bench.contest}/>
       <FieldList contest={bench.contest}/>

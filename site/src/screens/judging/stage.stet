@@ -31,15 +31,17 @@ view Question(context: Str, question: Str) {
 
 view FirstLook(entry: Entry) {
   left = queues.field(desk.show, bench.contest).count(other => other.needs_first_look())
-  chances = desk.schedule.specials.filter((id, _) => desk.schedule.fits(entry, :special(id)))
+  chances = desk.schedule.specials
+    .filter((id, _) => desk.schedule.fits(entry, :special(id)))
+    .map((_, special) => special.name)
 
   <Question context="First look · {left} to see" question="Hold it, or release it?"/>
   <HungQuilt key={entry.number} entry={entry}/>
-  if not chances.is_empty() {
-    <p class="note">
-      "If it's held, it also contends for {chances.map((_, special) => special.name).join(" and ")}."
-    </p>
-  }
+  <p class="note">
+    if not chances.is_empty() {
+      "If it's held, it also contends for {chances.join(" and ")}."
+    }
+  </p>
   <div class="calls">
     <button class="primary" on.click={bench.tap(:look(entry.number, :held))}>"Hold"</button>
     <button on.click={bench.tap(:look(entry.number, :released))}>"Release"</button>

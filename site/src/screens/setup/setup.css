@@ -4,7 +4,6 @@
   gap: 1.25rem;
 }
 
-.panel { --gap: 0.6rem; align-content: start; }
 .item { display: flex; align-items: center; width: 100%; min-width: 0; }
 .item p { flex: 1; line-height: 1.35; }
 .item small { display: block; }

@@ -64,13 +64,13 @@ view Setup() at "/setup" in Frame {
 }
 
 view Panel(heading: Str, about: Str, button: Str, on.click, children: view()) {
-  <article class="panel stack">
+  <div class="panel stack">
     <div class="row">
       <h2>{heading}</h2><button class="small end" on.click={on.click()}>{button}</button>
     </div>
     <p class="muted">{about}</p>
     children()
-  </article>
+  </div>
 }
 
 view Names() {
@@ -82,11 +82,11 @@ view Names() {
     desk.change("Named the judge", show => show.judge = judge, merges: true)
   }
 
-  <article class="panel stack">
+  <div class="panel stack">
     <h2>"The show"</h2>
     <label>"Name of the show" <input value={desk.show.title} on.input={set_title(value)}/></label>
     <label>"Name of the judge" <input value={desk.show.judge} on.input={set_judge(value)}/></label>
-  </article>
+  </div>
 }
 
 fn limit_in_words() -> Text {
