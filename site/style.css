@@ -8,7 +8,7 @@
   --background: light-dark(#f8f3e8, #1b1816);
   --card: light-dark(#fffdf8, #262220);
   --popover: var(--card);
-  --secondary: light-dark(#f0e8d7, #38322d);
+  --secondary: light-dark(#f0e8d7, #332e29);
   --muted: light-dark(#f1eadb, #302b27);
   --thread: light-dark(#d5c7aa, #4d453c);
   --stitch: 1px dashed var(--thread);

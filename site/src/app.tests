@@ -46,3 +46,11 @@ test "every screen fits a phone" {
     expect not tab.overflows_horizontally(css("html"))
   }
 }
+
+test "random tapping and typing never breaks the page" {
+  set_time_limit(180s)
+  tab = open_tab(each("/", "/setup", "/entries"))
+  tab.run_random_steps(60)
+  tab.reload()
+  expect tab.count(css(".trouble")) == 0
+}

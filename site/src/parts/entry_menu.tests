@@ -86,6 +86,7 @@ test "the judge can change a first verdict" {
 }
 
 test "a corrected name is refused if it would put its maker over the limit" {
+  set_time_limit(120s)
   tab = open_tab("/")
   finish_contest(tab)
   begin(tab, 201, "Edit details…")

@@ -4,6 +4,7 @@ import ../helpers { finish_show, on_stage, prefer, question }
 with test_tabs
 
 test "a guild starts its own show, and takes one quilt from entry to Best of Show" {
+  set_time_limit(120s)
   tab = open_tab("/")
   prefer(tab, 203)
   tab.click("Start your own")

@@ -12,9 +12,16 @@ pub fn cards_for(show: Show) -> List<Card> {
   claim every card in result { show.entries.get(card.entry.number) == card.entry }
   claim every card in result { lists_its_ribbons(show, card.entry.number, card.ribbons) }
 
-  show.entries
-    .map((number, entry) => Card { entry, ribbons: ribbons_of(show, number) })
-    .sorted_by(card => (card.entry.maker.identity[..], card.entry.number))
+  numbers = show.entries.keys()
+  cards =
+    numbers.map(number => Card { entry: show.entries[number], ribbons: ribbons_of(show, number) })
+  prove every index, number in numbers {
+    cards.count(card => card.entry.number == number) == 1
+  } by {
+    count_differs_at(cards, index, card => card.entry.number == number, _ => false)
+  }
+
+  cards.sorted_by(card => (card.entry.maker.identity[..], card.entry.number))
 }
 
 // A quilt's ribbons, with the grandest first.

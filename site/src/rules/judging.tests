@@ -5,6 +5,7 @@ import ./fixtures {
   beds, best_hand, board, by_hand, first_time, judge_all, judged, quilt, show_of, walls,
 }
 import ./passing
+import ./schedules { Schedule }
 
 type Few = Int where 1 <= it <= 4
 type Pick = Int where 0 <= it <= 11
@@ -151,4 +152,25 @@ test "with no limit, a ribbon that passes down by itself reaches its final winne
 test "three places among sixteen quilts take at most 22 comparisons" {
   var show = show_of(List.filled_by(16, index => quilt(index + 1, beds)))
   expect judge_all(edit show) <= 22
+}
+
+// It has 300 held quilts from 110 makers, in twelve classes.
+fn large_show() -> Show {
+  var schedule = Schedule { ..fixtures.small_schedule(), limit: 2 }
+  classes = List.filled_by(12, index => schedule.class_named("Class {index}"))
+  var show = Show(schedule)
+  for number in 1..=300 {
+    var entry = quilt(number, classes[number % 12], "Maker {number % 110}")
+    if number % 5 == 0 { entry.conditions.push(by_hand) }
+    show.put_entry(entry)
+  }
+
+  judge_all(edit show)
+  show
+}
+
+test "a large show ends as the model says" {
+  set_time_limit(120s)
+  show = large_show()
+  expect show.winners.size == 38 and show.winners == model_winners(show)
 }

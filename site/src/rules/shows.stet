@@ -46,6 +46,17 @@ pub type Show {
 
 pub Show is Json
 
+// The limit again, as the guild would check it, with none of the helpers that the code uses.
+pub proof fn no_maker_takes_home_too_many(show: Show, number: EntryNumber) {
+  claim if show.entries.get(number) is some(entry) and show.schedule.limit is some(limit) {
+    limit >= show.winners.count((ribbon, holder) => {
+      show.entries.get(holder) is some(won)
+        and won.maker.identity == entry.maker.identity
+        and (ribbon != :best_of_show or show.schedule.limit_counts_best_of_show)
+    })
+  }
+}
+
 pub fn Show.new(take schedule: Schedule) -> Show { Show { schedule } }
 
 pub fn Show.name(self) -> Str {
@@ -224,10 +235,21 @@ pub fn Show.set_schedule(edit self, schedule: Schedule) {
 // then have too many, it's for the judge to say which one goes, so the change is refused.
 fn Show.revise(edit self, take schedule: Schedule, take entries: Entries) {
   proved require every number, entry in entries { entry.number == number }
+  spec is_harmless = identical(old schedule, old @schedule)
+    and every _, entry in old entries { (old self).is_sure_to_accept(entry) }
+  claim if is_harmless { succeeds }
 
   winners =
     @winners.filter((ribbon, number) => may_hold(schedule, entries, @winners, ribbon, number))
   for _, entry in entries {
+    prove if is_harmless {
+      is_within_limit(schedule, entries, winners, entry.maker.identity)
+    } by {
+      tally_grows_only_by_gains(
+        schedule, @entries, @winners, entries, winners, entry.maker.identity,
+      )
+    }
+
     if not schedule.classes.has(entry.class) { fail Refusal.no_such_class }
     if not is_within_limit(schedule, entries, winners, entry.maker.identity) {
       fail Refusal.over_limit(entry.maker.name)

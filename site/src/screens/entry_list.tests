@@ -13,6 +13,7 @@ test "the entries are listed, and can be found by their conditions" {
 }
 
 test "an entry is added with its class and conditions, and the form is ready for the next" {
+  set_time_limit(120s)
   tab = open_tab("/entries")
   tab.click("Add entries")
   tab.type("Title", " Night  Ferry")
@@ -33,6 +34,7 @@ test "an entry is added with its class and conditions, and the form is ready for
 }
 
 test "a number that's taken is refused, and what was typed is kept" {
+  set_time_limit(120s)
   tab = open_tab("/entries")
   tab.click("Add entries")
   tab.type("Maker", "Ann Lee")

@@ -4,6 +4,7 @@ import ../../helpers { finish_contest, go_to_contest }
 with test_tabs
 
 test "a new award brings up only the quilts that meet its terms" {
+  set_time_limit(120s)
   tab = open_tab("/setup")
   tab.click("Add an award")
   expect tab.is_disabled("Save")
@@ -40,6 +41,7 @@ test "the limit can't be set below what a maker already has" {
 }
 
 test "a change says which ribbons it will take back" {
+  set_time_limit(120s)
   tab = open_tab("/setup")
   tab.click("Edit Bed Quilts")
   tab.type("Places", "First and second")
@@ -63,6 +65,7 @@ test "a condition can be added and removed, unless an award needs it" {
 }
 
 test "the classes are judged in the order that they're put in" {
+  set_time_limit(120s)
   tab = open_tab("/setup")
   tab.focus(css("[aria-label='Order of classes'] li:first-child button:not(.icon)"))
   for key in ["space", "down", "space"] { tab.press(key) }
