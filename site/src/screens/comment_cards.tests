@@ -40,3 +40,11 @@ test "a card can be edited later, and the typing is undone as one step" {
   tab.click("Undo")
   expect tab.texts(css("hgroup p")) == ["18 cards for 11 makers · 5 without a comment"]
 }
+
+test "a card names its quilt, its maker, the show and the judge" {
+  tab = open_tab("/cards")
+  expect tab.texts(css("[data-number='202'] .names > *"))
+    == ["No. 202 · Wall Quilts", "County Road 9", "Dot Kowalski"]
+  expect tab.texts(css("[data-number='202'] .signature span"))
+    == ["Cedar Valley Quilt Show", "Marian Holloway, judge"]
+}

@@ -69,3 +69,15 @@ test "a CSV file from Excel is read" {
   tab.type(css("input[type=file]"), "entries.csv")
   expect tab.is_visible("This adds 1 entry.")
 }
+
+test "a quilt keeps the picture that's picked for it" {
+  tab = open_tab("/entries")
+  for step in [
+    "Change No. 101", "Edit details…", "Tulip", "Plum", "Update", "Change No. 101", "Edit details…",
+  ] {
+    tab.click(step)
+  }
+
+  expect tab.attribute("Tulip", "aria-pressed") == "true"
+    and tab.attribute("Plum", "aria-pressed") == "true"
+}
