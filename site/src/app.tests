@@ -1,5 +1,5 @@
 import test_tabs { css, open_tab }
-import ./helpers { on_stage, prefer }
+import ./helpers { go_to_contest, on_stage, prefer }
 
 with test_tabs
 
@@ -45,6 +45,14 @@ test "every screen fits a phone" {
     tab.click(screen)
     expect not tab.overflows_horizontally(css("html"))
   }
+}
+
+test "on a phone, choosing a contest brings its question into view" {
+  set_time_limit(120s)
+  tab = open_tab("/")
+  tab.resize(360, 740)
+  go_to_contest(tab, "Miniatures")
+  expect 0.0 < tab.bounding_box(css(".stage h2")).y < 740.0
 }
 
 test "random tapping and typing never breaks the page" {

@@ -29,7 +29,12 @@ task start_a_new_show_from_the_top {
   @chosen = none
 }
 
-pub fn choose(contest: Contest) { @chosen = contest }
+pub fn choose(contest: Contest) {
+  @chosen = contest
+
+  // The running order may be far below the stage, as it is on a phone.
+  Window.scroll("html", 0, 0)
+}
 
 // The next question appears under the same finger, so a double tap mustn't answer that one too.
 pub action tap(call: Call) {
