@@ -1,9 +1,9 @@
 // The ways in which the helper can change the schedule.
 import ./makers { name_key, tidy }
 import ./refusals { Refusal }
-import ./ribbons { ClassId, ConditionId, SpecialId }
+import ./ribbons { ClassId, ConditionId, Ribbon, SpecialId }
 import ./schedules { Class, Limit, Schedule, Special }
-import ./shows { Show }
+import ./shows { Show, keeps_the_judging }
 
 // A `put` with no id adds something new.
 pub type Revision =
@@ -17,7 +17,24 @@ pub type Revision =
   | order_specials(List<SpecialId>)
   | set_limit(limit: Limit?, counts_best_of_show: Bool)
 
+// Whether the helper is asking for this ribbon to be offered no longer.
+spec fn Revision.drops(self, ribbon: Ribbon) -> Bool {
+  match self {
+    :put_class(id, class) => ribbon is :place(own, place) and own == id and place > class.places
+    :remove_class(id) => ribbon.contest() == :class(id)
+    :remove_special(id) => ribbon == :special(id)
+    else => false
+  }
+}
+
 pub fn Revision.apply(self, edit show: Show) {
+  claim if fails { identical(show, old show) } else { keeps_the_judging(old show, show) }
+
+  // No change in Setup brings back a ribbon that the judge withheld.
+  claim every ribbon in (old show).withheld {
+    if (old show).schedule.offers(ribbon) { show.withheld.has(ribbon) or @drops(ribbon) }
+  }
+
   var schedule = copy show.schedule
   match self {
     :put_class(id, class) => {
@@ -72,5 +89,7 @@ fn check_unused(schedule: Schedule, depends: fn(Special) -> Bool) {
 }
 
 fn in_order<K: Key + Copy, V: Copy>(items: Map<K, V>, ids: [K]) -> Map<K, V> {
+  claim every id: K { identical(result.get(id), items.get(id)) }
+
   Map.of(items.keys().sorted_by(id => ids.find(id) else ids.size), id => (id, items[id]))
 }

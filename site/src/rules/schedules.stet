@@ -24,13 +24,35 @@ pub data Schedule {
 
 pub Schedule is Json
 
+// An edited backup may have too low a `last_id`, and a new class mustn't replace one that's there.
 pub fn Schedule.new_id(edit self) -> Int {
-  @last_id += 1
-  @last_id
+  claim result > old @last_id and not @has_id(result)
+  claim identical(self, Schedule { ..old self, last_id: result })
+
+  var id = @last_id + 1
+  while @has_id(id) { id += 1 }
+  @last_id = id
+  id
+}
+
+fn Schedule.has_id(self, id: Int) -> Bool {
+  @classes.has(ClassId(id)) or @conditions.has(ConditionId(id)) or @specials.has(SpecialId(id))
+}
+
+// It has all of the earlier schedule's awards and its limit, on the same terms.
+pub spec fn Schedule.extends(self, earlier: Schedule) -> Bool {
+  identical(self, Schedule {
+    ..earlier,
+    classes: @classes,
+    conditions: @conditions,
+    last_id: @last_id,
+  }) and every id, class in earlier.classes { @classes.get(id) == class }
 }
 
 // Adds the class if there's none of that name.
 pub fn Schedule.class_named(edit self, name: Str) -> ignorable ClassId {
+  claim @extends(old self)
+
   for id, class in @classes {
     if name_key(class.name) == name_key(name) { return id }
   }
@@ -42,6 +64,8 @@ pub fn Schedule.class_named(edit self, name: Str) -> ignorable ClassId {
 
 // Adds the condition if there's none of that name.
 pub fn Schedule.condition_named(edit self, name: Str) -> ignorable ConditionId {
+  claim @extends(old self)
+
   for id, condition in @conditions {
     if name_key(condition) == name_key(name) { return id }
   }
@@ -76,11 +100,28 @@ pub fn Schedule.contests(self) -> List<Contest> {
     + @specials.map((id, _) => Contest.special(id))
 }
 
+pub spec fn Schedule.offers(self, ribbon: Ribbon) -> Bool {
+  match ribbon {
+    :place(id, place) => @classes.get(id) is some(class) and place <= class.places
+    :best_of_show => true
+    :special(id) => @specials.has(id)
+  }
+}
+
 pub fn Schedule.ribbons_in(self, contest: Contest) -> List<Ribbon> {
+  claim every ribbon: Ribbon {
+    result.has(ribbon) == (ribbon.contest() == contest and @offers(ribbon))
+  }
+
   match contest {
     :class(id) => {
       class = @classes.get(id) else return []
-      List.filled_by(class.places, index => Ribbon.place(id, index + 1))
+      places = List.filled_by(class.places, index => Ribbon.place(id, index + 1))
+      prove every place: Place {
+        place > class.places or places[place - 1] == :place(id, place)
+      }
+
+      places
     }
     :best_of_show => [:best_of_show]
     :special(id) => if @specials.has(id) { [:special(id)] } else { [] }

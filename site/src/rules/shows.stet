@@ -153,9 +153,30 @@ pub fn Show.give(edit self, ribbon: Ribbon, number: EntryNumber) {
   @withheld.swap_remove(ribbon)
 }
 
+// The schedule, the entries with their cards, and the comparisons are all as they were.
+pub spec fn changes_only_ribbons(before: Show, after: Show) -> Bool {
+  identical(after, Show { ..before, winners: after.winners, withheld: after.withheld })
+}
+
+// Whether this ribbon is the first place that Best of Show rests on.
+pub spec fn Show.bears_best_of_show(self, ribbon: Ribbon) -> Bool {
+  ribbon is :place(_, 1) and @winners.get(ribbon) == @winners.get(:best_of_show)
+}
+
+// Every other ribbon is still given, withheld or open, except a Best of Show that rested on this
+// one.
+spec fn takes_back_only(before: Show, after: Show, ribbon: Ribbon) -> Bool {
+  every other: Ribbon {
+    is_lost = other == ribbon or (other == :best_of_show and before.bears_best_of_show(ribbon))
+    after.winners.get(other) == (if is_lost { none } else { before.winners.get(other) })
+      and (other == ribbon or after.withheld.has(other) == before.withheld.has(other))
+  }
+}
+
 // Makes a ribbon undecided, whether it was given or withheld.
 pub fn Show.reopen(edit self, ribbon: Ribbon) {
   claim not @winners.has(ribbon) and not @withheld.has(ribbon)
+  claim takes_back_only(old self, self, ribbon) and changes_only_ribbons(old self, self)
 
   if ribbon is :place(_, 1) and @winners.get(ribbon) == @winners.get(:best_of_show) {
     @winners.swap_remove(:best_of_show)
@@ -168,6 +189,7 @@ pub fn Show.reopen(edit self, ribbon: Ribbon) {
 // The judge may withhold any ribbon, at any time.
 pub fn Show.withhold(edit self, ribbon: Ribbon) {
   claim @withheld.has(ribbon) and not @winners.has(ribbon)
+  claim takes_back_only(old self, self, ribbon) and changes_only_ribbons(old self, self)
 
   // Nobody loses another ribbon by it, except a Best of Show that rested on this first place.
   claim every other, number in old @winners {
@@ -205,7 +227,23 @@ pub fn Show.put_entry(edit self, entry: Entry) {
   @revise(@schedule, entries)
 }
 
+// There may be more entries and classes, but every card, verdict and ribbon is as it was.
+pub spec fn only_adds(before: Show, after: Show) -> Bool {
+  after.schedule.extends(before.schedule)
+    and identical(after.comparisons, before.comparisons)
+    and (every number, entry in before.entries { identical(after.entries.get(number), entry) })
+    and every ribbon: Ribbon {
+      after.winners.get(ribbon) == before.winners.get(ribbon)
+        and if before.schedule.offers(ribbon) or after.withheld.has(ribbon) {
+          after.withheld.has(ribbon) == before.withheld.has(ribbon)
+        }
+    }
+}
+
 pub fn Show.add_entry(edit self, entry: Entry) {
+  claim if fails { identical(self, old self) } else { identical(@entries.get(entry.number), entry) }
+  claim only_adds(old self, self)
+
   if @entries.has(entry.number) { fail Refusal.number_taken(entry.number) }
   @put_entry(entry)
 }
@@ -223,9 +261,23 @@ pub fn Show.remove_entry(edit self, number: EntryNumber) {
   @revise(@schedule, @entries.filter((other, _) => other != number))
 }
 
+// What was withheld stays withheld for as long as it's offered, and what was given stays given for
+// as long as its quilt qualifies. Nothing else is withheld or given, and no verdict is lost.
+pub spec fn keeps_the_judging(before: Show, after: Show) -> Bool {
+  identical(after.entries, before.entries)
+    and identical(after.comparisons, before.comparisons)
+    and every ribbon: Ribbon {
+      qualifies =
+        before.winner_of(ribbon) is some(entry) and meets_conditions(after.schedule, entry, ribbon)
+      after.withheld.has(ribbon) == (before.withheld.has(ribbon) and after.schedule.offers(ribbon))
+        and after.winners.get(ribbon) == (if qualifies { before.winners.get(ribbon) } else { none })
+    }
+}
+
 // A ribbon is taken back if the new schedule doesn't offer it, or its quilt no longer qualifies.
 pub fn Show.set_schedule(edit self, schedule: Schedule) {
   claim if fails { identical(self, old self) } else { identical(@schedule, schedule) }
+  claim if succeeds { keeps_the_judging(old self, self) }
 
   @revise(schedule, @entries)
   @withheld.retain(ribbon => schedule.ribbons_in(ribbon.contest()).has(ribbon))

@@ -4,10 +4,12 @@ import ../art/looks { Block, Fabrics, Look, look_for }
 import ./entries { Entry, EntryNumber }
 import ./makers { Maker, name_key, tidy }
 import ./refusals { Refusal }
-import ./shows { Show }
+import ./shows { Show, only_adds }
 
 // Returns the show with the sheet's entries added, and any classes and conditions that are new.
 pub fn with_entries_from(take show: Show, sheet: Str) -> Show {
+  claim if succeeds { only_adds(old show, result) }
+
   separator = csv.guess_separator(sheet)
   rows = csv.rows(csv.repair(sheet, separator), separator) catch error {
     fail Refusal.bad_sheet("The quotation marks on line {error.line} don't match up.")
@@ -19,6 +21,8 @@ pub fn with_entries_from(take show: Show, sheet: Str) -> Show {
   }
 
   for index in 1..rows.size {
+    invariant only_adds(old show, show)
+
     if rows[index].all(cell => cell.is_blank()) { continue }
     add_row(edit show, Row { headings, cells: rows[index], number: index + 1 })
   }
@@ -42,6 +46,8 @@ fn Row.required(self, heading: Str) -> Text {
 fn Row.bad(self, problem: Str) -> Refusal { Refusal.bad_sheet("Row {@number}: {problem}") }
 
 fn add_row(edit show: Show, row: Row) {
+  claim if succeeds { only_adds(old show, show) }
+
   if row.cells.size > row.headings.size {
     fail row.bad(
       "There are more cells than columns. Put quotation marks round a cell that has a comma."

@@ -1,4 +1,4 @@
-import ./fixtures { beds, by_hand, quilt, show_of }
+import ./fixtures { beds, best_hand, board, by_hand, judged, quilt, show_of }
 
 fn read(sheet: Str) -> Show { with_entries_from(show_of([quilt(7, beds)]), sheet) }
 
@@ -31,4 +31,12 @@ test "a bad sheet is refused, with its row" {
 
   expect read(start + "2,Geese,Lee, Bea,Beds") fails Refusal.bad_sheet(_)
   expect read(each("", "Stars,Ann,Beds")) fails Refusal.bad_sheet(_)
+}
+
+test "an import leaves the ribbons given or withheld" {
+  var show = judged([quilt(1, beds, conditions: [by_hand]), quilt(2, beds)])
+  show.withhold(:place(beds, 2))
+  show.withhold(best_hand)
+  expect board(with_entries_from(show, "Title,Maker,Class\nOak,Ann,Beds\nElm,Bea,Minis"))
+    == "1 w - | - - | - - - | 1 | w | -"
 }
