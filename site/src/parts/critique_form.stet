@@ -1,6 +1,7 @@
 import ../desk
-import ../rules/critiques { Aspect, Mark }
+import ../rules/critiques { Aspect, Critique, Mark }
 import ../rules/entries { Entry, EntryNumber }
+import ../rules/judging { set_critique }
 
 // The judge's marks and comments. Each is saved as it's entered, so none is lost if the queue moves
 // on.
@@ -37,16 +38,14 @@ pub view CritiqueForm(entry: Entry) {
 
 fn toggle(number: EntryNumber, aspect: Aspect, mark: Mark) {
   desk.change("No. {number}: {aspect.label} mark", show => {
-    var entry = show.entry(number)
-    entry.critique.toggle(aspect, mark)
-    show.put_entry(entry)
+    var critique = show.entry(number).critique
+    critique.toggle(aspect, mark)
+    set_critique(edit show, number, critique)
   })
 }
 
 fn write(number: EntryNumber, comment: Str) {
   desk.change("No. {number}: Comments", show => {
-    var entry = show.entry(number)
-    entry.critique.comment = comment
-    show.put_entry(entry)
+    set_critique(edit show, number, Critique { ..show.entry(number).critique, comment })
   }, merges: true)
 }

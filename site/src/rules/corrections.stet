@@ -1,7 +1,7 @@
 // The ways in which the helper can change an entry.
 import ./entries { Details, Entry, EntryNumber }
 import ./judging { set_verdict }
-import ./passing { amend }
+import ./passing { amend, changes_only_what_it_affects, harms_no_other_quilt }
 import ./ribbons { ClassId }
 import ./shows { Show }
 
@@ -16,6 +16,25 @@ pub table Correction         | verb: Str    | past_tense: Str {
 }
 
 pub fn Correction.apply(self, edit show: Show, number: EntryNumber) {
+  claim if fails { identical(show, old show) }
+  claim changes_only_what_it_affects(old show, show, number)
+  claim harms_no_other_quilt(old show, show, number)
+  claim identical(show.comparisons, (old show).comparisons)
+
+  // No correction touches another quilt's entry, or wipes a card.
+  claim every other: EntryNumber {
+    other == number or identical(show.entries.get(other), (old show).entries.get(other))
+  }
+
+  claim if self is not :remove and (old show).entries.get(number) is some(before) {
+    show.entries.get(number) is some(after)
+      and identical(after.critique, before.critique)
+      and (after.details() == before.details() or self is :describe(_))
+      and (after.verdict == before.verdict or self is :hold | :release)
+      and (after.class == before.class or self is :move(_))
+      and (after.disqualification == before.disqualification or self is :disqualify(_) | :reinstate)
+  }
+
   match self {
     :describe(details) => amend(edit show, show.entry(number).with_details(details))
     :hold => set_verdict(edit show, number, :held)

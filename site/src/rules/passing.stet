@@ -2,14 +2,14 @@
 import ./entries { Entry, EntryNumber }
 import ./queues { Queue }
 import ./ribbons { ClassId, Ribbon }
-import ./shows { Show, only_fills }
+import ./shows { Show, changes_only_ribbons, keeps_what_it_may, only_fills, replaces_only }
 
 // The awards that a quilt affects are its own, and the places below its own in its class.
 spec fn affects(show: Show, number: EntryNumber, ribbon: Ribbon) -> Bool {
   any own, holder in show.winners { holder == number and (own == ribbon or own.is_above(ribbon)) }
 }
 
-spec fn changes_only_what_it_affects(before: Show, after: Show, number: EntryNumber) -> Bool {
+pub spec fn changes_only_what_it_affects(before: Show, after: Show, number: EntryNumber) -> Bool {
   every ribbon: Ribbon {
     after.withheld.has(ribbon) == before.withheld.has(ribbon)
       and (affects(before, number, ribbon)
@@ -18,13 +18,18 @@ spec fn changes_only_what_it_affects(before: Show, after: Show, number: EntryNum
 }
 
 // Every other quilt keeps each of its ribbons, or trades it for a better place.
-spec fn harms_no_other_quilt(before: Show, after: Show, number: EntryNumber) -> Bool {
+pub spec fn harms_no_other_quilt(before: Show, after: Show, number: EntryNumber) -> Bool {
   every ribbon, holder in before.winners { holder == number or affects(after, holder, ribbon) }
 }
 
 pub fn disqualify(edit show: Show, number: EntryNumber, reason: Str) {
   claim succeeds == (old show).entries.has(number)
-  claim if succeeds { show.entries.get(number)?.disqualification == reason }
+  claim if fails {
+    identical(show, old show)
+  } else {
+    replaces_only(old show, show, Entry { ..(old show).entries[number], disqualification: reason })
+  }
+
   claim every _, holder in show.winners { holder != number }
   claim changes_only_what_it_affects(old show, show, number)
   claim harms_no_other_quilt(old show, show, number)
@@ -35,7 +40,13 @@ pub fn disqualify(edit show: Show, number: EntryNumber, reason: Str) {
 // The quilt keeps its verdict. If it's held, the queue brings it up against its new class.
 pub fn move(edit show: Show, number: EntryNumber, class: ClassId) {
   claim succeeds == ((old show).entries.has(number) and (old show).schedule.classes.has(class))
-  claim if succeeds { show.entries.get(number)?.class == class }
+  claim if fails {
+    identical(show, old show)
+  } else {
+    replaces_only(old show, show, Entry { ..(old show).entries[number], class })
+      and keeps_what_it_may(old show, show, show.entries[number])
+  }
+
   claim changes_only_what_it_affects(old show, show, number)
   claim harms_no_other_quilt(old show, show, number)
 
@@ -45,15 +56,15 @@ pub fn move(edit show: Show, number: EntryNumber, class: ClassId) {
 // Replaces an entry, and passes down the ribbons that it can no longer hold.
 pub fn amend(edit show: Show, entry: Entry) {
   claim if (old show).is_sure_to_accept(entry) { succeeds }
-  claim if succeeds { show.entries.get(entry.number) == entry }
-  claim identical(show.schedule, (old show).schedule)
+  claim if fails { identical(show, old show) } else { replaces_only(old show, show, entry) }
+  claim keeps_what_it_may(old show, show, entry)
   claim changes_only_what_it_affects(old show, show, entry.number)
   claim harms_no_other_quilt(old show, show, entry.number)
 
   before = copy show
   show.put_entry(entry)
   for ribbon in before.schedule.ribbons() {
-    invariant show.entries.get(entry.number) == entry and identical(show.schedule, before.schedule)
+    invariant replaces_only(before, show, entry) and keeps_what_it_may(before, show, entry)
     invariant changes_only_what_it_affects(before, show, entry.number)
     invariant harms_no_other_quilt(before, show, entry.number)
 
@@ -64,8 +75,7 @@ pub fn amend(edit show: Show, entry: Entry) {
 // Gives a ribbon to the next quilt in line, if the judge's verdicts already say which that is.
 // Otherwise it's left for the queue.
 pub fn pass_on(edit show: Show, ribbon: Ribbon) {
-  claim identical(show.schedule, (old show).schedule)
-    and identical(show.entries, (old show).entries)
+  claim changes_only_ribbons(old show, show)
   claim every other: Ribbon { show.withheld.has(other) == (old show).withheld.has(other) }
   claim if not (old show).winners.has(ribbon) { only_fills(old show, show, ribbon) }
 

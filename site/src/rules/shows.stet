@@ -129,7 +129,7 @@ pub spec fn only_fills(before: Show, after: Show, ribbon: Ribbon) -> Bool {
 pub fn Show.give(edit self, ribbon: Ribbon, number: EntryNumber) {
   claim succeeds == (@entries.get(number) is some(entry) and (old self).is_eligible(entry, ribbon))
   claim if fails { identical(self, old self) } else { @winners.get(ribbon) == number }
-  claim identical(@schedule, old @schedule) and identical(@entries, old @entries)
+  claim changes_only_ribbons(old self, self)
   claim every other: Ribbon {
     other == ribbon or @withheld.has(other) == (old @withheld).has(other)
   }
@@ -156,6 +156,10 @@ pub fn Show.give(edit self, ribbon: Ribbon, number: EntryNumber) {
 // The schedule, the entries with their cards, and the comparisons are all as they were.
 pub spec fn changes_only_ribbons(before: Show, after: Show) -> Bool {
   identical(after, Show { ..before, winners: after.winners, withheld: after.withheld })
+}
+
+pub spec fn changes_only_comparisons(before: Show, after: Show) -> Bool {
+  identical(after, Show { ..before, comparisons: after.comparisons })
 }
 
 // Whether this ribbon is the first place that Best of Show rests on.
@@ -209,11 +213,36 @@ pub spec fn Show.is_sure_to_accept(self, entry: Entry) -> Bool {
   @schedule.classes.has(entry.class) and @entries.get(entry.number)?.maker == entry.maker
 }
 
+// The show has this entry. Every other entry, the schedule and the comparisons are as they were.
+pub spec fn replaces_only(before: Show, after: Show, entry: Entry) -> Bool {
+  identical(after, Show {
+    ..before,
+    entries: after.entries,
+    winners: after.winners,
+    withheld: after.withheld,
+  })
+    and identical(after.entries.get(entry.number), entry)
+    and every other: EntryNumber {
+      other == entry.number or identical(after.entries.get(other), before.entries.get(other))
+    }
+}
+
+// The entry still has each of its ribbons whose conditions it meets.
+pub spec fn keeps_what_it_may(before: Show, after: Show, entry: Entry) -> Bool {
+  every ribbon, number in before.winners {
+    if number == entry.number
+        and may_hold(after.schedule, after.entries, before.winners, ribbon, number) {
+      after.winners.get(ribbon) == number
+    }
+  }
+}
+
 // Adds an entry, or replaces the one with its number. It loses any ribbon that it may no longer
 // hold.
 pub fn Show.put_entry(edit self, entry: Entry) {
   claim if (old self).is_sure_to_accept(entry) { succeeds }
-  claim if fails { identical(self, old self) } else { @entries.get(entry.number) == entry }
+  claim if fails { identical(self, old self) } else { replaces_only(old self, self, entry) }
+  claim keeps_what_it_may(old self, self, entry)
   claim identical(@schedule, old @schedule) and identical(@withheld, old @withheld)
 
   // No quilt gains a ribbon, and no other quilt loses one.
@@ -257,6 +286,14 @@ pub fn Show.has_competed(self, number: EntryNumber) -> Bool {
 
 // A quilt that has competed has to stay, or the next to have its number would inherit its verdicts.
 pub fn Show.remove_entry(edit self, number: EntryNumber) {
+  claim fails == (old self).has_competed(number)
+  claim if fails { identical(self, old self) } else { not @entries.has(number) }
+  claim identical(self, Show { ..old self, entries: @entries, winners: @winners })
+  claim every ribbon: Ribbon { @winners.get(ribbon) == (old @winners).get(ribbon) }
+  claim every other: EntryNumber {
+    other == number or identical(@entries.get(other), (old @entries).get(other))
+  }
+
   if @has_competed(number) { fail Refusal.has_competed }
   @revise(@schedule, @entries.filter((other, _) => other != number))
 }
