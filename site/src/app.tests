@@ -1,5 +1,5 @@
 import test_tabs { css, open_tab }
-import ./helpers { go_to_contest, on_stage, prefer }
+import ./helpers { call, go_to_contest, on_stage, prefer }
 
 with test_tabs
 
@@ -35,6 +35,20 @@ test "a verdict from a tab that's behind can't contradict one that it hasn't hea
   prefer(tab, 201)
   expect tab.is_visible("That contradicts an earlier verdict.")
   expect on_stage(tab) == [204, 205]
+}
+
+test "a tab that's behind can't pin a ribbon that was withheld in another" {
+  (tab, other) = (open_tab("/"), open_tab("/", browser: "other"))
+  for winner in [203, 205, 203] {
+    prefer(tab, winner)
+    prefer(other, winner)
+  }
+
+  call(other, "Withhold it")
+  tab.store(:unsent, "show", other.stored(:unsent, "show"), is_heard: false)
+  call(tab, "Pin the ribbon")
+  expect tab.texts(css(".outcome"))[0] == "Withheld by the judge"
+  expect tab.is_visible("The judge has withheld that ribbon.")
 }
 
 test "every screen fits a phone" {

@@ -3,9 +3,10 @@ import ./comparisons { Comparison }
 import ./critiques { Critique }
 import ./entries { Entry, EntryNumber, Verdict }
 import ./passing { amend, changes_only_what_it_affects, harms_no_other_quilt, pass_on }
-import ./queues { field }
+import ./queues { field, is_contender, is_in_field }
+import ./refusals { Refusal }
 import ./ribbons { Contest, Ribbon }
-import ./shows { Show, changes_only_comparisons, replaces_only }
+import ./shows { Show, changes_only_comparisons, changes_only_ribbons, replaces_only }
 
 pub fn set_verdict(edit show: Show, number: EntryNumber, verdict: Verdict) {
   claim succeeds == (old show).entries.has(number)
@@ -48,20 +49,92 @@ pub fn prefer(edit show: Show, ribbon: Ribbon, winner: EntryNumber, loser: Entry
   show.comparisons.record(Comparison { contest: ribbon.contest(), winner, loser })
 }
 
+// The only other ribbons to change are places below this one that had been given, and a Best of
+// Show whose quilt has lost this first place.
+spec fn upsets_only_what_follows(before: Show, after: Show, ribbon: Ribbon) -> Bool {
+  is_taken_over = after.winners.get(ribbon) != before.winners.get(ribbon)
+  every other: Ribbon {
+    follows = ribbon.is_above(other)
+      or (other == :best_of_show and before.bears_best_of_show(ribbon) and is_taken_over)
+    after.withheld.has(other) == before.withheld.has(other)
+      and (other == ribbon
+        or after.winners.get(other) == before.winners.get(other)
+        or (follows and before.winners.has(other)))
+  }
+}
+
 // Gives a ribbon. If that upsets places that were already given, they follow the new order, and a
 // Best of Show that loses its holder passes on too.
 pub fn pin(edit show: Show, ribbon: Ribbon, number: EntryNumber) {
+  claim succeeds == (is_contender(old show, number, ribbon) and not (old show).withheld.has(ribbon))
+  claim if fails { identical(show, old show) } else { show.winners.get(ribbon) == number }
+  claim upsets_only_what_follows(old show, show, ribbon) and changes_only_ribbons(old show, show)
+
+  // A tab that's behind may still be offering a ribbon that was withheld in another.
+  if show.withheld.has(ribbon) { fail Refusal.withheld }
+
   before = copy show
   show.give(ribbon, number)
   for other in before.schedule.ribbons() {
+    invariant show.winners.get(ribbon) == number
+    invariant upsets_only_what_follows(before, show, ribbon) and changes_only_ribbons(before, show)
+
     is_upset = ribbon.is_above(other) or not show.winners.has(other)
     if before.winners.has(other) and is_upset { pass_on(edit show, other) }
   }
 }
 
+// Every ribbon of another contest is still given, withheld or open, except a Best of Show whose
+// quilt has lost its first place.
+spec fn leaves_other_contests(before: Show, after: Show, contest: Contest) -> Bool {
+  every ribbon: Ribbon {
+    is_lost = ribbon == :best_of_show
+      and before.winner_of(ribbon) is some(best)
+      and not after.winners.has(:place(best.class, 1))
+    if ribbon.contest() != contest {
+      after.withheld.has(ribbon) == before.withheld.has(ribbon)
+        and after.winners.get(ribbon) == (if is_lost { none } else { before.winners.get(ribbon) })
+    }
+  }
+}
+
 // Takes back a contest's ribbons and forgets its comparisons. The quilts stay held or released.
 pub fn judge_again(edit show: Show, contest: Contest) {
+  claim every ribbon: Ribbon {
+    if ribbon.contest() == contest and show.schedule.offers(ribbon) {
+      not show.winners.has(ribbon) and not show.withheld.has(ribbon)
+    }
+  }
+
+  claim leaves_other_contests(old show, show, contest)
+  claim identical(show.entries, (old show).entries)
+    and identical(show.schedule, (old show).schedule)
+  claim every made in show.comparisons.made {
+    made.contest != contest and (old show).comparisons.made.has(made)
+  }
+
+  // What was said in another contest is forgotten only if it's about two of this one's quilts.
+  claim every made in (old show).comparisons.made {
+    show.comparisons.made.has(made)
+      or made.contest == contest
+      or (made.contest is not :special(_)
+        and contest is not :special(_)
+        and is_in_field(old show, made.winner, contest)
+        and is_in_field(old show, made.loser, contest))
+  }
+
   quilts = field(show, contest).map(entry => entry.number)
+  ribbons = show.schedule.ribbons_in(contest)
+  for at, ribbon in ribbons {
+    invariant every done in ribbons[..at] {
+      not show.winners.has(done) and not show.withheld.has(done)
+    }
+
+    invariant leaves_other_contests(old show, show, contest)
+      and changes_only_ribbons(old show, show)
+
+    show.reopen(ribbon)
+  }
+
   show.comparisons.forget(contest, quilts)
-  for ribbon in show.schedule.ribbons_in(contest) { show.reopen(ribbon) }
 }

@@ -2,7 +2,9 @@
 import ./entries { Entry, EntryNumber }
 import ./queues { Queue }
 import ./ribbons { ClassId, Ribbon }
-import ./shows { Show, changes_only_ribbons, keeps_what_it_may, only_fills, replaces_only }
+import ./shows {
+  Show, changes_only_ribbons, keeps_what_it_may, only_fills, only_hands_over, replaces_only,
+}
 
 // The awards that a quilt affects are its own, and the places below its own in its class.
 spec fn affects(show: Show, number: EntryNumber, ribbon: Ribbon) -> Bool {
@@ -78,6 +80,7 @@ pub fn pass_on(edit show: Show, ribbon: Ribbon) {
   claim changes_only_ribbons(old show, show)
   claim every other: Ribbon { show.withheld.has(other) == (old show).withheld.has(other) }
   claim if not (old show).winners.has(ribbon) { only_fills(old show, show, ribbon) }
+  claim only_hands_over(old show, show, ribbon)
 
   // A judge who withheld a place has found the class wanting, and may withhold this one too.
   if show.withheld.any(other => other.contest() == ribbon.contest()) { return }

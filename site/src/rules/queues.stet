@@ -103,7 +103,7 @@ pub fn contenders(show: Show, ribbon: Ribbon) -> List<EntryNumber> {
   show.entries.keys().filter(number => show.is_eligible(show.entries[number], ribbon)).sorted()
 }
 
-spec fn is_contender(show: Show, number: EntryNumber, ribbon: Ribbon) -> Bool {
+pub spec fn is_contender(show: Show, number: EntryNumber, ribbon: Ribbon) -> Bool {
   show.entries.get(number) is some(entry)
     and show.is_eligible(entry, ribbon)
     and meets_conditions(show.schedule, entry, ribbon)
@@ -111,6 +111,8 @@ spec fn is_contender(show: Show, number: EntryNumber, ribbon: Ribbon) -> Bool {
 
 // The quilts that a contest is about, whether or not they're still in the running, by number.
 pub fn field(show: Show, contest: Contest) -> List<Entry> {
+  claim every entry in result { is_in_field(show, entry.number, contest) }
+
   show.entries
     .filter((number, entry) => match contest {
       :class(id) => entry.class == id
@@ -119,4 +121,13 @@ pub fn field(show: Show, contest: Contest) -> List<Entry> {
     })
     .values()
     .sorted_by(entry => entry.number)
+}
+
+pub spec fn is_in_field(show: Show, number: EntryNumber, contest: Contest) -> Bool {
+  entry = show.entries.get(number) else return false
+  match contest {
+    :class(id) => entry.class == id
+    :best_of_show => show.winners.get(:place(entry.class, 1)) == number
+    :special(id) => show.schedule.fits(entry, :special(id))
+  }
 }

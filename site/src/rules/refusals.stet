@@ -3,6 +3,7 @@ import ./entries { EntryNumber }
 
 pub type Refusal =
   | not_eligible
+  | withheld
   | contradiction
   | no_such_entry
   | no_such_class
@@ -17,6 +18,7 @@ pub type Refusal =
 pub fn Refusal.sentence(self) -> Text {
   match self {
     :not_eligible => "That quilt isn't eligible for this ribbon."
+    :withheld => "The judge has withheld that ribbon."
     :contradiction => "That contradicts an earlier verdict."
     :no_such_entry => "That entry is no longer in the show."
     :no_such_class => "Every entry has to be in one of the show's classes."

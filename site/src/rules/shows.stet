@@ -126,6 +126,18 @@ pub spec fn only_fills(before: Show, after: Show, ribbon: Ribbon) -> Bool {
   }
 }
 
+// The same for a ribbon that may be taken from another quilt, which then can't keep a Best of Show
+// that rested on it.
+pub spec fn only_hands_over(before: Show, after: Show, ribbon: Ribbon) -> Bool {
+  is_taken_over = after.winners.get(ribbon) != before.winners.get(ribbon)
+  every other: Ribbon {
+    is_lost = (ribbon.is_above(other) and before.winners.get(other) == after.winners.get(ribbon))
+      or (other == :best_of_show and before.bears_best_of_show(ribbon) and is_taken_over)
+    other == ribbon
+      or after.winners.get(other) == (if is_lost { none } else { before.winners.get(other) })
+  }
+}
+
 pub fn Show.give(edit self, ribbon: Ribbon, number: EntryNumber) {
   claim succeeds == (@entries.get(number) is some(entry) and (old self).is_eligible(entry, ribbon))
   claim if fails { identical(self, old self) } else { @winners.get(ribbon) == number }
@@ -135,6 +147,7 @@ pub fn Show.give(edit self, ribbon: Ribbon, number: EntryNumber) {
   }
 
   claim if not (old @winners).has(ribbon) { only_fills(old self, self, ribbon) }
+  claim only_hands_over(old self, self, ribbon)
 
   entry = @entries.get(number) else fail Refusal.no_such_entry
   if not @is_eligible(entry, ribbon) { fail Refusal.not_eligible }
