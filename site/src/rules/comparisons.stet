@@ -2,6 +2,7 @@
 // a ribbon that comes free can often pass down without another verdict.
 import json { Json }
 import ./entries { EntryNumber }
+import ./orders { has_no_circle, is_ahead }
 import ./refusals { Refusal }
 import ./ribbons { Contest }
 
@@ -10,6 +11,7 @@ pub Comparison is Json
 
 // No quilt is ever ahead of itself, so any group of quilts has one that's unbeaten.
 pub type Comparisons { pub readonly made: List<Comparison> }
+  claim every contest: Contest { has_no_circle(@made, contest) }
 
 pub fn Comparisons.new() -> Comparisons { Comparisons { made: [] } }
 
@@ -28,9 +30,21 @@ pub Comparisons is StandIn {
 }
 
 pub fn Comparisons.record(edit self, comparison: Comparison) {
+  // Only a verdict that contradicts the earlier ones is refused.
+  claim fails
+    == (comparison.winner == comparison.loser
+      or is_ahead(old @made, comparison.contest, comparison.loser, comparison.winner))
+  claim if fails { identical(self, old self) } else { @made == old @made + [comparison] }
+
   Comparison { contest, winner, loser } = comparison
   if winner == loser or @beaten_by([loser], contest).has(winner) { fail Refusal.contradiction }
   @made.push(comparison)
+  prove every other: Contest { has_no_circle(@made, other) } by {
+    orders.chains_join(old @made, other)
+    if contest is not :special(_) and other is not :special(_) {
+      orders.classes_share_an_order(old @made, contest, other)
+    }
+  }
 }
 
 // Forgets what was said in a contest, and what was said elsewhere about two of its quilts.
@@ -39,6 +53,10 @@ pub fn Comparisons.forget(edit self, contest: Contest, quilts: [EntryNumber]) {
     is_between_them = quilts.has(made.winner) and quilts.has(made.loser)
     not (made.contest == contest or (made.bears_on(contest) and is_between_them))
   })
+
+  prove every other: Contest { has_no_circle(@made, other) } by {
+    orders.forgetting_adds_no_chain(old @made, @made, other)
+  }
 }
 
 // The contenders that no other contender is ahead of. Those with the fewest wins come first, so
@@ -48,31 +66,91 @@ pub fn Comparisons.unbeaten(
   contenders: [EntryNumber],
   contest: Contest,
 ) -> List<EntryNumber> {
-  claim every number in result { contenders.has(number) }
+  claim every number: EntryNumber {
+    result.has(number) == (contenders.has(number) and not @is_behind(number, contenders, contest))
+  }
+
+  claim every number in contenders { result.has(number) or @is_behind(number, result, contest) }
+  claim if contenders.all_distinct(number => number) { result.all_distinct(number => number) }
 
   beaten = @beaten_by(contenders, contest)
-  contenders
+  leaders = contenders
     .filter(number => not beaten.has(number))
     .sorted_by(number => @made.count(made => made.winner == number and made.contest == contest))
+  prove every number in contenders {
+    leaders.has(number) or @is_behind(number, leaders, contest)
+  } by {
+    orders.the_top_is_unbeaten(@made, contest, contenders, number)
+    prove leaders.has(orders.top_over(@made, contest, contenders, number))
+  }
+
+  leaders
+}
+
+pub spec fn Comparisons.is_behind(
+  self,
+  number: EntryNumber,
+  quilts: [EntryNumber],
+  contest: Contest,
+) -> Bool {
+  any other in quilts { is_ahead(@made, contest, other, number) }
 }
 
 // The quilts that lost to one of these, or to a quilt that did, and so on.
 fn Comparisons.beaten_by(self, quilts: [EntryNumber], contest: Contest) -> Set<EntryNumber> {
+  claim every number: EntryNumber { result.has(number) == @is_behind(number, quilts, contest) }
+
+  proof orders.a_winner_is_ahead(@made, contest)
+  proof orders.chains_join(@made, contest)
   var beaten = Set<EntryNumber>()
   var to_follow: List<EntryNumber> = copy quilts
   while to_follow.pop() is some(winner) {
-    for made in @made {
+    invariant @is_searched(quilts, contest, beaten, to_follow, none)
+
+    for at, made in @made {
+      invariant @is_searched(quilts, contest, beaten, to_follow, winner)
+      invariant quilts.has(winner) or beaten.has(winner)
+      invariant every done in @made[..at] {
+        if done.winner == winner and done.bears_on(contest) { beaten.has(done.loser) }
+      }
+
       if made.winner == winner and made.bears_on(contest) and beaten.add(made.loser) {
         to_follow.push(made.loser)
       }
     }
   }
 
+  proof orders.chains_stay_inside(@made, contest, quilts, beaten)
   beaten
+}
+
+// All that the search has found is behind the quilts, and it has followed the wins of every quilt
+// that it has reached, apart from those in `to_follow` and the current one.
+spec fn Comparisons.is_searched(
+  self,
+  quilts: [EntryNumber],
+  contest: Contest,
+  beaten: Set<EntryNumber>,
+  to_follow: [EntryNumber],
+  current: EntryNumber?,
+) -> Bool {
+  (every number in beaten { @is_behind(number, quilts, contest) })
+    and (every number in to_follow { quilts.has(number) or beaten.has(number) })
+    and every made in @made {
+      if made.bears_on(contest) and (quilts.has(made.winner) or beaten.has(made.winner)) {
+        beaten.has(made.loser) or to_follow.has(made.winner) or current == made.winner
+      }
+    }
 }
 
 // The classes and Best of Show all ask which quilt is better. Each special award asks a question
 // of its own, since the better quilt may not have the better hand quilting.
-fn Comparison.bears_on(self, contest: Contest) -> Bool {
+pub fn Comparison.bears_on(self, contest: Contest) -> Bool {
+  claim if @contest is :special(_) or contest is :special(_) {
+    result == (@contest == contest)
+  } else {
+    result
+  }
+
   @contest == contest or (@contest is not :special(_) and contest is not :special(_))
 }
