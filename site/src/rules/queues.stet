@@ -1,6 +1,7 @@
 // The judging queue. It's worked out from the show, so it can't fall out of step with it.
 import ./eligibility { meets_conditions }
 import ./entries { Entry, EntryNumber }
+import ./orders { is_ahead }
 import ./ribbons { Contest, Ribbon }
 import ./shows { Show }
 
@@ -31,9 +32,68 @@ pub type Queue {
   pub readonly tasks: Map<Contest, Task> = Map(),
 }
 
+// The quilt may have the ribbon, and the judge has put it ahead of every other that may.
+pub spec fn is_best(show: Show, number: EntryNumber, ribbon: Ribbon) -> Bool {
+  is_contender(show, number, ribbon) and every other: EntryNumber {
+    if other != number and is_contender(show, other, ribbon) {
+      is_ahead(show.comparisons.made, ribbon.contest(), number, other)
+    }
+  }
+}
+
+// There's nothing to ask about a ribbon that's withheld, is on the best quilt, or has no contender.
+pub spec fn is_decided(show: Show, ribbon: Ribbon) -> Bool {
+  if show.withheld.has(ribbon) { return true }
+  if show.winners.get(ribbon) is some(holder) { return is_best(show, holder, ribbon) }
+  every number: EntryNumber { not is_contender(show, number, ribbon) }
+}
+
+// The judge is asked only about an undecided ribbon, to compare two of its contenders or to pin it
+// on the best.
+spec fn Step.is_fair(self, show: Show, ribbon: Ribbon) -> Bool {
+  match self {
+    :compare(one, other) => not is_decided(show, ribbon)
+      and one != other
+      and is_contender(show, one, ribbon)
+      and is_contender(show, other, ribbon)
+    :confirm(leader) => not is_decided(show, ribbon) and is_best(show, leader, ribbon)
+    else => true
+  }
+}
+
+// The same goes for what's on the stage, and a contest is done only when its ribbons are decided.
+spec fn Task.is_fair(self, show: Show, contest: Contest) -> Bool {
+  match self {
+    :compare(ribbon, one, other) => Step.compare(one, other).is_fair(show, ribbon)
+    :confirm(ribbon, leader) => Step.confirm(leader).is_fair(show, ribbon)
+    :done => every ribbon: Ribbon {
+      if ribbon.contest() == contest and show.schedule.offers(ribbon) { is_decided(show, ribbon) }
+    }
+    :first_look(_) | :wait => true
+  }
+}
+
+spec fn Queue.is_fair(self, show: Show) -> Bool {
+  (every ribbon, step in @steps { step.is_fair(show, ribbon) })
+    and every contest, task in @tasks { task.is_fair(show, contest) }
+}
+
 pub fn Queue.new(show: Show) -> Queue {
+  claim result.is_fair(show)
+  claim if result.next_contest() is none {
+    every ribbon: Ribbon {
+      if show.schedule.offers(ribbon) { is_decided(show, ribbon) }
+    }
+  }
+
   var queue = Queue {}
-  for contest in show.schedule.contests() { queue.add(show, contest) }
+  contests = show.schedule.contests()
+  for at, contest in contests {
+    invariant queue.is_fair(show) and every added in contests[..at] { queue.tasks.has(added) }
+
+    queue.add(show, contest)
+  }
+
   queue
 }
 
@@ -41,10 +101,18 @@ pub fn Queue.step(self, ribbon: Ribbon) -> Step { @steps.get(ribbon) else :waiti
 
 // The first contest that isn't finished. It never has to wait for another.
 pub fn Queue.next_contest(self) -> Contest? {
+  claim (result is none) == every _, task in @tasks { task == :done }
+
   @tasks.keys().first_where(contest => @tasks[contest] != :done)
 }
 
 fn Queue.add(edit self, show: Show, contest: Contest) {
+  proved require @is_fair(show)
+  claim @is_fair(show)
+  claim every other: Contest {
+    @tasks.has(other) == (other == contest or (old @tasks).has(other))
+  }
+
   var task = Task.done
   if waits_its_turn(show, contest) and @next_contest() is not none {
     task = :wait
@@ -52,7 +120,15 @@ fn Queue.add(edit self, show: Show, contest: Contest) {
     task = :first_look(entry.number)
   }
 
-  for ribbon in show.schedule.ribbons_in(contest) {
+  ribbons = show.schedule.ribbons_in(contest)
+  for at, ribbon in ribbons {
+    invariant @is_fair(show) and identical(@tasks, old @tasks)
+    invariant if task == :done {
+      every earlier in ribbons[..at] { is_decided(show, earlier) }
+    } else {
+      task.is_fair(show, contest)
+    }
+
     step = step_for(show, ribbon, is_due: task == :done)
     @steps[ribbon] = step
     if step is :compare(one, other) { task = :compare(ribbon, one, other) }
@@ -78,6 +154,8 @@ fn step_for(show: Show, ribbon: Ribbon, is_due: Bool) -> Step {
   }
 
   claim if result is :confirm(leader) { is_contender(show, leader, ribbon) }
+  claim result.is_fair(show, ribbon)
+  claim result.needs_judge() == (is_due and not is_decided(show, ribbon))
 
   if show.withheld.has(ribbon) { return :withheld }
   holder = show.winners.get(ribbon)
@@ -98,7 +176,11 @@ pub fn contenders(show: Show, ribbon: Ribbon) -> List<EntryNumber> {
     result.has(number) == show.is_eligible(entry, ribbon)
   }
 
-  claim every number in result { is_contender(show, number, ribbon) }
+  claim every number: EntryNumber { result.has(number) == is_contender(show, number, ribbon) }
+  claim result.all_distinct(number => number)
+  claim if show.winners.get(ribbon) is some(holder) { result.has(holder) } by {
+    shows.a_holder_is_eligible(show, ribbon)
+  }
 
   show.entries.keys().filter(number => show.is_eligible(show.entries[number], ribbon)).sorted()
 }

@@ -95,6 +95,10 @@ pub fn Schedule.counts_toward_limit(self, ribbon: Ribbon) -> Bool {
 // The order of judging. Best of Show comes before the special awards, so that a lesser ribbon
 // doesn't use up the limit of a maker who might have won it.
 pub fn Schedule.contests(self) -> List<Contest> {
+  claim every ribbon: Ribbon {
+    if @offers(ribbon) { result.has(ribbon.contest()) }
+  }
+
   @classes.map((id, _) => Contest.class(id))
     + [Contest.best_of_show]
     + @specials.map((id, _) => Contest.special(id))

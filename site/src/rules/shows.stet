@@ -94,6 +94,21 @@ pub fn Show.is_eligible(self, entry: Entry, ribbon: Ribbon) -> Bool {
     )
 }
 
+pub proof fn a_holder_is_eligible(show: Show, ribbon: Ribbon) {
+  claim if show.winner_of(ribbon) is some(entry) { show.is_eligible(entry, ribbon) }
+
+  if show.winner_of(ribbon) is some(entry) {
+    tally_grows_only_by_gains(
+      show.schedule,
+      show.entries,
+      show.winners,
+      show.entries,
+      show.winners_with(ribbon, entry.number),
+      entry.maker.identity,
+    )
+  }
+}
+
 pub fn Show.is_placed_above(self, number: EntryNumber, ribbon: Ribbon) -> Bool {
   @winners.any((higher, holder) => holder == number and higher.is_above(ribbon))
 }
