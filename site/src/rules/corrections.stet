@@ -2,6 +2,7 @@
 import ./entries { Details, Entry, EntryNumber }
 import ./judging { set_verdict }
 import ./passing { amend, changes_only_what_it_affects, harms_no_other_quilt }
+import ./reopening { reopens_only_what_it_affects }
 import ./ribbons { ClassId }
 import ./shows { Show }
 
@@ -19,6 +20,7 @@ pub fn Correction.apply(self, edit show: Show, number: EntryNumber) {
   claim if fails { identical(show, old show) }
   claim changes_only_what_it_affects(old show, show, number)
   claim harms_no_other_quilt(old show, show, number)
+  claim reopens_only_what_it_affects(old show, show, number)
   claim identical(show.comparisons, (old show).comparisons)
 
   // No correction touches another quilt's entry, or wipes a card.
@@ -42,6 +44,9 @@ pub fn Correction.apply(self, edit show: Show, number: EntryNumber) {
     :move(class) => passing.move(edit show, number, class)
     :disqualify(reason) => passing.disqualify(edit show, number, reason)
     :reinstate => amend(edit show, Entry { ..show.entry(number), disqualification: none })
-    :remove => show.remove_entry(number)
+    :remove => {
+      show.remove_entry(number)
+      proof reopening.amending_reopens_no_more(old show, show, number)
+    }
   }
 }

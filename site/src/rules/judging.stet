@@ -1,10 +1,12 @@
 // The judge's verdicts.
 import ./comparisons { Comparison }
+import ./contending { is_contender }
 import ./critiques { Critique }
 import ./entries { Entry, EntryNumber, Verdict }
 import ./passing { amend, changes_only_what_it_affects, harms_no_other_quilt, pass_on }
-import ./queues { field, is_contender, is_in_field }
+import ./queues { field, is_in_field }
 import ./refusals { Refusal }
+import ./reopening { reopens_only_what_it_affects }
 import ./ribbons { Contest, Ribbon }
 import ./shows { Show, changes_only_comparisons, changes_only_ribbons, replaces_only }
 
@@ -18,6 +20,7 @@ pub fn set_verdict(edit show: Show, number: EntryNumber, verdict: Verdict) {
 
   claim changes_only_what_it_affects(old show, show, number)
   claim harms_no_other_quilt(old show, show, number)
+  claim reopens_only_what_it_affects(old show, show, number)
 
   amend(edit show, Entry { ..show.entry(number), verdict })
 }

@@ -1,13 +1,14 @@
 // Passing ribbons down, when a quilt is moved, disqualified or corrected after it has won them.
 import ./entries { Entry, EntryNumber }
-import ./queues { Queue }
+import ./queues { Queue, is_all_decided, is_decided }
+import ./reopening { reopens_only_what_it_affects }
 import ./ribbons { ClassId, Ribbon }
 import ./shows {
   Show, changes_only_ribbons, keeps_what_it_may, only_fills, only_hands_over, replaces_only,
 }
 
 // The awards that a quilt affects are its own, and the places below its own in its class.
-spec fn affects(show: Show, number: EntryNumber, ribbon: Ribbon) -> Bool {
+pub spec fn affects(show: Show, number: EntryNumber, ribbon: Ribbon) -> Bool {
   any own, holder in show.winners { holder == number and (own == ribbon or own.is_above(ribbon)) }
 }
 
@@ -35,8 +36,22 @@ pub fn disqualify(edit show: Show, number: EntryNumber, reason: Str) {
   claim every _, holder in show.winners { holder != number }
   claim changes_only_what_it_affects(old show, show, number)
   claim harms_no_other_quilt(old show, show, number)
+  claim reopens_only_what_it_affects(old show, show, number)
+
+  // With no limit, in a show that was finished, the judge is asked about no other award at all.
+  spec is_plain = (old show).schedule.limit is none and is_all_decided(old show)
+  claim if is_plain {
+    every ribbon: Ribbon {
+      affects(old show, number, ribbon) or is_decided(show, ribbon)
+    }
+  }
 
   amend(edit show, Entry { ..show.entry(number), disqualification: reason })
+  prove every ribbon: Ribbon {
+    if is_plain and not affects(old show, number, ribbon) { is_decided(show, ribbon) }
+  } by {
+    reopening.a_finished_award_stands(old show, show, number, ribbon)
+  }
 }
 
 // The quilt keeps its verdict. If it's held, the queue brings it up against its new class.
@@ -51,6 +66,7 @@ pub fn move(edit show: Show, number: EntryNumber, class: ClassId) {
 
   claim changes_only_what_it_affects(old show, show, number)
   claim harms_no_other_quilt(old show, show, number)
+  claim reopens_only_what_it_affects(old show, show, number)
 
   amend(edit show, Entry { ..show.entry(number), class })
 }
@@ -62,6 +78,7 @@ pub fn amend(edit show: Show, entry: Entry) {
   claim keeps_what_it_may(old show, show, entry)
   claim changes_only_what_it_affects(old show, show, entry.number)
   claim harms_no_other_quilt(old show, show, entry.number)
+  claim reopens_only_what_it_affects(old show, show, entry.number)
 
   before = copy show
   show.put_entry(entry)
@@ -72,6 +89,8 @@ pub fn amend(edit show: Show, entry: Entry) {
 
     if before.winners.has(ribbon) and not show.winners.has(ribbon) { pass_on(edit show, ribbon) }
   }
+
+  proof reopening.amending_reopens_no_more(before, show, entry.number)
 }
 
 // Gives a ribbon to the next quilt in line, if the judge's verdicts already say which that is.

@@ -44,6 +44,23 @@ test "a disqualified Best of Show is reopened, with the new class winner in the 
   expect Queue(show).step(:best_of_show) == :compare(2, 3)
 }
 
+test "under a limit, a disqualification sends back another class's first place for its maker" {
+  var show = judged([quilt(1, beds, "Ann"), quilt(2, walls, "Ann"), quilt(3, walls)], limit: 1)
+  disqualify(edit show, 1, "A kit")
+  expect board(show) == "- - - | 3 - | - | - | -"
+  expect Queue(show).step(:place(walls, 1)) == :compare(2, 3)
+}
+
+test "Best of Show meets a new class winner, if the limit had kept the old one from meeting it" {
+  var show = judged(
+    [quilt(1, beds, "Ann"), quilt(2, beds), quilt(3, beds, "Ann"), quilt(4, walls)],
+    limit: 2,
+  )
+  disqualify(edit show, 1, "A kit")
+  expect board(show) == "2 3 - | 4 - | 4 | - | -"
+  expect Queue(show).step(:best_of_show) == :compare(2, 4)
+}
+
 test "a ribbon passes over a maker who's at the limit" {
   var show = judged(
     [

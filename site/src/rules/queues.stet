@@ -1,5 +1,5 @@
 // The judging queue. It's worked out from the show, so it can't fall out of step with it.
-import ./eligibility { meets_conditions }
+import ./contending { is_contender }
 import ./entries { Entry, EntryNumber }
 import ./orders { is_ahead }
 import ./ribbons { Contest, Ribbon }
@@ -48,6 +48,10 @@ pub spec fn is_decided(show: Show, ribbon: Ribbon) -> Bool {
   every number: EntryNumber { not is_contender(show, number, ribbon) }
 }
 
+pub spec fn is_all_decided(show: Show) -> Bool {
+  every ribbon: Ribbon { is_decided(show, ribbon) or not show.schedule.offers(ribbon) }
+}
+
 // The judge is asked only about an undecided ribbon, to compare two of its contenders or to pin it
 // on the best.
 spec fn Step.is_fair(self, show: Show, ribbon: Ribbon) -> Bool {
@@ -80,11 +84,7 @@ spec fn Queue.is_fair(self, show: Show) -> Bool {
 
 pub fn Queue.new(show: Show) -> Queue {
   claim result.is_fair(show)
-  claim if result.next_contest() is none {
-    every ribbon: Ribbon {
-      if show.schedule.offers(ribbon) { is_decided(show, ribbon) }
-    }
-  }
+  claim if result.next_contest() is none { is_all_decided(show) }
 
   var queue = Queue {}
   contests = show.schedule.contests()
@@ -179,16 +179,10 @@ pub fn contenders(show: Show, ribbon: Ribbon) -> List<EntryNumber> {
   claim every number: EntryNumber { result.has(number) == is_contender(show, number, ribbon) }
   claim result.all_distinct(number => number)
   claim if show.winners.get(ribbon) is some(holder) { result.has(holder) } by {
-    shows.a_holder_is_eligible(show, ribbon)
+    contending.a_holder_contends(show, ribbon)
   }
 
   show.entries.keys().filter(number => show.is_eligible(show.entries[number], ribbon)).sorted()
-}
-
-pub spec fn is_contender(show: Show, number: EntryNumber, ribbon: Ribbon) -> Bool {
-  show.entries.get(number) is some(entry)
-    and show.is_eligible(entry, ribbon)
-    and meets_conditions(show.schedule, entry, ribbon)
 }
 
 // The quilts that a contest is about, whether or not they're still in the running, by number.

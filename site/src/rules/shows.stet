@@ -2,6 +2,7 @@
 // keep the claims on Show.
 import json { Json }
 import ./comparisons { Comparisons }
+import ./contending { is_contender }
 import ./eligibility {
   Entries, Winners, is_within_limit, may_hold, meets_conditions, tally_grows_only_by_gains,
 }
@@ -84,6 +85,10 @@ pub fn Show.tally_of(self, maker: Maker) -> Int {
 
 // Whether the ribbon could go to this quilt now, in place of any other that has it.
 pub fn Show.is_eligible(self, entry: Entry, ribbon: Ribbon) -> Bool {
+  claim if @entries.get(entry.number) == entry {
+    result == is_contender(self, entry.number, ribbon)
+  }
+
   may_hold(@schedule, @entries, @winners, ribbon, entry.number)
     and not @is_placed_above(entry.number, ribbon)
     and is_within_limit(
@@ -92,21 +97,6 @@ pub fn Show.is_eligible(self, entry: Entry, ribbon: Ribbon) -> Bool {
       @winners_with(ribbon, entry.number),
       entry.maker.identity,
     )
-}
-
-pub proof fn a_holder_is_eligible(show: Show, ribbon: Ribbon) {
-  claim if show.winner_of(ribbon) is some(entry) { show.is_eligible(entry, ribbon) }
-
-  if show.winner_of(ribbon) is some(entry) {
-    tally_grows_only_by_gains(
-      show.schedule,
-      show.entries,
-      show.winners,
-      show.entries,
-      show.winners_with(ribbon, entry.number),
-      entry.maker.identity,
-    )
-  }
 }
 
 pub fn Show.is_placed_above(self, number: EntryNumber, ribbon: Ribbon) -> Bool {
@@ -118,6 +108,12 @@ pub fn Show.is_placed_above(self, number: EntryNumber, ribbon: Ribbon) -> Bool {
 fn Show.winners_with(self, ribbon: Ribbon, number: EntryNumber) -> Winners {
   claim result.get(ribbon) == number
   claim every other, holder in result { other == ribbon or @winners.get(other) == holder }
+  claim if @entries.get(number) is some(entry) {
+    eligibility.tally(@schedule, @entries, result, entry.maker.identity)
+      == contending.tally_with(self, number, ribbon)
+  } by {
+    contending.tallies_agree(self, number, ribbon, result)
+  }
 
   var winners =
     @winners.filter((other, holder) => not (holder == number and ribbon.is_above(other)))
