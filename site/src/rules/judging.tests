@@ -1,51 +1,12 @@
 // Whole shows, judged through the queue and compared with a plain model.
+import json
 import ./entries { Entry }
-import ./fixtures {
-  beds, best_hand, board, by_hand, first_time, judge_all, judged, quilt, show_of, walls,
-}
+import ./fixtures { beds, best_hand, board, by_hand, judge_all, judged, quilt, show_of, walls }
 import ./judges { Judge }
 import ./passing
+import ./queues { Queue }
 import ./schedules { Schedule }
-
-type Few = Int where 1 <= it <= 4
-type Pick = Int where 0 <= it <= 11
-
-data Sketch { maker: Few, is_wall: Bool, is_by_hand: Bool, is_first_time: Bool }
-type Sketches = List<Sketch> where 1 <= it.size <= 12
-data Plan { sketches: Sketches, judge: Judge, counts_best_of_show: Bool }
-
-type Upset =
-  | disqualify(Pick)
-  | reinstate(Pick)
-  | move(Pick)
-  | release(Pick)
-  | withhold(Pick)
-  | reopen(Pick)
-  | carry_on
-
-fn Sketch.entry(self, number: EntryNumber) -> Entry {
-  var entry = quilt(number, if @is_wall { walls } else { beds }, "Maker {@maker}")
-  if @is_by_hand { entry.conditions.push(by_hand) }
-  if @is_first_time { entry.conditions.push(first_time) }
-  Entry { ..entry, verdict: :unseen }
-}
-
-fn Plan.entered(self, limit: Few? = none) -> Show {
-  var show = Show(Schedule {
-    ..fixtures.small_schedule(),
-    limit,
-    limit_counts_best_of_show: @counts_best_of_show,
-  })
-
-  for index, sketch in @sketches { show.add_entry(sketch.entry(index + 1)) }
-  show
-}
-
-fn Plan.judged(self, limit: Few? = none) -> Show {
-  var show = @entered(limit)
-  @judge.finish(edit show)
-  show
-}
+import ./upsets { Few, Pick, Plan, Upset, picked }
 
 fn best_first(show: Show, judge: Judge, ribbon: Ribbon) -> List<Entry> {
   show.entries.values().sorted_by(entry => judge.rank(entry.number, ribbon.contest()))
@@ -95,26 +56,23 @@ fn model_allows(
   }
 }
 
-fn apply(edit show: Show, judge: Judge, upset: Upset) {
-  entries = show.entries.values()
-  ribbons = show.schedule.ribbons()
-  match upset {
-    :disqualify(pick) => passing.disqualify(edit show, entries[pick % entries.size].number, "")
-    :reinstate(pick) => passing.amend(edit show, Entry {
-      ..entries[pick % entries.size],
-      verdict: :held,
-      disqualification: none,
+// The quilts that could have this ribbon while the others stand, with the best first.
+fn model_contenders(show: Show, judge: Judge, ribbon: Ribbon) -> List<EntryNumber> {
+  allowed = best_first(show, judge, ribbon).filter(entry => {
+    kept = show.winners.filter((other, holder) => {
+      is_lost = if holder == entry.number {
+        ribbon.is_above(other)
+      } else {
+        other == :best_of_show and ribbon == :place(show.entries[holder].class, 1)
+      }
+
+      other != ribbon and not is_lost
     })
-    :move(pick) => {
-      entry = entries[pick % entries.size]
-      passing.move(edit show, entry.number, if entry.class == beds { walls } else { beds })
-    }
-    :release(pick) =>
-      passing.amend(edit show, Entry { ..entries[pick % entries.size], verdict: :released })
-    :withhold(pick) => show.withhold(ribbons[pick % ribbons.size])
-    :reopen(pick) => show.reopen(ribbons[pick % ribbons.size])
-    :carry_on => judge.finish(edit show)
-  }
+
+    model_allows(show, kept, entry, ribbon)
+  })
+
+  allowed.map(entry => entry.number)
 }
 
 test "a show ends as the model says" (plan: Plan, limit: Few?) {
@@ -129,8 +87,10 @@ test "with no limit, a show ends after any upsets as if it had been judged afres
   plan: Plan,
   upsets: List<Upset>,
 ) {
-  var show = plan.judged()
-  for upset in upsets { apply(edit show, plan.judge, upset) }
+  var show = plan.upset_by(upsets)
+
+  // One of the upsets may have set a limit.
+  show.set_schedule(Schedule { ..show.schedule, limit: none })
   plan.judge.finish(edit show)
   expect show.winners == model_winners(show, plan.judge)
 }
@@ -141,20 +101,80 @@ test "after any upsets, each ribbon ends on the best quilt whose maker has room"
   limit: Few,
   upsets: List<Upset>,
 ) {
-  var show = plan.judged(limit)
-  for upset in upsets { apply(edit show, plan.judge, upset) }
+  var show = plan.upset_by(upsets, limit)
   plan.judge.finish(edit show)
   for ribbon in show.schedule.ribbons() {
     if show.withheld.has(ribbon) { continue }
-    best = best_first(show, plan.judge, ribbon).first_where(entry => {
-      kept = show.winners.filter(
-        (other, holder) => other != ribbon
-          and not (holder == entry.number and ribbon.is_above(other))
-      )
-      model_allows(show, kept, entry, ribbon)
-    })
+    best = model_contenders(show, plan.judge, ribbon).first()
+    expect show.winners.get(ribbon) == best
+  }
+}
 
-    expect show.winners.get(ribbon) == best?.number
+test "after any upsets, each question is a fair one, and none is asked twice" (
+  plan: Plan,
+  limit: Few?,
+  upsets: List<Upset>,
+) {
+  var show = plan.upset_by(upsets, limit)
+  while plan.judge.open_tasks(show).first() is some(task) {
+    if task is :first_look(number) { expect show.entries[number].status() == "Not yet seen" }
+    if task is :confirm(ribbon, leader) {
+      expect model_contenders(show, plan.judge, ribbon).first() == leader
+    }
+
+    if task is :compare(ribbon, one, other) {
+      expect [one, other].all(number => model_contenders(show, plan.judge, ribbon).has(number))
+      expect not show.comparisons.made.any(made => {
+        made.contest == ribbon.contest() and [made.winner, made.loser].sorted() == [one, other]
+      })
+    }
+
+    plan.judge.answer(edit show, task)
+  }
+}
+
+test "after any upsets, a show reads back as it was saved" (
+  plan: Plan,
+  limit: Few?,
+  upsets: List<Upset>,
+) {
+  show = plan.upset_by(upsets, limit)
+  expect json.try_decode<Show>(json.encode(show)) == show
+}
+
+test "a show that's all judged again ends as the second judge would have it" (
+  plan: Plan,
+  limit: Few?,
+  second: Judge,
+) {
+  var show = plan.judged(limit)
+  for contest in show.schedule.contests() { judge_again(edit show, contest) }
+  second.finish(edit show)
+  expect show.winners == model_winners(show, second)
+}
+
+test "a judge who has changed her mind can always finish" (
+  plan: Plan,
+  limit: Few?,
+  upsets: List<Upset>,
+  second: Judge,
+) {
+  var show = plan.upset_by(upsets, limit)
+  second.finish(edit show)
+  expect Queue(show).next_contest() is none
+  expect show.entries.all((_, entry) => entry.status() != "Not yet seen")
+}
+
+test "a disqualification leaves the judge no ribbon to pin that could have passed down" (
+  plan: Plan,
+  limit: Few?,
+  pick: Pick,
+) {
+  before = plan.judged(limit)
+  var show = copy before
+  passing.disqualify(edit show, picked(show.entries.keys(), pick) else return, "")
+  for ribbon, _ in before.winners {
+    expect show.winners.has(ribbon) or Queue(show).step(ribbon) is not :confirm(_)
   }
 }
 
@@ -174,7 +194,7 @@ test "with no limit, a ribbon that passes down by itself reaches its final winne
   pick: Pick,
 ) {
   var show = plan.judged()
-  apply(edit show, plan.judge, :disqualify(pick))
+  Upset.disqualify(pick).apply(edit show, plan.judge)
   expected = model_winners(show, plan.judge)
   for ribbon, number in show.winners { expect expected.get(ribbon) == number }
 }
