@@ -43,3 +43,9 @@ pub fn finish_show(tab: BrowserTab) {
     finish_contest(tab)
   }
 }
+
+// Gives the page its print styles, at the width of A4 within its margins. Letter is a little wider.
+pub fn lay_out_for_paper(tab: BrowserTab) {
+  tab.resize(718, 1046)
+  tab.set_printing(true)
+}

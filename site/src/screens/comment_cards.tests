@@ -1,5 +1,5 @@
-import test_tabs { css, open_tab }
-import ../helpers { call, finish_show, go_to_contest }
+import test_tabs { BrowserTab, css, open_tab }
+import ../helpers { call, finish_show, go_to_contest, lay_out_for_paper }
 
 with test_tabs
 
@@ -47,4 +47,66 @@ test "a card names its quilt, its maker, the show and the judge" {
     == ["No. 202 · Wall Quilts", "County Road 9", "Dot Kowalski"]
   expect tab.texts(css("[data-number='202'] .signature span"))
     == ["Cedar Valley Quilt Show", "Marian Holloway, judge"]
+}
+
+test "a moved or disqualified quilt's card is printed with all that the judge said" {
+  set_time_limit(120s)
+  tab = open_tab("/")
+  go_to_contest(tab, "Bed Quilts")
+  for step in [
+    "Change No. 104",
+    "Move to another class…",
+    "Move",
+    "Change No. 101",
+    "Disqualify…",
+  ] {
+    tab.click(step)
+  }
+
+  tab.type("Reason, for the maker's card", "A kit.")
+  for step in ["Disqualify", "Cards", "Print the cards"] { tab.click(step) }
+  expect tab.screen().contains("Disqualified No. 101")
+  lay_out_for_paper(tab)
+  expect printed_on(tab, 104) == [
+    "No. 104 · Wall Quilts Stars over Cedar Lake Alma Whitfield",
+    "Excellent",
+    "Excellent",
+    "Excellent",
+    "Excellent",
+    "Good",
+    "Every point meets. The hand quilting is tiny and regular, on the back as well.",
+  ]
+  expect printed_on(tab, 101) == [
+    "No. 101 · Bed Quilts Barn Raising Ruth Yoder",
+    "Disqualified. A kit.",
+    "Excellent",
+    "Excellent",
+    "Excellent",
+    "Excellent",
+    "Good",
+    "Strong light and dark halves carry the design across a room. Very even hand stitches.",
+  ]
+  expect printed_on(tab, 106)[1] == "First place"
+  expect tab.texts(css(".comment-card")).size == 18
+  expect tab.texts(css("a, button, h1, .alert")).is_empty()
+  expect not tab.screen().contains("Disqualified No. 101")
+}
+
+fn printed_on(tab: BrowserTab, number: Int) -> List<Text> {
+  tab.texts(css("[data-number='{number}'] :is(.names, .disqualified, .won b, .given, .comment)"))
+}
+
+test "a long comment stays inside its printed card, and no card covers another" {
+  set_time_limit(120s)
+  tab = open_tab("/cards")
+  tab.click("Edit card 305")
+  tab.paste("Judge's comments", "Lovely work. ".repeat(40) + "W".repeat(80))
+  tab.click("Done")
+  lay_out_for_paper(tab)
+  card = tab.bounding_box(css("[data-number='305']"))
+  comment = tab.bounding_box(css("[data-number='305'] .comment"))
+  expect comment.height > 300.0 and comment.y + comment.height < card.y + card.height
+  expect not tab.overflows_horizontally(css("html, .comment-card, .comment, .marks"))
+  boxes = tab.bounding_boxes(css(".comment-card"))
+  for index, box in boxes { expect not boxes[..index].any(other => other.overlaps(box)) }
 }
