@@ -71,7 +71,7 @@ dialog.roomy { width: min(46rem, 100vw - 1.5rem); max-width: none; }
 }
 
 @media print {
-  :root { --background: white; --card: white; }
+  :root { --background: white; --card: white; color-scheme: light; }
   .screen-only { display: none !important; }
   .wall { background: none; }
 }

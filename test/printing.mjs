@@ -136,3 +136,17 @@ for (const [name, paper] of Object.entries(papers)) {
     assert.equal(sheetWith(sheets, `Best of Show ${titleOf(1101)} by ${makerOf(1101)}`), 0);
   });
 }
+
+test("a device in dark mode prints in the same ink as any other", async () => {
+  await askToPrint(finishedShow(), "Cards", "Print the cards");
+  const inks = {};
+  for (const value of ["dark", "light"]) {
+    const features = [{ name: "prefers-color-scheme", value }];
+    await tab.call("Emulation.setEmulatedMedia", { media: "print", features });
+    inks[value] = await tab.run(() => {
+      const parts = [...document.querySelectorAll(".cards :is(h2, p, dd)")];
+      return [...new Set(parts.map((part) => getComputedStyle(part).color))];
+    });
+  }
+  assert.deepEqual(inks.dark, inks.light);
+});
