@@ -51,6 +51,27 @@ test "a tab that's behind can't pin a ribbon that was withheld in another" {
   expect tab.is_visible("The judge has withheld that ribbon.")
 }
 
+test "a withheld ribbon stays withheld through Setup, an import and a reload" {
+  set_time_limit(120s)
+  tab = open_tab("/")
+  call(tab, "Withhold this ribbon")
+  for step in [
+    "Setup",
+    "Change the limit",
+    "Best of Show counts toward it",
+    "Save",
+    "Entries",
+    "Import",
+  ] {
+    tab.click(step)
+  }
+
+  tab.type("Paste rows from a spreadsheet", "Title,Maker,Class\nOak,Ann Lee,Wall Quilts")
+  for step in ["Add them", "Awards"] { tab.click(step) }
+  tab.reload()
+  expect tab.texts(css(".outcome"))[3..5] == ["Withheld by the judge", "Not yet decided"]
+}
+
 test "every screen fits a phone" {
   set_time_limit(120s)
   tab = open_tab("/")

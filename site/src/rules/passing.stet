@@ -1,6 +1,6 @@
 // Passing ribbons down, when a quilt is moved, disqualified or corrected after it has won them.
 import ./entries { Entry, EntryNumber }
-import ./queues { Queue, is_all_decided, is_decided }
+import ./queues { Queue, is_all_decided, is_best, is_decided }
 import ./reopening { reopens_only_what_it_affects }
 import ./ribbons { ClassId, Ribbon }
 import ./shows {
@@ -100,6 +100,13 @@ pub fn pass_on(edit show: Show, ribbon: Ribbon) {
   claim every other: Ribbon { show.withheld.has(other) == (old show).withheld.has(other) }
   claim if not (old show).winners.has(ribbon) { only_fills(old show, show, ribbon) }
   claim only_hands_over(old show, show, ribbon)
+  claim if show.winners.get(ribbon) != (old show).winners.get(ribbon) {
+    show.winners.get(ribbon) is some(heir) and is_best(old show, heir, ribbon)
+  }
+
+  claim every other in (old show).withheld {
+    if other.contest() == ribbon.contest() { identical(show, old show) }
+  }
 
   // A judge who withheld a place has found the class wanting, and may withhold this one too.
   if show.withheld.any(other => other.contest() == ribbon.contest()) { return }
