@@ -81,7 +81,6 @@ pub fn Comparisons.unbeaten(
     leaders.has(number) or @is_behind(number, leaders, contest)
   } by {
     orders.the_top_is_unbeaten(@made, contest, contenders, number)
-    prove leaders.has(orders.top_over(@made, contest, contenders, number))
   }
 
   leaders

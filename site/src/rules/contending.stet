@@ -46,10 +46,9 @@ pub spec fn counts_beside(
 
 pub proof fn a_holder_contends(show: Show, ribbon: Ribbon) {
   claim if show.winners.get(ribbon) is some(holder) { is_contender(show, holder, ribbon) }
-
-  if show.winners.get(ribbon) is some(holder) { tallies_agree(show, holder, ribbon, show.winners) }
 }
 
+// The code counts by trying the ribbon on the quilt, and `tally_with` comes to the same.
 pub proof fn tallies_agree(show: Show, number: EntryNumber, ribbon: Ribbon, winners: Winners) {
   require show.entries.has(number) and winners.get(ribbon) == number
 

@@ -104,6 +104,15 @@ pub fn pass_on(edit show: Show, ribbon: Ribbon) {
     show.winners.get(ribbon) is some(heir) and is_best(old show, heir, ribbon)
   }
 
+  // Filling an empty ribbon leaves no quilt worse off.
+  claim every number: EntryNumber {
+    every other: Ribbon {
+      if not (old show).winners.has(ribbon) and affects(old show, number, other) {
+        affects(show, number, other)
+      }
+    }
+  }
+
   claim every other in (old show).withheld {
     if other.contest() == ribbon.contest() { identical(show, old show) }
   }

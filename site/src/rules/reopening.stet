@@ -95,6 +95,8 @@ pub proof fn a_finished_award_stands(
   } by {
     no_other_quilt_comes_in(before, after, number, newcomer, ribbon)
     class = after.entries[newcomer].class
+
+    // With no limit, that's the only newcomer there can be.
     prove ribbon == :best_of_show and before.winners.get(:place(class, 1)) == number
     prove is_decided(before, :place(class, 1)) and is_contender(before, newcomer, :place(class, 1))
     orders.classes_share_an_order(before.comparisons.made, :class(class), :best_of_show)
