@@ -35,6 +35,25 @@ pub fn Revision.apply(self, edit show: Show) {
     if (old show).schedule.offers(ribbon) { show.withheld.has(ribbon) or @drops(ribbon) }
   }
 
+  // The limit and an award's conditions change only when the helper asks, and as asked.
+  spec earlier = (old show).schedule
+  claim (show.schedule.limit, show.schedule.limit_counts_best_of_show)
+    == if succeeds and self is :set_limit(limit, counts) {
+      (limit, counts)
+    } else {
+      (earlier.limit, earlier.limit_counts_best_of_show)
+    }
+
+  claim every id, special in earlier.specials {
+    if succeeds and self is :put_special(named, asked) and named == id {
+      show.schedule.specials.get(id) is some(kept)
+        and kept.conditions == asked.conditions
+        and kept.class == asked.class
+    } else {
+      show.schedule.specials.get(id) == special or @drops(:special(id))
+    }
+  }
+
   var schedule = copy show.schedule
   match self {
     :put_class(id, class) => {
