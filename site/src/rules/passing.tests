@@ -1,4 +1,4 @@
-import ./fixtures { beds, board, by_hand, judge_all, judged, quilt, walls }
+import ./fixtures { beds, board, by_hand, judge_all, judged, quilt, show_of, walls }
 import ./judging
 
 // Its board is "1 3 5 | 2 4 | 1 | 3 | -".
@@ -123,4 +123,29 @@ test "judging a class again asks about it afresh, and leaves the others alone" {
   judging.judge_again(edit show, :class(walls))
   expect board(show) == "1 3 5 | - - | 1 | 3 | -"
   expect Queue(show).step(:place(walls, 1)) == :compare(2, 4)
+}
+
+test "judging a class again asks about two quilts that Best of Show had put in order" {
+  var show = show_of([quilt(1, beds), quilt(2, beds), quilt(3, walls)])
+
+  // No. 2 wins its class and loses Best of Show to No. 3. On second thoughts, No. 1 wins both.
+  judging.prefer(edit show, :place(beds, 1), 2, 1)
+  judging.prefer(edit show, :best_of_show, 3, 2)
+  judging.judge_again(edit show, :class(beds))
+  judge_all(edit show)
+  expect board(show) == "1 2 - | 3 - | 1 | - | -"
+
+  judging.judge_again(edit show, :class(beds))
+  expect Queue(show).step(:place(beds, 1)) == :compare(1, 2)
+}
+
+test "judging Best of Show again asks about two winners that a moved quilt had put in order" {
+  var show = judged([quilt(1, beds), quilt(2, beds), quilt(3, walls)])
+  move(edit show, 2, walls)
+  judge_all(edit show)
+  disqualify(edit show, 2, "A kit")
+  expect board(show) == "1 - - | 3 - | 1 | - | -"
+
+  judging.judge_again(edit show, :best_of_show)
+  expect Queue(show).step(:best_of_show) == :compare(1, 3)
 }
