@@ -3,6 +3,7 @@ import ./comparisons { Comparison }
 import ./contending { is_contender }
 import ./critiques { Critique }
 import ./entries { Entry, EntryNumber, Verdict }
+import ./orders { is_ahead }
 import ./passing { amend, changes_only_what_it_affects, harms_no_other_quilt, pass_on }
 import ./queues { field, is_in_field }
 import ./refusals { Refusal }
@@ -114,6 +115,15 @@ pub fn judge_again(edit show: Show, contest: Contest) {
     and identical(show.schedule, (old show).schedule)
   claim every made in show.comparisons.made {
     made.contest != contest and (old show).comparisons.made.has(made)
+  }
+
+  // Nothing that the judge said before decides between two of its quilts.
+  claim every one: EntryNumber {
+    every other: EntryNumber {
+      if is_in_field(old show, one, contest) and is_in_field(old show, other, contest) {
+        not is_ahead(show.comparisons.made, contest, one, other)
+      }
+    }
   }
 
   // What was said in another contest is forgotten only if it's about two of this one's quilts.

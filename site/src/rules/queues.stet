@@ -188,6 +188,9 @@ pub fn contenders(show: Show, ribbon: Ribbon) -> List<EntryNumber> {
 // The quilts that a contest is about, whether or not they're still in the running, by number.
 pub fn field(show: Show, contest: Contest) -> List<Entry> {
   claim every entry in result { is_in_field(show, entry.number, contest) }
+  claim every number, entry in show.entries {
+    if is_in_field(show, number, contest) { result.has(entry) }
+  }
 
   show.entries
     .filter((number, entry) => match contest {
