@@ -47,13 +47,28 @@ pub fn Comparisons.record(edit self, comparison: Comparison) {
   }
 }
 
-// Forgets what was said in a contest, and what was said elsewhere about two of its quilts.
+// Forgets what was said in a contest. If what was said elsewhere puts one of its quilts ahead of
+// another, the last link of that chain goes too, or the judge couldn't change her mind.
 pub fn Comparisons.forget(edit self, contest: Contest, quilts: [EntryNumber]) {
+  claim every one in quilts {
+    every other in quilts { not is_ahead(@made, contest, one, other) }
+  }
+
+  claim every made: Comparison {
+    is_last_link = made.bears_on(contest)
+      and quilts.has(made.loser)
+      and (quilts.has(made.winner) or (old self).is_behind(made.winner, quilts, contest))
+    @made.has(made) == ((old @made).has(made) and made.contest != contest and not is_last_link)
+  }
+
+  beaten = @beaten_by(quilts, contest)
   @made.retain(made => {
-    is_between_them = quilts.has(made.winner) and quilts.has(made.loser)
-    not (made.contest == contest or (made.bears_on(contest) and is_between_them))
+    is_last_link = quilts.has(made.loser) and (quilts.has(made.winner) or beaten.has(made.winner))
+    not (made.contest == contest or (made.bears_on(contest) and is_last_link))
   })
 
+  proof orders.a_chain_has_a_last_link(@made, contest)
+  proof orders.forgetting_adds_no_chain(old @made, @made, contest)
   prove every other: Contest { has_no_circle(@made, other) } by {
     orders.forgetting_adds_no_chain(old @made, @made, other)
   }

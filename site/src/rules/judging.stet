@@ -126,14 +126,18 @@ pub fn judge_again(edit show: Show, contest: Contest) {
     }
   }
 
-  // What was said in another contest is forgotten only if it's about two of this one's quilts.
+  // What was said in another contest is forgotten only if it put one of these behind another.
   claim every made in (old show).comparisons.made {
     show.comparisons.made.has(made)
       or made.contest == contest
       or (made.contest is not :special(_)
         and contest is not :special(_)
-        and is_in_field(old show, made.winner, contest)
-        and is_in_field(old show, made.loser, contest))
+        and is_in_field(old show, made.loser, contest)
+        and any top: EntryNumber {
+          is_in_field(old show, top, contest)
+            and (top == made.winner
+              or is_ahead((old show).comparisons.made, contest, top, made.winner))
+        })
   }
 
   quilts = field(show, contest).map(entry => entry.number)

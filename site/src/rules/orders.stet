@@ -45,6 +45,22 @@ pub proof fn chains_join(made: [Comparison], contest: Contest) {
   if made.size > 0 { chains_join(made[..made.size - 1], contest) }
 }
 
+pub proof fn a_chain_has_a_last_link(made: [Comparison], contest: Contest) {
+  claim every top: EntryNumber {
+    every bottom: EntryNumber {
+      if is_ahead(made, contest, top, bottom) {
+        any link in made {
+          link.bears_on(contest)
+            and link.loser == bottom
+            and (link.winner == top or is_ahead(made, contest, top, link.winner))
+        }
+      }
+    }
+  }
+
+  if made.size > 0 { a_chain_has_a_last_link(made[..made.size - 1], contest) }
+}
+
 pub proof fn forgetting_adds_no_chain(made: [Comparison], kept: [Comparison], contest: Contest) {
   require every comparison in kept { made.has(comparison) }
   claim every top: EntryNumber {
