@@ -32,6 +32,14 @@ test "the limit follows a maker across classes, however the name is typed" {
   expect board(show) == "1 - - | - - | - | - | -"
 }
 
+test "the limit follows a maker from a sheet to a tablet, which curls her apostrophe" {
+  var show = show_of([quilt(1, beds, "Mary O'Brien")], limit: 1)
+  on_tablet = each("Mary O’Brien", "Mary\u{202f}O'Brien", "Mary O'Brien\u{200e}")
+  show.add_entry(quilt(2, walls, on_tablet))
+  show.give(:place(beds, 1), 1)
+  expect show.give(:place(walls, 1), 2) fails Refusal.not_eligible
+}
+
 test "Best of Show counts toward the limit unless the guild says otherwise" {
   var show = show_of([quilt(1, beds)], limit: 1)
   show.give(:place(beds, 1), 1)
