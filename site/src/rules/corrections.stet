@@ -38,7 +38,10 @@ pub fn Correction.apply(self, edit show: Show, number: EntryNumber) {
   }
 
   match self {
-    :describe(details) => amend(edit show, show.entry(number).with_details(details))
+    :describe(details) => {
+      entry = show.entry(number).with_details(details)
+      amend(edit show, Entry { ..entry, maker: show.maker_for(entry) })
+    }
     :hold => set_verdict(edit show, number, :held)
     :release => set_verdict(edit show, number, :released)
     :move(class) => passing.move(edit show, number, class)

@@ -18,8 +18,29 @@ pub fn tidy(typed: Str) -> Text {
   unicode.trim(typed).replace("\u{a0}", " ").words().list().join(" ")
 }
 
-// Names that differ only in capitals or spacing have the same key.
+// Names that differ only in capitals or spacing have the same key. A saved show is checked against
+// the limit by this key, so a looser one could make it unreadable.
 pub fn name_key(typed: Str) -> Text { unicode.name_key(tidy(typed)) }
+
+// This key also ignores what's invisible, and the difference between characters that look alike.
+pub fn lookalike_key(typed: Str) -> Text {
+  var plain = ""
+  for char in name_key(typed).chars {
+    if not unicode.is_default_ignorable(char) { plain.push_char(straightened(char)) }
+  }
+
+  unicode.words(plain).join(" ")
+}
+
+// Tablets and word processors curl quotation marks and lengthen hyphens as they're typed.
+fn straightened(char: Char) -> Char {
+  match char {
+    '‘' | '’' | 'ʼ' | '′' | '´' | '`' => '\''
+    '“' | '”' | '\u{2033}' => '"'
+    '\u{2010}'..='\u{2015}' | '\u{2212}' => '-'
+    else => char
+  }
+}
 
 expect Maker("  Inés   Ortega ").name == "Inés Ortega"
 expect Maker("INÉS\u{a0}ortega").identity == Maker("Inés Ortega").identity

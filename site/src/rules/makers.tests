@@ -66,3 +66,12 @@ test "two names are one maker just when they read the same, however they get in"
   route.enter(edit show, "Ann " + typed(other, seeds.2))
   expect show.makers().size == if as_read(other) == as_read(signs) { 1 } else { 2 }
 }
+
+test "a maker's name can still be corrected, in its capitals or if it's her only entry" {
+  var show =
+    show_of([quilt(1, beds, "o'brien"), quilt(2, beds, "o'brien"), quilt(3, beds, "d'arcy")])
+  for (number, name) in [(1, "O'Brien"), (3, "D’Arcy")] {
+    Correction.describe(quilt(number, beds, name).details()).apply(edit show, number)
+    expect show.entries[number].maker.name == name
+  }
+}

@@ -1,5 +1,5 @@
 // The ways in which the helper can change the schedule.
-import ./makers { name_key, tidy }
+import ./makers { lookalike_key, tidy }
 import ./refusals { Refusal }
 import ./ribbons { ClassId, ConditionId, Ribbon, SpecialId }
 import ./schedules { Class, Limit, Schedule, Special }
@@ -97,7 +97,7 @@ pub fn Revision.apply(self, edit show: Show) {
 }
 
 fn check_name(name: Str, taken: [Text]) {
-  if taken.any(other => name_key(other) == name_key(name)) { fail Refusal.name_taken }
+  if taken.any(other => lookalike_key(other) == lookalike_key(name)) { fail Refusal.name_taken }
 }
 
 // To drop one of an award's terms unseen would open it to quilts that it isn't meant for.

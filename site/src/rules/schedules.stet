@@ -1,7 +1,7 @@
 // The guild's schedule of awards: its classes, its special awards and its limit for each maker.
 import json { Json }
 import ./entries { Entry }
-import ./makers { name_key, tidy }
+import ./makers { lookalike_key, tidy }
 import ./ribbons { ClassId, ConditionId, Contest, Place, Ribbon, SpecialId, place_name }
 
 pub data Class { name: Text, places: Place = 3 }
@@ -54,7 +54,7 @@ pub fn Schedule.class_named(edit self, name: Str) -> ignorable ClassId {
   claim @extends(old self)
 
   for id, class in @classes {
-    if name_key(class.name) == name_key(name) { return id }
+    if lookalike_key(class.name) == lookalike_key(name) { return id }
   }
 
   id = ClassId(@new_id())
@@ -67,7 +67,7 @@ pub fn Schedule.condition_named(edit self, name: Str) -> ignorable ConditionId {
   claim @extends(old self)
 
   for id, condition in @conditions {
-    if name_key(condition) == name_key(name) { return id }
+    if lookalike_key(condition) == lookalike_key(name) { return id }
   }
 
   id = ConditionId(@new_id())

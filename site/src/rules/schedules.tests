@@ -27,3 +27,9 @@ test "a special award needs every one of its conditions, and its class" {
   expect not schedule.fits(quilt(1, walls, conditions: [by_hand]), best_debut)
   expect not schedule.fits(quilt(1, beds, conditions: [first_time, by_hand]), best_debut)
 }
+
+test "a class or a condition is found by a name that looks like its own" {
+  var schedule = small_schedule()
+  expect schedule.class_named("Children’s") == schedule.class_named("Children's")
+  expect schedule.condition_named("First–time maker") == first_time
+}

@@ -7,7 +7,7 @@ import ./eligibility {
   Entries, Winners, is_within_limit, may_hold, meets_conditions, tally_grows_only_by_gains,
 }
 import ./entries { Entry, EntryNumber }
-import ./makers { Maker }
+import ./makers { Maker, lookalike_key }
 import ./refusals { Refusal }
 import ./ribbons { Ribbon }
 import ./schedules { Schedule }
@@ -76,6 +76,15 @@ pub fn Show.makers(self) -> List<Maker> {
     .of(@entries.values(), entry => (entry.maker.identity, entry.maker))
     .values()
     .sorted_by(maker => maker.identity[..])
+}
+
+// The maker to put on an entry. A name that only looks like one on another entry takes that one's
+// spelling, so that the limit counts them together.
+pub fn Show.maker_for(self, entry: Entry) -> Maker {
+  others = @entries.values().filter(other => other.number != entry.number)
+  if others.any(other => other.maker.identity == entry.maker.identity) { return entry.maker }
+  key = lookalike_key(entry.maker.name)
+  others.first_where(other => lookalike_key(other.maker.name) == key)?.maker else entry.maker
 }
 
 // How many of a maker's ribbons count toward the limit.
@@ -294,11 +303,16 @@ pub spec fn only_adds(before: Show, after: Show) -> Bool {
 }
 
 pub fn Show.add_entry(edit self, entry: Entry) {
-  claim if fails { identical(self, old self) } else { identical(@entries.get(entry.number), entry) }
+  claim if fails {
+    identical(self, old self)
+  } else {
+    identical(@entries.get(entry.number), Entry { ..entry, maker: (old self).maker_for(entry) })
+  }
+
   claim only_adds(old self, self)
 
   if @entries.has(entry.number) { fail Refusal.number_taken(entry.number) }
-  @put_entry(entry)
+  @put_entry(Entry { ..entry, maker: @maker_for(entry) })
 }
 
 pub fn Show.next_number(self) -> Int { (@entries.keys().max() else 100) + 1 }

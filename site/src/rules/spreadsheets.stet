@@ -2,7 +2,7 @@
 import csv
 import ../art/looks { Block, Fabrics, Look, look_for }
 import ./entries { Entry, EntryNumber }
-import ./makers { Maker, name_key, tidy }
+import ./makers { Maker, lookalike_key, tidy }
 import ./refusals { Refusal }
 import ./shows { Show, only_adds }
 
@@ -15,7 +15,7 @@ pub fn with_entries_from(take show: Show, sheet: Str) -> Show {
     fail Refusal.bad_sheet("The quotation marks on line {error.line} don't match up.")
   }
 
-  headings = (rows.first() else []).map(heading => name_key(heading))
+  headings = (rows.first() else []).map(heading => lookalike_key(heading))
   if not ["title", "maker", "class"].all(needed => headings.has(needed)) {
     fail Refusal.bad_sheet("The first row has to name the columns Title, Maker and Class.")
   }
@@ -82,9 +82,11 @@ fn add_row(edit show: Show, row: Row) {
 
 fn look_in(row: Row, usual: Look) -> Look {
   Look {
-    block: Block.all.first_where(block => name_key(block.label) == name_key(row.cell("block")))
-      else usual.block,
-    fabrics: Fabrics.all.first_where(set => name_key(set.label) == name_key(row.cell("fabrics")))
-      else usual.fabrics,
+    block: Block.all.first_where(
+      block => lookalike_key(block.label) == lookalike_key(row.cell("block"))
+    ) else usual.block,
+    fabrics: Fabrics.all.first_where(
+      set => lookalike_key(set.label) == lookalike_key(row.cell("fabrics"))
+    ) else usual.fabrics,
   }
 }
