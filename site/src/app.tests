@@ -1,5 +1,5 @@
 import test_tabs { css, open_tab }
-import ./helpers { call, go_to_contest, on_stage, prefer }
+import ./helpers { call, go_to_contest, on_stage, prefer, question }
 
 with test_tabs
 
@@ -49,6 +49,31 @@ test "a tab that's behind can't pin a ribbon that was withheld in another" {
   call(tab, "Pin the ribbon")
   expect tab.texts(css(".outcome"))[0] == "Withheld by the judge"
   expect tab.is_visible("The judge has withheld that ribbon.")
+}
+
+test "Undo in a tab that's behind doesn't erase the verdicts given in another" {
+  (tab, other) = (open_tab("/"), open_tab("/", browser: "other"))
+  prefer(tab, 203)
+  for winner in [203, 205, 205] { prefer(other, winner) }
+  tab.store(:unsent, "show", other.stored(:unsent, "show"), is_heard: false)
+  tab.click("Undo")
+  tab.reload()
+  expect question(tab) == "First place to No. 205?"
+}
+
+test "a verdict from a tab that's behind doesn't get into next year's show" {
+  (tab, other) = (open_tab("/"), open_tab("/", browser: "other"))
+  for step in ["Start your own", "Replace", "Entries", "Import"] { other.click(step) }
+  other.type(
+    "Paste rows from a spreadsheet",
+    "Number,Title,Maker,Class\n201,Oak,Ann,Bed Quilts\n203,Elm,Bea,Bed Quilts",
+  )
+  other.click("Add them")
+  tab.store(:unsent, "show", other.stored(:unsent, "show"), is_heard: false)
+  prefer(tab, 203)
+  go_to_contest(tab, "Bed Quilts")
+  for _ in 0..2 { call(tab, "Hold") }
+  expect question(tab) == "Which does the judge prefer?"
 }
 
 test "a withheld ribbon stays withheld through Setup, an import and a reload" {
