@@ -1,4 +1,5 @@
 // The show that's open. It's kept in the browser, and is the same in every tab.
+import json
 import storage
 import extra/undo { History }
 import widgets/toasts
@@ -35,15 +36,27 @@ pub var last_change = ""
 pub live can_undo = @history.can_undo()
 pub live can_redo = @history.can_redo()
 
+pub data Unsaved { reason: Text }
+
+// Every change is saved here, and this returns the show as it was. The helper chose the change by
+// what's on the screen, so it's refused if another tab has saved something else meanwhile.
+fn save(make_change: pure fn(edit Show) fails Refusal) -> ignorable Show {
+  seen = json.encode(@show)  // Comparing with == would miss a new order of classes.
+  @saved.change(show => {
+    earlier = copy show
+    make_change(edit show) catch refusal { fail Unsaved { reason: refusal.sentence() } }
+    if json.encode(earlier) != seen {
+      fail Unsaved { reason: "Another tab had changed the show, so that wasn't saved. Look again." }
+    }
+
+    earlier
+  })
+}
+
 // Makes a change and saves it. With `merges`, a run of changes with one label is undone together,
 // as suits typing.
 pub fn try_change(label: Str, make_change: pure fn(edit Show) fails Refusal, merges: Bool = false) {
-  before = @saved.change(show => {
-    earlier = copy show
-    make_change(edit show)
-    earlier
-  })
-
+  before = save(make_change)
   is_same_step = merges and label == @last_change and not @history.can_redo()
   if not is_same_step {
     @history.record(Version { show: before, label: @last_change })
@@ -52,37 +65,40 @@ pub fn try_change(label: Str, make_change: pure fn(edit Show) fails Refusal, mer
   @last_change = label
 }
 
-// The same, but if the rules refuse the change, this says why and returns false.
+// The same, but if the change is refused, this says why and returns false.
 pub fn change(
   label: Str,
   make_change: pure fn(edit Show) fails Refusal,
   merges: Bool = false,
 ) -> ignorable Bool {
-  try_change(label, make_change, merges) catch refusal {
-    toasts.show(refusal.sentence(), kind: :error, duration: 8s)
+  try_change(label, make_change, merges) catch unsaved {
+    explain(unsaved)
     return false
   }
 
   true
 }
 
+fn explain(unsaved: Unsaved) { toasts.show(unsaved.reason, kind: :error, duration: 8s) }
+
 pub fn undo_change() {
   var version = Version { show: @show, label: @last_change }
-  if not @history.undo(edit version) { return }
-  toasts.show("Undid “{@last_change}”")
-  restore(version)
+  if @history.undo(edit version) { restore(version, "Undid “{@last_change}”") }
 }
 
 pub fn redo_change() {
   var version = Version { show: @show, label: @last_change }
-  if not @history.redo(edit version) { return }
-  toasts.show("Redid “{version.label}”")
-  restore(version)
+  if @history.redo(edit version) { restore(version, "Redid “{version.label}”") }
 }
 
-fn restore(version: Version) {
-  @saved.set(version.show)
+fn restore(version: Version, notice: Str) {
+  save(show => show = copy version.show) catch unsaved {
+    explain(unsaved)
+    return
+  }
+
   @last_change = version.label
+  toasts.show(notice)
 }
 
 // Once another tab has changed the show, Undo here would erase its work.

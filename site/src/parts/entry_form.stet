@@ -19,8 +19,8 @@ pub view AddEntries(on.close) {
   fn add() {
     tag = @number else return
     entry = Entry(tag, ClassId(@class), @details)
-    desk.try_change("Entered No. {tag}", show => show.add_entry(entry)) catch refusal {
-      @problem = refusal.sentence()
+    desk.try_change("Entered No. {tag}", show => show.add_entry(entry)) catch unsaved {
+      @problem = unsaved.reason
       return
     }
 

@@ -139,7 +139,11 @@ test "after any upsets, a show reads back as it was saved" (
   upsets: List<Upset>,
 ) {
   show = plan.upset_by(upsets, limit)
-  expect json.try_decode<Show>(json.encode(show)) == show
+  saved = json.encode(show)
+  expect json.try_decode<Show>(saved) == show
+
+  // The desk tells by this text whether another tab has changed the show.
+  expect json.try_decode<Show>(saved).map(again => json.encode(again)) == saved
 }
 
 test "a show that's all judged again ends as the second judge would have it" (
