@@ -1,5 +1,5 @@
 import test_tabs { css, open_tab, wait }
-import ../../helpers { call, finish_contest, go_to_contest, on_stage, question }
+import ../../helpers { call, finish_contest, go_to_contest, on_stage, prefer, question }
 
 with test_tabs
 
@@ -80,4 +80,12 @@ test "a key that's held down gives one verdict" {
   wait(1s)
   tab.key_repeat("h")
   expect on_stage(tab) == [302]
+}
+
+test "the keys still give verdicts after the Undo button is pressed" {
+  tab = open_tab("/")
+  for winner in [203, 205] { prefer(tab, winner) }
+  tab.click("Undo")
+  tab.press("left")
+  expect tab.texts(css(".last-change")) == ["Recorded “No. 204 over No. 205”"]
 }
