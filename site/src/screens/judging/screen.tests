@@ -89,3 +89,33 @@ test "the keys still give verdicts after the Undo button is pressed" {
   tab.press("left")
   expect tab.texts(css(".last-change")) == ["Recorded “No. 204 over No. 205”"]
 }
+
+test "a key gives its verdict wherever the focus is, except in a field" {
+  tab = open_tab("/")
+  go_to_contest(tab, "Miniatures")
+  call(tab, "Hold")
+  tab.press_in("Judge's comments", "r")
+  expect on_stage(tab) == [302]
+
+  tab.click("Undo")
+  tab.focus(
+    each(
+      css(".brand"),
+      css("nav a", text: "Judging"),
+      css("[aria-label=Redo]"),
+      css(".contest[aria-current=true]"),
+      css("[aria-label='Color: Good']"),
+      css("[aria-label='Change No. 305']"),
+      css(".stage"),
+    )
+  )
+  tab.press("r")
+  expect tab.texts(css(".last-change")) == ["Recorded “No. 302: Released”"]
+}
+
+test "a key gives no verdict from an open menu, or from another screen" {
+  tab = open_tab("/")
+  tab.click(each("Change Third place", "Change No. 205", "Setup", "Entries", "Awards", "Cards"))
+  for key in ["w", "left"] { tab.press(key) }
+  expect tab.is_disabled("Undo")
+}
