@@ -4,6 +4,7 @@ import widgets/shortcuts { Command }
 import widgets/toasts
 import ./art/rosette { Rosette }
 import ./desk
+import ./screens/judging/keys
 
 type Travel = back | forward
 
@@ -16,6 +17,8 @@ pub view Frame(children: view()) {
   var listener = shortcuts.Listener()
 
   fn press(key: KeyEvent) {
+    // The verdict keys are heard here, so that they work while the focus is in the bar.
+    if router.segments().is_empty() { keys.press(key) }
     match @listener.press(key, travel_keys) else return {
       :back => desk.undo_change()
       :forward => desk.redo_change()

@@ -24,6 +24,12 @@ pub live commands: List<Command<Call>> = match bench.next_task {
   }
 }
 
+var listener = shortcuts.Listener()
+
+pub fn press(key: KeyEvent) {
+  if not key.repeat and @listener.press(key, @commands) is some(call) { bench.tap(call) }
+}
+
 fn command(keys: Keys, label: Str, call: Call) -> Command<Call> {
   Command { id: call, label, keys }
 }

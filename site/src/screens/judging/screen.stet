@@ -28,13 +28,7 @@ view NoQuilts() {
 }
 
 view JudgingTable() {
-  var listener = shortcuts.Listener()
-
-  fn press(key: KeyEvent) {
-    if not key.repeat and @listener.press(key, keys.commands) is some(call) { bench.tap(call) }
-  }
-
-  <main class="judging" on.keydown={press(event)}>
+  <main class="judging">
     if desk.show.is_sample {
       <div class="panel row welcome">
         <p>
