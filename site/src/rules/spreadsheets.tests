@@ -1,4 +1,5 @@
 import ./fixtures { beds, best_hand, board, by_hand, judged, quilt, show_of }
+import ./schedules { Schedule }
 
 fn read(sheet: Str) -> Show { with_entries_from(show_of([quilt(7, beds)]), sheet) }
 
@@ -39,4 +40,37 @@ test "an import leaves the ribbons given or withheld" {
   show.withhold(best_hand)
   expect board(with_entries_from(show, "Title,Maker,Class\nOak,Ann,Beds\nElm,Bea,Minis"))
     == "1 w - | - - | - - - | 1 | w | -"
+}
+
+test "pasted rows may have inch marks and nicknames" {
+  show = read("Title\tMaker\tClass\n\"Oak\" Again\tMary \"Polly\" Lee\tUnder 36\"")
+  expect show.entries[8].title == `"Oak" Again` and show.entries[8].maker.name == `Mary "Polly" Lee`
+  expect show.schedule.class_name(show.entries[8].class) == `Under 36"`
+}
+
+test "a row with no number doesn't take one that a later row has" {
+  show = read("Number,Title,Maker,Class\n,Oak,Ann,Beds\n8,Elm,Bea,Beds")
+  expect show.entries[8].title == "Elm" and show.entries[9].title == "Oak"
+}
+
+test "a condition may have a comma in its name, or a line of the cell to itself" {
+  var show = show_of([])
+  show.set_schedule(with_comma_condition())
+  for cell in ["Wool, hand dyed; Hand quilted", "Wool, hand dyed\nHand quilted"] {
+    entry =
+      with_entries_from(show, "Title,Maker,Class,Conditions\nOak,Ann,Beds,\"{cell}\"").entry(101)
+    expect show.schedule.condition_names(entry.conditions) == ["Hand quilted", "Wool, hand dyed"]
+  }
+}
+
+test "a bad row is given the number that the spreadsheet shows, after blank lines too" {
+  expect read("Title,Maker,Class\n\nOak,Ann,Beds\n\nElm,,Beds") fails Refusal.bad_sheet(
+    "Row 5: The maker is missing."
+  )
+}
+
+fn with_comma_condition() -> Schedule {
+  var schedule = fixtures.small_schedule()
+  schedule.condition_named("Wool, hand dyed")
+  schedule
 }
