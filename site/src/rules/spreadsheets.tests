@@ -74,3 +74,81 @@ fn with_comma_condition() -> Schedule {
   schedule.condition_named("Wool, hand dyed")
   schedule
 }
+
+table Phrase | text: Str {
+  plain      | "Ohio Star"
+  comma      | "Lee, Ann"
+  semicolon  | "Red; White"
+  inches     | `Under 36"`
+  nickname   | `Mary "Polly" Lee`
+  quoted     | `"Oak" Again`
+  accents    | "Inés’s"
+}
+
+table Gap   | text: Str {
+  semicolon | "; "
+  line      | "\n"
+}
+
+data Line {
+  has_number: Bool,
+  title: Phrase,
+  maker: Phrase,
+  class: Phrase,
+  is_by_hand: Bool,
+  is_wool: Bool,
+  gap: Gap,
+  follows_a_blank: Bool,
+}
+
+type Lines = List<Line> where it.size <= 6
+
+fn Line.conditions(self) -> List<Text> {
+  var names = List<Text>()
+  if @is_by_hand { names.push("Hand quilted") }
+  if @is_wool { names.push("Wool, hand dyed") }
+  names
+}
+
+// A spreadsheet quotes a copied cell only if it has a line break, and a saved one wherever CSV
+// does.
+type Form = pasted | commas | semicolons
+
+fn Form.add_row(self, edit sheet: Text, cells: [Text]) {
+  match self {
+    :pasted => sheet += cells
+        .map(cell => if cell.has('\n') { "\"{cell}\"" } else { cell })
+        .join("\t")
+      + "\r\n"
+    :commas => csv.add_exact_row(edit sheet, cells, ',')
+    :semicolons => csv.add_exact_row(edit sheet, cells, ';')
+  }
+}
+
+test "each row of a sheet becomes the entry that it describes" (lines: Lines, form: Form) {
+  var show = show_of([quilt(7, beds)]), sheet = ""
+  show.set_schedule(with_comma_condition())
+  form.add_row(edit sheet, ["Number", "Title", "Maker", "Class", "Conditions"])
+
+  // The numbers count down to 8, which is also the first that's free.
+  for at, line in lines {
+    if line.follows_a_blank { sheet += "\r\n" }
+    form.add_row(edit sheet, [
+      if line.has_number { "{7 + lines.size - at}" } else { "" },
+      line.title.text,
+      line.maker.text,
+      line.class.text,
+      line.conditions().join(line.gap.text),
+    ])
+  }
+
+  after = with_entries_from(show, sheet)
+  expect after.entries.size == 1 + lines.size
+  for at, line in lines {
+    entry = after.entries.values()[1 + at]
+    expect not line.has_number or entry.number == 7 + lines.size - at
+    expect entry.title == line.title.text and entry.maker.name == line.maker.text
+    expect after.schedule.class_name(entry.class) == line.class.text
+    expect after.schedule.condition_names(entry.conditions) == line.conditions()
+  }
+}
