@@ -4,38 +4,60 @@ import ../art/looks { Block, Fabrics, Look, look_for }
 import ./entries { Entry, EntryNumber }
 import ./makers { Maker, lookalike_key, tidy }
 import ./refusals { Refusal }
+import ./schedules { Schedule }
 import ./shows { Show, only_adds }
 
 // Returns the show with the sheet's entries added, and any classes and conditions that are new.
 pub fn with_entries_from(take show: Show, sheet: Str) -> Show {
   claim if succeeds { only_adds(old show, result) }
 
-  separator = csv.guess_separator(sheet)
-  rows = csv.rows(csv.repair(sheet, separator), separator) catch error {
-    fail Refusal.bad_sheet("The quotation marks on line {error.line} don't match up.")
-  }
-
-  headings = (rows.first() else []).map(heading => lookalike_key(heading))
-  if not ["title", "maker", "class"].all(needed => headings.has(needed)) {
-    fail Refusal.bad_sheet("The first row has to name the columns Title, Maker and Class.")
-  }
-
-  for index in 1..rows.size {
+  rows = rows_in(sheet)
+  highest_given =
+    rows.filter_map(row => EntryNumber.of(try row.cell("number").to_int())).max() else 0
+  for row in rows {
     invariant only_adds(old show, show)
 
-    if rows[index].all(cell => cell.is_blank()) { continue }
-    add_row(edit show, Row { headings, cells: rows[index], number: index + 1 })
+    add_row(edit show, row, max(show.next_number(), highest_given + 1))
   }
 
   show
 }
 
-type Row { headings: [Text], cells: [Text], number: Int }
+// `number` is the one that a spreadsheet shows beside the row.
+type Row { headings: List<Text>, cells: List<Text>, number: Int }
 
-fn Row.cell(self, heading: Str) -> Text {
-  column = @headings.find_where(other => other == heading) else return ""
-  tidy(@cells.get(column) else "")
+// The rows below the headings, apart from blank ones.
+fn rows_in(sheet: Str) -> List<Row> {
+  // Only the headings say how cells are divided, since a title or a name may have commas.
+  separator = csv.guess_separator(sheet.trim().cut('\n').0)
+
+  // A spreadsheet doesn't quote a cell that's copied with an inch mark or a nickname in it.
+  repaired = csv.repair(sheet, separator, csv.Leniency { quotes: :allow_stray })
+  var reader = csv.reader(repaired, separator)
+  var headings = List<Text>(), rows = List<Row>()
+  {
+    if reader.next() { headings = reader.row.map(heading => lookalike_key(heading)) }
+    while reader.next() {
+      if reader.row.all(cell => cell.is_blank()) { continue }
+      rows.push(Row { headings, cells: reader.row, number: reader.row_number })
+    }
+  } catch error {
+    fail Refusal.bad_sheet("The quotation marks on line {error.line} don't match up.")
+  }
+
+  if not ["title", "maker", "class"].all(needed => headings.has(needed)) {
+    fail Refusal.bad_sheet("The first row has to name the columns Title, Maker and Class.")
+  }
+
+  rows
 }
+
+fn Row.as_typed(self, heading: Str) -> Text {
+  column = @headings.find_where(other => other == heading) else return ""
+  @cells.get(column) else ""
+}
+
+fn Row.cell(self, heading: Str) -> Text { tidy(@as_typed(heading)) }
 
 fn Row.required(self, heading: Str) -> Text {
   cell = @cell(heading)
@@ -45,7 +67,7 @@ fn Row.required(self, heading: Str) -> Text {
 
 fn Row.bad(self, problem: Str) -> Refusal { Refusal.bad_sheet("Row {@number}: {problem}") }
 
-fn add_row(edit show: Show, row: Row) {
+fn add_row(edit show: Show, row: Row, free_number: Int) {
   claim if succeeds { only_adds(old show, show) }
 
   if row.cells.size > row.headings.size {
@@ -55,20 +77,17 @@ fn add_row(edit show: Show, row: Row) {
   }
 
   typed = row.cell("number")
-  number = EntryNumber.of(if typed.is_empty() { show.next_number() } else { typed.to_int() else 0 })
+  number = EntryNumber.of(if typed.is_empty() { free_number } else { typed.to_int() else 0 })
     else fail row.bad("The number has to be from 1 to 999999.")
 
   var schedule = copy show.schedule
-  conditions = row.cell("conditions").replace(",", ";")
+  conditions = conditions_in(row, schedule)
   entry = Entry {
     number,
     title: row.required("title"),
     maker: Maker(row.required("maker")),
     class: schedule.class_named(row.required("class")),
-    conditions: conditions.split(';')
-      .list()
-      .filter(name => not name.is_blank())
-      .map(name => schedule.condition_named(name)),
+    conditions: conditions.map(name => schedule.condition_named(name)),
     look: look_in(row, look_for(number)),
   }
 
@@ -78,6 +97,21 @@ fn add_row(edit show: Show, row: Row) {
   } catch refusal {
     fail row.bad(refusal.sentence())
   }
+}
+
+// Semicolons and line breaks divide the conditions, and so do commas, unless they're in the name of
+// one that the schedule has.
+fn conditions_in(row: Row, schedule: Schedule) -> List<Text> {
+  var names = List<Text>()
+  for part in row.as_typed("conditions").replace("\n", ";").split(';') {
+    if schedule.conditions.any((_, known) => lookalike_key(known) == lookalike_key(part)) {
+      names.push(part)
+    } else {
+      for name in part.split(',') { names.push(name) }
+    }
+  }
+
+  names.filter(name => not tidy(name).is_empty())
 }
 
 fn look_in(row: Row, usual: Look) -> Look {

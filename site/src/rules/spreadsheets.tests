@@ -1,5 +1,4 @@
 import ./fixtures { beds, best_hand, board, by_hand, judged, quilt, show_of }
-import ./schedules { Schedule }
 
 fn read(sheet: Str) -> Show { with_entries_from(show_of([quilt(7, beds)]), sheet) }
 
@@ -67,6 +66,12 @@ test "a bad row is given the number that the spreadsheet shows, after blank line
   expect read("Title,Maker,Class\n\nOak,Ann,Beds\n\nElm,,Beds") fails Refusal.bad_sheet(
     "Row 5: The maker is missing."
   )
+}
+
+test "commas in pasted cells don't pass for the separator" {
+  row = "\"Oak\" Again\tLee, Ann\tBeds\t\"Hand quilted\nWool, hand dyed\"\r\n"
+  show = read("Title\tMaker\tClass\tConditions\r\n" + row.repeat(each(1..5)))
+  expect show.entries[8].maker.name == "Lee, Ann"
 }
 
 fn with_comma_condition() -> Schedule {
