@@ -58,6 +58,16 @@ test "a pasted sheet is added whole, or not at all" {
   expect tab.texts(css("hgroup p")) == ["20 quilts from 12 makers"]
 }
 
+test "the helper is warned if a sheet's numbers and conditions won't be read" {
+  tab = open_tab("/entries")
+  tab.click("Import")
+  tab.type(
+    "Paste rows from a spreadsheet",
+    "No.,Title,Maker,Class,Condition\n410,Oak,Ann Lee,Miniatures,Hand quilted",
+  )
+  expect tab.texts(css("dialog .warning")) == ["These columns won't be read: No., Condition."]
+}
+
 test "a CSV file from Excel is read" {
   tab = open_tab("/entries")
   tab.click("Import")
