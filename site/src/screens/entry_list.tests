@@ -1,4 +1,7 @@
 import test_tabs { css, open_tab, role }
+import ../rules/schedules { Schedule }
+import ../rules/shows { Show }
+import ../rules/spreadsheets { with_entries_from }
 
 with test_tabs
 
@@ -66,6 +69,31 @@ test "the helper is warned if a sheet's numbers and conditions won't be read" {
     "No.,Title,Maker,Class,Condition\n410,Oak,Ann Lee,Miniatures,Hand quilted",
   )
   expect tab.texts(css("dialog .warning")) == ["These columns won't be read: No., Condition."]
+}
+
+test "every column with something in it is either read or named in the warning" {
+  tab = open_tab("/entries")
+  tab.click("Import")
+  (heading, cell) = each(
+    ("NUMBER", "410"),
+    ("Conditions", "Hand quilted"),
+    ("Block", "Fan"),
+    ("Fabrics", "Amish"),
+    ("Entry #", "410"),
+    ("Hand quilted", "Yes"),
+    ("Maker", "Bea Ng"),
+    ("", "Hand quilted"),
+  )
+  sheet = "Title,Maker,Class,{heading}\nOak,Ann Lee,Miniatures,"
+  tab.type("Paste rows from a spreadsheet", sheet)
+  expect tab.count(css("dialog .warning")) == 0
+  tab.type("Paste rows from a spreadsheet", sheet + cell)
+
+  empty = Show(Schedule {})
+  is_read = with_entries_from(empty, sheet + cell) != with_entries_from(empty, sheet)
+  name = if heading.is_empty() { "column 4" } else { heading }
+  expect tab.texts(css("dialog .warning")).join("")
+    == if is_read { "" } else { "These columns won't be read: {name}." }
 }
 
 test "a CSV file from Excel is read" {
