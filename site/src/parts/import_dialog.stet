@@ -1,17 +1,20 @@
 import uploads { FileButton }
 import widgets/dialog { AlertDialog }
 import ../desk
-import ../rules/spreadsheets { with_entries_from }
+import ../rules/spreadsheets { unread_columns, with_entries_from }
 
 const example =
   "Title,Maker,Class,Conditions\nOhio Star,Ann Lee,Bed Quilts,Hand quilted; First-time maker"
 
-type Reading = blank | good(Text) | bad(Text)
+type Reading = blank | good(words: Text, unread: List<Text>) | bad(Text)
 
 // New classes and conditions are named, since one may be a misspelling of another.
 fn try_reading(sheet: Str) -> Reading {
   if sheet.is_blank() { return :blank }
-  trial = with_entries_from(desk.show, sheet) catch refusal { return :bad(refusal.sentence()) }
+  (trial, unread) = (with_entries_from(desk.show, sheet), unread_columns(sheet)) catch refusal {
+    return :bad(refusal.sentence())
+  }
+
   count = trial.entries.size - desk.show.entries.size
   if count == 0 { return :bad("There are no entries below the headings.") }
 
@@ -20,7 +23,7 @@ fn try_reading(sheet: Str) -> Reading {
   var words = "This adds {count.with_noun("entry", "entries")}."
   if not classes.is_empty() { words += " New classes: {classes.join(", ")}." }
   if not conditions.is_empty() { words += " New conditions: {conditions}." }
-  :good(words)
+  :good(words, unread)
 }
 
 pub view ImportDialog(on.close) {
@@ -59,7 +62,12 @@ pub view ImportDialog(on.close) {
             "That file can't be read. Save it as “CSV UTF-8”, or paste its rows."
           </p>
         }
-        :good(words) => <p class="alert success" role="status">{words}</p>
+        :good(words, unread) => {
+          <p class="alert success" role="status">{words}</p>
+          if not unread.is_empty() {
+            <p class="alert warning" role="alert">"These columns won't be read: {unread.join(", ")}."</p>
+          }
+        }
         :bad(problem) => <p class="alert danger" role="alert">{problem}</p>
       }
       <footer>
@@ -71,7 +79,7 @@ pub view ImportDialog(on.close) {
           "Choose a CSV file"
         </FileButton>
         <button type="button" on.click={on.close()}>"Cancel"</button>
-        <button class="primary" disabled={@reading is not :good(_)}>"Add them"</button>
+        <button class="primary" disabled={@reading is not :good(_, _)}>"Add them"</button>
       </footer>
     </form>
   </AlertDialog>

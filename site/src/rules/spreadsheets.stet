@@ -13,7 +13,7 @@ pub fn with_entries_from(take show: Show, sheet: Str) -> Show {
 
   rows = rows_in(sheet)
   highest_given =
-    rows.filter_map(row => EntryNumber.of(try row.cell("number").to_int())).max() else 0
+    rows.filter_map(row => EntryNumber.of(try row.cell(:number).to_int())).max() else 0
   for row in rows {
     invariant only_adds(old show, show)
 
@@ -21,6 +21,27 @@ pub fn with_entries_from(take show: Show, sheet: Str) -> Show {
   }
 
   show
+}
+
+// The headings of the columns that have something in them, but that an import would pass over.
+pub fn unread_columns(sheet: Str) -> List<Text> {
+  rows = rows_in(sheet)
+  headings = rows.first()?.headings else return []
+  read = Column.all.filter_map(column => column.place_in(headings))
+  var unread = List<Text>()
+  for at, heading in headings {
+    if not read.has(at) and rows.any(row => not (row.cells.get(at) else "").is_blank()) {
+      unread.push(if heading.is_empty() { "column {at + 1}" } else { heading })
+    }
+  }
+
+  unread
+}
+
+type Column = number | title | maker | class | conditions | block | fabrics
+
+fn Column.place_in(self, headings: [Text]) -> Int? {
+  headings.find_where(heading => lookalike_key(heading) == @name)
 }
 
 // `number` is the one that a spreadsheet shows beside the row.
@@ -36,7 +57,7 @@ fn rows_in(sheet: Str) -> List<Row> {
   var reader = csv.reader(repaired, separator)
   var headings = List<Text>(), rows = List<Row>()
   {
-    if reader.next() { headings = reader.row.map(heading => lookalike_key(heading)) }
+    if reader.next() { headings = reader.row.map(heading => tidy(heading)) }
     while reader.next() {
       if reader.row.all(cell => cell.is_blank()) { continue }
       rows.push(Row { headings, cells: reader.row, number: reader.row_number })
@@ -45,23 +66,23 @@ fn rows_in(sheet: Str) -> List<Row> {
     fail Refusal.bad_sheet("The quotation marks on line {error.line} don't match up.")
   }
 
-  if not ["title", "maker", "class"].all(needed => headings.has(needed)) {
+  if not [Column.title, :maker, :class].all(needed => needed.place_in(headings) is not none) {
     fail Refusal.bad_sheet("The first row has to name the columns Title, Maker and Class.")
   }
 
   rows
 }
 
-fn Row.as_typed(self, heading: Str) -> Text {
-  column = @headings.find_where(other => other == heading) else return ""
-  @cells.get(column) else ""
+fn Row.as_typed(self, column: Column) -> Text {
+  at = column.place_in(@headings) else return ""
+  @cells.get(at) else ""
 }
 
-fn Row.cell(self, heading: Str) -> Text { tidy(@as_typed(heading)) }
+fn Row.cell(self, column: Column) -> Text { tidy(@as_typed(column)) }
 
-fn Row.required(self, heading: Str) -> Text {
-  cell = @cell(heading)
-  if cell.is_empty() { fail @bad("The {heading} is missing.") }
+fn Row.required(self, column: Column) -> Text {
+  cell = @cell(column)
+  if cell.is_empty() { fail @bad("The {column.name} is missing.") }
   cell
 }
 
@@ -76,7 +97,7 @@ fn add_row(edit show: Show, row: Row, free_number: Int) {
     )
   }
 
-  typed = row.cell("number")
+  typed = row.cell(:number)
   number = EntryNumber.of(if typed.is_empty() { free_number } else { typed.to_int() else 0 })
     else fail row.bad("The number has to be from 1 to 999999.")
 
@@ -84,9 +105,9 @@ fn add_row(edit show: Show, row: Row, free_number: Int) {
   conditions = conditions_in(row, schedule)
   entry = Entry {
     number,
-    title: row.required("title"),
-    maker: Maker(row.required("maker")),
-    class: schedule.class_named(row.required("class")),
+    title: row.required(:title),
+    maker: Maker(row.required(:maker)),
+    class: schedule.class_named(row.required(:class)),
     conditions: conditions.map(name => schedule.condition_named(name)),
     look: look_in(row, look_for(number)),
   }
@@ -103,7 +124,7 @@ fn add_row(edit show: Show, row: Row, free_number: Int) {
 // one that the schedule has.
 fn conditions_in(row: Row, schedule: Schedule) -> List<Text> {
   var names = List<Text>()
-  for part in row.as_typed("conditions").replace("\n", ";").split(';') {
+  for part in row.as_typed(:conditions).replace("\n", ";").split(';') {
     if schedule.conditions.any((_, known) => lookalike_key(known) == lookalike_key(part)) {
       names.push(part)
     } else {
@@ -115,12 +136,9 @@ fn conditions_in(row: Row, schedule: Schedule) -> List<Text> {
 }
 
 fn look_in(row: Row, usual: Look) -> Look {
+  (block, fabrics) = (lookalike_key(row.cell(:block)), lookalike_key(row.cell(:fabrics)))
   Look {
-    block: Block.all.first_where(
-      block => lookalike_key(block.label) == lookalike_key(row.cell("block"))
-    ) else usual.block,
-    fabrics: Fabrics.all.first_where(
-      set => lookalike_key(set.label) == lookalike_key(row.cell("fabrics"))
-    ) else usual.fabrics,
+    block: Block.all.first_where(one => lookalike_key(one.label) == block) else usual.block,
+    fabrics: Fabrics.all.first_where(set => lookalike_key(set.label) == fabrics) else usual.fabrics,
   }
 }
