@@ -72,3 +72,14 @@ test "the classes are judged in the order that they're put in" {
   tab.click("Judging")
   expect tab.texts(css(".contest .name"))[..3] == ["Wall Quilts", "Bed Quilts", "Miniatures"]
 }
+
+test "an award isn't saved without a condition that was typed and not picked" {
+  set_time_limit(120s)
+  tab = open_tab("/setup")
+  tab.click("Add an award")
+  tab.type("Name", "Founder's Thimble")
+  tab.type("A quilt must meet all of", "Hand quilted")
+  tab.press("tab")
+  tab.click("Save")
+  expect tab.is_disabled("Undo") and tab.count(css("dialog")) == 1
+}
