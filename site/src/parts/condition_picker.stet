@@ -3,6 +3,10 @@ import widgets/combobox { MultiSelect, Option }
 import ../desk
 import ../rules/ribbons { ConditionId }
 
+const advice = "Pick a condition from the list, or clear the text."
+
+// Text in the field looks like a condition and isn't one, so its `pattern` holds the form back
+// until it's blank.
 pub view ConditionPicker(label: Str, edit chosen: List<ConditionId>) {
   var search = ""
   live conditions = desk.schedule.conditions
@@ -16,12 +20,15 @@ pub view ConditionPicker(label: Str, edit chosen: List<ConditionId>) {
     <MultiSelect
       id="conditions"
       placeholder="Choose…"
+      pattern=" *"
+      title={advice}
       chosen={as_options(@conditions.filter((id, _) => @chosen.has(id)))}
       options={as_options(@conditions.filter((_, name) => text_search.contains(name, @search)))}
       no_options="Add more conditions under Setup."
       on.search={@search = value}
       on.change={choose(value)}
     />
+    if not @search.is_blank() { <small class="muted">{advice}</small> }
   </div>
 }
 
