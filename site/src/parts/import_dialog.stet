@@ -65,7 +65,9 @@ pub view ImportDialog(on.close) {
         :good(words, unread) => {
           <p class="alert success" role="status">{words}</p>
           if not unread.is_empty() {
-            <p class="alert warning" role="alert">"These columns won't be read: {unread.join(", ")}."</p>
+            <p class="alert warning" role="alert">
+              "These columns won't be read: {unread.join(", ")}."
+            </p>
           }
         }
         :bad(problem) => <p class="alert danger" role="alert">{problem}</p>

@@ -27,6 +27,14 @@ spec fn Revision.drops(self, ribbon: Ribbon) -> Bool {
   }
 }
 
+// No award asks for a class or a condition that the helper can't see in Setup.
+spec fn shows_every_term(schedule: Schedule) -> Bool {
+  every _, special in schedule.specials {
+    (if special.class is some(class) { schedule.classes.has(class) })
+      and every condition in special.conditions { schedule.conditions.has(condition) }
+  }
+}
+
 pub fn Revision.apply(self, edit show: Show) {
   claim if fails { identical(show, old show) } else { keeps_the_judging(old show, show) }
 
@@ -53,6 +61,8 @@ pub fn Revision.apply(self, edit show: Show) {
       show.schedule.specials.get(id) == special or @drops(:special(id))
     }
   }
+
+  claim if shows_every_term(earlier) { shows_every_term(show.schedule) }
 
   var schedule = copy show.schedule
   match self {
