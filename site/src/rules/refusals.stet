@@ -7,6 +7,7 @@ pub type Refusal =
   | contradiction
   | no_such_entry
   | no_such_class
+  | no_such_term
   | has_competed
   | class_has_entries
   | needed_by(award: Text)
@@ -22,6 +23,7 @@ pub fn Refusal.sentence(self) -> Text {
     :contradiction => "That contradicts an earlier verdict."
     :no_such_entry => "That entry is no longer in the show."
     :no_such_class => "Every entry has to be in one of the show's classes."
+    :no_such_term => "This asks for a class or a condition that's no longer in Setup."
     :has_competed => "That quilt has competed, so it can only be disqualified."
     :class_has_entries => "This class has entries. Move them to another class first."
     :needed_by(award) => "{award} depends on this. Change that award first."

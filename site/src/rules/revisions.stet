@@ -84,6 +84,7 @@ pub fn Revision.apply(self, edit show: Show) {
         special.name,
         schedule.specials.filter((other, _) => other != id).map((_, other) => other.name),
       )
+      check_terms(schedule, special)
       key = id else SpecialId(schedule.new_id())
       schedule.specials[key] = Special { ..special, name: tidy(special.name) }
     }
@@ -108,6 +109,12 @@ pub fn Revision.apply(self, edit show: Show) {
 
 fn check_name(name: Str, taken: [Text]) {
   if taken.any(other => lookalike_key(other) == lookalike_key(name)) { fail Refusal.name_taken }
+}
+
+// Another tab may have removed one while the award was being written.
+fn check_terms(schedule: Schedule, special: Special) {
+  if special.class is some(class) and not schedule.classes.has(class) { fail Refusal.no_such_term }
+  if special.conditions.any(id => not schedule.conditions.has(id)) { fail Refusal.no_such_term }
 }
 
 // To drop one of an award's terms unseen would open it to quilts that it isn't meant for.
