@@ -16,6 +16,19 @@ pub table Correction         | verb: Str    | past_tense: Str {
   remove                     | "Remove"     | "Removed"
 }
 
+spec fn Correction.is_made(self, show: Show, number: EntryNumber) -> Bool {
+  entry = show.entries.get(number) else return self == :remove
+  match self {
+    :describe(details) => entry.conditions == details.conditions
+    :hold => entry.verdict == :held
+    :release => entry.verdict == :released
+    :move(class) => entry.class == class
+    :disqualify(reason) => entry.disqualification == reason
+    :reinstate => entry.disqualification is none
+    :remove => false
+  }
+}
+
 pub fn Correction.apply(self, edit show: Show, number: EntryNumber) {
   claim if fails { identical(show, old show) }
   claim changes_only_what_it_affects(old show, show, number)
@@ -35,6 +48,13 @@ pub fn Correction.apply(self, edit show: Show, number: EntryNumber) {
       and (after.verdict == before.verdict or self is :hold | :release)
       and (after.class == before.class or self is :move(_))
       and (after.disqualification == before.disqualification or self is :disqualify(_) | :reinstate)
+  }
+
+  // It does what the helper asked, and no verdict on a quilt in the show is refused.
+  claim if succeeds { @is_made(show, number) }
+  claim if (old show).entries.has(number)
+      and self is :hold | :release | :disqualify(_) | :reinstate {
+    succeeds
   }
 
   match self {

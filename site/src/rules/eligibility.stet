@@ -8,16 +8,15 @@ pub type Winners = Map<Ribbon, EntryNumber>
 
 // Whether a quilt meets the conditions that don't depend on who holds the other ribbons.
 pub fn meets_conditions(schedule: Schedule, entry: Entry, ribbon: Ribbon) -> Bool {
-  claim if result { entry.verdict == :held and entry.disqualification is none }
-  claim if result and ribbon is :place(id, place) {
-    entry.class == id and schedule.classes.get(id) is some(class) and place <= class.places
-  }
-
-  claim if result and ribbon is :special(id) {
-    schedule.specials.get(id) is some(special)
-      and (special.class else entry.class) == entry.class
-      and every condition in special.conditions { entry.conditions.has(condition) }
-  }
+  claim result
+    == (entry.verdict == :held and entry.disqualification is none and match ribbon {
+      :place(id, place) =>
+        entry.class == id and schedule.classes.get(id) is some(class) and place <= class.places
+      :best_of_show => true
+      :special(id) => schedule.specials.get(id) is some(special)
+        and (special.class else entry.class) == entry.class
+        and every condition in special.conditions { entry.conditions.has(condition) }
+    })
 
   entry.is_in_the_running() and schedule.fits(entry, ribbon)
 }

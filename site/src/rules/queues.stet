@@ -77,6 +77,12 @@ spec fn Task.is_fair(self, show: Show, contest: Contest) -> Bool {
   }
 }
 
+spec fn Task.follows_first_looks(self, show: Show, contest: Contest) -> Bool {
+  self is :first_look(_) | :wait or every number, entry in show.entries {
+    not is_in_field(show, number, contest) or entry.verdict != :unseen or entry.is_disqualified()
+  }
+}
+
 spec fn Queue.is_fair(self, show: Show) -> Bool {
   (every ribbon, step in @steps { step.is_fair(show, ribbon) })
     and every contest, task in @tasks { task.is_fair(show, contest) }
@@ -86,10 +92,14 @@ pub fn Queue.new(show: Show) -> Queue {
   claim result.is_fair(show)
   claim if result.next_contest() is none { is_all_decided(show) }
 
+  // A contest neither goes head to head nor ends while one of its quilts has yet to be seen.
+  claim every contest, task in result.tasks { task.follows_first_looks(show, contest) }
+
   var queue = Queue {}
   contests = show.schedule.contests()
   for at, contest in contests {
     invariant queue.is_fair(show) and every added in contests[..at] { queue.tasks.has(added) }
+    invariant every added, task in queue.tasks { task.follows_first_looks(show, added) }
 
     queue.add(show, contest)
   }
@@ -113,6 +123,14 @@ fn Queue.add(edit self, show: Show, contest: Contest) {
     @tasks.has(other) == (other == contest or (old @tasks).has(other))
   }
 
+  claim every other, task in @tasks {
+    if other == contest {
+      task.follows_first_looks(show, other)
+    } else {
+      (old @tasks).get(other) == task
+    }
+  }
+
   var task = Task.done
   if waits_its_turn(show, contest) and @next_contest() is not none {
     task = :wait
@@ -123,6 +141,7 @@ fn Queue.add(edit self, show: Show, contest: Contest) {
   ribbons = show.schedule.ribbons_in(contest)
   for at, ribbon in ribbons {
     invariant @is_fair(show) and identical(@tasks, old @tasks)
+    invariant task.follows_first_looks(show, contest)
     invariant if task == :done {
       every earlier in ribbons[..at] { is_decided(show, earlier) }
     } else {

@@ -58,6 +58,16 @@ pub proof fn no_maker_takes_home_too_many(show: Show, number: EntryNumber) {
   }
 }
 
+// The same for the places, without `is_above`.
+pub proof fn no_quilt_takes_two_places(show: Show, one: Ribbon, other: Ribbon) {
+  claim if one is :place(_, _)
+      and other is :place(_, _)
+      and one != other
+      and show.winners.has(one) {
+    show.winners.get(one) != show.winners.get(other)
+  }
+}
+
 pub fn Show.new(take schedule: Schedule) -> Show { Show { schedule } }
 
 pub fn Show.name(self) -> Str {
