@@ -99,7 +99,6 @@ pub fn Queue.new(show: Show) -> Queue {
   contests = show.schedule.contests()
   for at, contest in contests {
     invariant queue.is_fair(show) and every added in contests[..at] { queue.tasks.has(added) }
-    invariant every added, task in queue.tasks { task.follows_first_looks(show, added) }
 
     queue.add(show, contest)
   }

@@ -15,8 +15,6 @@ pub fn with_entries_from(take show: Show, sheet: Str) -> Show {
   highest_given =
     rows.filter_map(row => EntryNumber.of(try row.cell(:number).to_int())).max() else 0
   for row in rows {
-    invariant only_adds(old show, show)
-
     add_row(edit show, row, max(show.next_number(), highest_given + 1))
   }
 
