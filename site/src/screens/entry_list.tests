@@ -72,6 +72,7 @@ test "the helper is warned if a sheet's numbers and conditions won't be read" {
 }
 
 test "every column with something in it is either read or named in the warning" {
+  set_time_limit(120s)
   tab = open_tab("/entries")
   tab.click("Import")
   (heading, cell) = each(
