@@ -74,6 +74,21 @@ test "commas in pasted cells don't pass for the separator" {
   expect show.entries[8].maker.name == "Lee, Ann"
 }
 
+test "a title that opens with a quotation mark doesn't swallow the rows below it" {
+  sheet = [
+    "Title\tMaker\tClass",
+    "\"Oak Leaves\tAnn Lee\tBed Quilts",
+    "Elm\tBo Ray\tBed Quilts",
+    "Star 36\"\tCy Fox\tWall Quilts",
+  ].join("\n")
+  expect read(sheet) fails Refusal.bad_sheet(
+    "Row 2: A cell runs into the next. Look for a quotation mark that isn't closed."
+  )
+
+  show = with_entries_from(show_of([]), sheet.replace("\"Oak", "Oak"))
+  expect show.entries.map((_, entry) => entry.title) == ["Oak Leaves", "Elm", `Star 36"`]
+}
+
 fn with_comma_condition() -> Schedule {
   var schedule = fixtures.small_schedule()
   schedule.condition_named("Wool, hand dyed")
