@@ -172,3 +172,44 @@ test "each row of a sheet becomes the entry that it describes" (lines: Lines, fo
     expect after.schedule.condition_names(entry.conditions) == line.conditions()
   }
 }
+
+table Marks | before: Str | after: Str {
+  bare      | ""          | ""
+  unclosed  | `"`         | ""
+  inches    | ""          | ` 36"`
+  quoted    | `"`         | `"`
+  nickname  | ""          | ` "Polly" Lee`
+}
+
+// The marks on a row's title, maker and class, and on a note that isn't read.
+type Grid = List<(Marks, Marks, Marks, Marks)> where it.size <= 4
+
+test "each pasted line is one entry, or the first with an unclosed quotation mark is named" (
+  last_heading: Marks,
+  grid: Grid,
+) {
+  var sheet = "Title\tMaker\tClass\t{last_heading.before}Notes{last_heading.after}"
+  var unclosed: List<Int> = if last_heading == :unclosed { [1] } else { [] }
+  for at, (title, maker, class, note) in grid {
+    cells = [title, maker, class, note]
+    sheet += "\n" + cells.map(marks => "{marks.before}Line{at}{marks.after}").join("\t")
+    if cells.has(:unclosed) { unclosed.push(at + 2) }
+  }
+
+  show = with_entries_from(show_of([]), sheet) catch refusal {
+    expect unclosed.first() is some(row) and refusal.sentence().starts_with("Row {row}: ")
+    return
+  }
+
+  expect unclosed.is_empty() and show.entries.size == grid.size
+  for at, entry in show.entries.values() {
+    expect entry.title.starts_with("Line{at}") and entry.maker.name.starts_with("Line{at}")
+  }
+}
+
+test "a tab is refused in a row that's otherwise blank, and rows are counted as a spreadsheet does" {
+  start = "Title\tMaker\tClass\tNotes\nOak\tAnn\tBeds\t\"Two\nlines\"\n\n"
+  expect read(start + each("\"\t\"", "Elm\tBo\tBeds\t\"A\tnote\"")) fails Refusal.bad_sheet(
+    "Row 4: A cell runs into the next. Look for a quotation mark that isn't closed."
+  )
+}
