@@ -47,29 +47,71 @@ type Row { headings: List<Text>, cells: List<Text>, number: Int }
 
 // The rows below the headings, apart from blank ones.
 fn rows_in(sheet: Str) -> List<Row> {
-  // Only the headings say how cells are divided, since a title or a name may have commas.
-  separator = csv.guess_separator(sheet.trim().cut('\n').0)
+  separator = separator_in(sheet)
 
   // A spreadsheet doesn't quote a cell that's copied with an inch mark or a nickname in it.
   repaired = csv.repair(sheet, separator, csv.Leniency { quotes: :allow_stray })
   var reader = csv.reader(repaired, separator)
   var headings = List<Text>(), rows = List<Row>()
-  {
-    if reader.next() { headings = reader.row.map(heading => tidy(heading)) }
-    while reader.next() {
-      if reader.row.all(cell => cell.is_blank()) { continue }
-      rows.push(Row { headings, cells: reader.row, number: reader.row_number })
+  if next_row(edit reader, separator) {
+    // The last heading could take in the row below, which nothing would then count.
+    if separator == '\t' and reader.row.any(heading => heading.has('\n')) {
+      fail bad_row(reader.row_number, "A heading runs onto the next line.")
     }
-  } catch error {
-    fail Refusal.bad_sheet("The quotation marks on line {error.line} don't match up.")
+
+    headings = reader.row.map(heading => tidy(heading))
   }
 
   if not [Column.title, :maker, :class].all(needed => needed.place_in(headings) is not none) {
     fail Refusal.bad_sheet("The first row has to name the columns Title, Maker and Class.")
   }
 
+  while next_row(edit reader, separator) {
+    if reader.row.all(cell => cell.is_blank()) { continue }
+    if reader.row.size > headings.size {
+      fail bad_row(
+        reader.row_number,
+        "There are more cells than columns. Put quotation marks round a cell that has a comma.",
+      )
+    }
+
+    rows.push(Row { headings, cells: reader.row, number: reader.row_number })
+  }
+
   rows
 }
+
+// Only the headings say how cells are divided, since a title or a name may have commas.
+fn separator_in(sheet: Str) -> csv.Separator {
+  headings = sheet.trim().cut('\n').0
+  guess = csv.guess_separator(headings)
+
+  // An unclosed quotation mark leaves the guess at a comma, even if there's none.
+  if headings.has('\t') and not headings.has(guess) { '\t' } else { guess }
+}
+
+// A pasted cell that merely opens with a quotation mark is read as a quoted one, and takes in the
+// cells and rows up to the next mark. The tabs that it then holds give it away.
+fn next_row(edit reader: csv.Reader, separator: csv.Separator) -> Bool {
+  has_row = reader.next() catch error {
+    if separator == '\t' {
+      fail bad_row(reader.row_number, "The quotation marks don't match up.")
+    }
+
+    fail Refusal.bad_sheet("The quotation marks on line {error.line} don't match up.")
+  }
+
+  if has_row and separator == '\t' and reader.row.any(cell => cell.has('\t')) {
+    fail bad_row(
+      reader.row_number,
+      "A cell runs into the next. Look for a quotation mark that isn't closed.",
+    )
+  }
+
+  has_row
+}
+
+fn bad_row(number: Int, problem: Str) -> Refusal { Refusal.bad_sheet("Row {number}: {problem}") }
 
 fn Row.as_typed(self, column: Column) -> Text {
   at = column.place_in(@headings) else return ""
@@ -84,16 +126,10 @@ fn Row.required(self, column: Column) -> Text {
   cell
 }
 
-fn Row.bad(self, problem: Str) -> Refusal { Refusal.bad_sheet("Row {@number}: {problem}") }
+fn Row.bad(self, problem: Str) -> Refusal { bad_row(@number, problem) }
 
 fn add_row(edit show: Show, row: Row, free_number: Int) {
   claim if succeeds { only_adds(old show, show) }
-
-  if row.cells.size > row.headings.size {
-    fail row.bad(
-      "There are more cells than columns. Put quotation marks round a cell that has a comma."
-    )
-  }
 
   typed = row.cell(:number)
   number = EntryNumber.of(if typed.is_empty() { free_number } else { typed.to_int() else 0 })

@@ -207,6 +207,16 @@ test "each pasted line is one entry, or the first with an unclosed quotation mar
   }
 }
 
+test "the last heading doesn't swallow the row below it" {
+  sheet = "Title\tMaker\tClass\t\"Notes\nStar 36\"\tCy\tBeds\t\nElm\tBo\tBeds\t"
+  expect read(sheet) fails Refusal.bad_sheet("Row 1: A heading runs onto the next line.")
+}
+
+test "two rows that have run together are named before a later fault, whose number they'd upset" {
+  sheet = "Title\tMaker\tClass\nOak\tAnn\t\"Beds\nStar 36\"\tCy\tBeds\n\"Elm\tBo\tBeds"
+  expect read(sheet) fails Refusal.bad_sheet(problem) and problem.starts_with("Row 2: ")
+}
+
 test "a tab is refused in a row that's otherwise blank, and rows are counted as a spreadsheet does" {
   start = "Title\tMaker\tClass\tNotes\nOak\tAnn\tBeds\t\"Two\nlines\"\n\n"
   expect read(start + each("\"\t\"", "Elm\tBo\tBeds\t\"A\tnote\"")) fails Refusal.bad_sheet(
