@@ -223,3 +223,9 @@ test "a tab is refused in a row that's otherwise blank, and rows are counted as 
     "Row 4: A cell runs into the next. Look for a quotation mark that isn't closed."
   )
 }
+
+test "a sheet that has grown adds only its new row" {
+  sheet = "Title,Maker,Class\nOak,Ann Lee,Beds\nElm,Bo Ray,Beds"
+  show = with_entries_from(with_entries_from(show_of([]), sheet), sheet + "\nAsh,Cy Fox,Beds")
+  expect show.entries.map((_, entry) => entry.title) == ["Oak", "Elm", "Ash"]
+}
