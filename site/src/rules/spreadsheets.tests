@@ -229,3 +229,64 @@ test "a sheet that has grown adds only its new row" {
   show = with_entries_from(with_entries_from(show_of([]), sheet), sheet + "\nAsh,Cy Fox,Beds")
   expect show.entries.map((_, entry) => entry.title) == ["Oak", "Elm", "Ash"]
 }
+
+// `name` is what a person reads, whichever way it's typed.
+table Wording | text: Str          | name: Int {
+  plain       | "Ann's Oak"        | 1
+  retyped     | " ANN’S\u{a0} oak" | 1
+  accented    | "Ann's Oák"        | 2
+}
+
+type Tag = Int where 101 <= it <= 104
+data Listing { tag: Tag?, title: Wording, maker: Wording, is_in_new_class: Bool }
+type Listings = List<Listing> where it.size <= 4
+type Weeks = List<Listings> where it.size <= 4
+
+fn sheet_of(listings: [Listing], week: Int) -> Text {
+  var sheet = "Number,Title,Maker,Class,Conditions"
+  for listing in listings {
+    number = if listing.tag is some(tag) { "{tag}" } else { "" }
+    terms = if listing.is_in_new_class { "Class {week},Condition {week}" } else { "Beds," }
+    sheet += "\n{number},{listing.title.text},{listing.maker.text},{terms}"
+  }
+
+  sheet
+}
+
+// The numbers under which a row has already been entered.
+fn Listing.numbers_in(self, entered: Map<Int, Listing>) -> List<Int> {
+  entered.keys().filter(number => {
+    entered[number].title.name == @title.name
+      and entered[number].maker.name == @maker.name
+      and (@tag is none or @tag == number)
+  })
+}
+
+test "week after week, a row is entered just if it wasn't in the show already" (weeks: Weeks) {
+  var show = show_of([]), entered = Map<Int, Listing>()
+  for week, listings in weeks {
+    sheet = sheet_of(listings, week)
+    fresh = listings.filter(listing => listing.numbers_in(entered).is_empty())
+    tags = fresh.filter_map(listing => listing.tag)
+    if tags.any(tag => entered.has(tag)) or Set.of(tags).size < tags.size {
+      expect with_entries_from(show, sheet) fails Refusal.bad_sheet(_)
+      continue
+    }
+
+    after = with_entries_from(show, sheet)
+    expect after.entries.size == entered.size + fresh.size
+    expect with_entries_from(after, sheet) == after
+
+    // A row that's left out brings no class and no condition with it.
+    new_terms = Int(fresh.any(listing => listing.is_in_new_class))
+    expect after.schedule.classes.size == show.schedule.classes.size + new_terms
+    expect after.schedule.conditions.size == show.schedule.conditions.size + new_terms
+    for at, entry in after.entries.values()[show.entries.size..] {
+      expect entry.title == tidy(fresh[at].title.text)
+      expect fresh[at].tag is none or fresh[at].tag == entry.number
+      entered[entry.number] = fresh[at]
+    }
+
+    show = after
+  }
+}
