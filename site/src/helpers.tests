@@ -1,5 +1,5 @@
 // Steps that the page tests share.
-import test_tabs { BrowserTab, css, role, wait }
+import test_tabs { BrowserTab, css, open_tab, role, wait }
 
 // Leaves the pause that a person would between two verdicts.
 pub fn call(tab: BrowserTab, label: Str) {
@@ -48,4 +48,26 @@ pub fn finish_show(tab: BrowserTab) {
 pub fn lay_out_for_paper(tab: BrowserTab) {
   tab.resize(718, 1046)
   tab.set_printing(true)
+}
+
+// Opens Entries, in a show that has none.
+pub fn open_own_show() -> BrowserTab {
+  tab = open_tab("/")
+  for step in ["Start your own", "Replace", "Entries"] { tab.click(step) }
+  tab
+}
+
+pub fn preview_sheet(tab: BrowserTab, lines: [Str]) {
+  tab.click("Import")
+  tab.type("Paste rows from a spreadsheet", lines.join("\n"))
+}
+
+pub fn add_sheet(tab: BrowserTab, lines: [Str]) {
+  preview_sheet(tab, lines)
+  tab.click("Add them")
+}
+
+// The number, title, maker, class and status of each row of Entries.
+pub fn listed_entries(tab: BrowserTab) -> List<Text> {
+  tab.texts(css("tbody td")).chunks(7).map(cells => cells[..5].join(" | "))
 }

@@ -1,29 +1,31 @@
 import uploads { FileButton }
 import widgets/dialog { AlertDialog }
 import ../desk
-import ../rules/spreadsheets { unread_columns, with_entries_from }
+import ../rules/spreadsheets { Import, LeftOut, import_sheet, unread_columns, with_entries_from }
 
 const example =
   "Title,Maker,Class,Conditions\nOhio Star,Ann Lee,Bed Quilts,Hand quilted; First-time maker"
 
-type Reading = blank | good(words: Text, unread: List<Text>) | bad(Text)
+data Preview { words: Text, can_add: Bool, unread: List<Text>, left_out: List<LeftOut> }
+type Reading = blank | good(Preview) | bad(Text)
 
 // New classes and conditions are named, since one may be a misspelling of another.
 fn try_reading(sheet: Str) -> Reading {
   if sheet.is_blank() { return :blank }
-  (trial, unread) = (with_entries_from(desk.show, sheet), unread_columns(sheet)) catch refusal {
+  (outcome, unread) = (import_sheet(desk.show, sheet), unread_columns(sheet)) catch refusal {
     return :bad(refusal.sentence())
   }
 
+  Import { show: trial, left_out } = outcome
   count = trial.entries.size - desk.show.entries.size
-  if count == 0 { return :bad("There are no entries below the headings.") }
+  if count == 0 and left_out.is_empty() { return :bad("There are no entries below the headings.") }
 
   classes = trial.schedule.classes.values()[desk.schedule.classes.size..].map(class => class.name)
   conditions = trial.schedule.conditions.values()[desk.schedule.conditions.size..].join(", ")
-  var words = "This adds {count.with_noun("entry", "entries")}."
+  var words = if count == 0 { "Every row is already entered, so there's nothing to add." } else { "This adds {count.with_noun("entry", "entries")}." }
   if not classes.is_empty() { words += " New classes: {classes.join(", ")}." }
   if not conditions.is_empty() { words += " New conditions: {conditions}." }
-  :good(words, unread)
+  :good(Preview { words, can_add: count > 0, unread, left_out })
 }
 
 pub view ImportDialog(on.close) {
@@ -62,14 +64,7 @@ pub view ImportDialog(on.close) {
             "That file can't be read. Save it as “CSV UTF-8”, or paste its rows."
           </p>
         }
-        :good(words, unread) => {
-          <p class="alert success" role="status">{words}</p>
-          if not unread.is_empty() {
-            <p class="alert warning" role="alert">
-              "These columns won't be read: {unread.join(", ")}."
-            </p>
-          }
-        }
+        :good(preview) => <Findings preview={preview}/>
         :bad(problem) => <p class="alert danger" role="alert">{problem}</p>
       }
       <footer>
@@ -81,8 +76,25 @@ pub view ImportDialog(on.close) {
           "Choose a CSV file"
         </FileButton>
         <button type="button" on.click={on.close()}>"Cancel"</button>
-        <button class="primary" disabled={@reading is not :good(_, _)}>"Add them"</button>
+        <button class="primary" disabled={not (@reading is :good(preview) and preview.can_add)}>"Add them"</button>
       </footer>
     </form>
   </AlertDialog>
+}
+
+view Findings(preview: Preview) {
+  <p class="alert" class.success={preview.can_add} role="status">{preview.words}</p>
+  if not preview.unread.is_empty() {
+    <p class="alert warning" role="alert">
+      "These columns won't be read: {preview.unread.join(", ")}."
+    </p>
+  }
+  if not preview.left_out.is_empty() {
+    <ul class="alert left-out" aria-label="Rows that are left out" tabindex="0">
+      for left in preview.left_out {
+        entry = desk.show.entries.get(left.number) else continue
+        <li>"Row {left.row} is left out. It's already entered as {entry.label()}."</li>
+      }
+    </ul>
+  }
 }

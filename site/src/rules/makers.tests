@@ -44,8 +44,10 @@ fn Route.enter(self, edit show: Show, name: Str) {
   entry = quilt(show.next_number(), beds, name)
   match self {
     :form => show.add_entry(entry)
-    :sheet => show =
-      with_entries_from(copy show, "Title,Maker,Class\nOak,\"{name.replace(`"`, `""`)}\",Beds")
+    :sheet => show = with_entries_from(
+      copy show,
+      "Title,Maker,Class\n{entry.title},\"{name.replace(`"`, `""`)}\",Beds",
+    )
     :correction => {
       show.add_entry(quilt(entry.number, beds))
       Correction.describe(entry.details()).apply(edit show, entry.number)

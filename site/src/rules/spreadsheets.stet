@@ -7,19 +7,40 @@ import ./refusals { Refusal }
 import ./schedules { Schedule }
 import ./shows { Show, only_adds }
 
-// Returns the show with the sheet's entries added, and any classes and conditions that are new.
-pub fn with_entries_from(take show: Show, sheet: Str) -> Show {
-  claim if succeeds { only_adds(old show, result) }
+// A row that's already entered, and its entry's number.
+pub data LeftOut { key row: Int, number: EntryNumber }
+
+// The show with a sheet's entries added, and any classes and conditions that are new.
+pub data Import { show: Show, left_out: List<LeftOut> }
+
+pub fn import_sheet(take show: Show, sheet: Str) -> Import {
+  claim if succeeds { only_adds(old show, result.show) }
+
+  // Each row becomes one entry, or is listed as left out under a number that was in the show.
+  claim if succeeds {
+    result.show.entries.size + result.left_out.size == (old show).entries.size + rows_in(sheet).size
+      and every left in result.left_out { (old show).entries.has(left.number) }
+  }
 
   rows = rows_in(sheet)
   highest_given =
     rows.filter_map(row => EntryNumber.of(try row.cell(:number).to_int())).max() else 0
+  entered = show.entries.map((number, entry) => (number, likeness(entry.title, entry.maker.name)))
+  var left_out = List<LeftOut>(), listed = Set<EntryNumber>()
   for row in rows {
-    add_row(edit show, row, max(show.next_number(), highest_given + 1))
+    // A maker may have several quilts with one title, so each row names another while it can.
+    if row.matches_in(entered).min_by(number => listed.has(number)) is some(number) {
+      left_out.push(LeftOut { row: row.number, number })
+      listed.add(number)
+    } else {
+      add_row(edit show, row, max(show.next_number(), highest_given + 1))
+    }
   }
 
-  show
+  Import { show, left_out }
 }
+
+pub fn with_entries_from(take show: Show, sheet: Str) -> Show { import_sheet(show, sheet).show }
 
 // The headings of the columns that have something in them, but that an import would pass over.
 pub fn unread_columns(sheet: Str) -> List<Text> {
@@ -128,8 +149,25 @@ fn Row.required(self, column: Column) -> Text {
 
 fn Row.bad(self, problem: Str) -> Refusal { bad_row(@number, problem) }
 
+// What a row and an entry have in common if they're the same quilt.
+data Likeness { title: Text, maker: Text }
+
+fn likeness(title: Str, maker: Str) -> Likeness {
+  Likeness { title: lookalike_key(title), maker: lookalike_key(maker) }
+}
+
+// The entries that have the row's title and maker, and its number if it gives one.
+fn Row.matches_in(self, entered: [(EntryNumber, Likeness)]) -> List<EntryNumber> {
+  (own, typed) = (likeness(@cell(:title), @cell(:maker)), @cell(:number))
+  entered
+    .filter(((number, other)) => other == own and (typed.is_empty() or typed.to_int() == number))
+    .map(((number, _)) => number)
+}
+
 fn add_row(edit show: Show, row: Row, free_number: Int) {
-  claim if succeeds { only_adds(old show, show) }
+  claim if succeeds {
+    only_adds(old show, show) and show.entries.size == (old show).entries.size + 1
+  }
 
   typed = row.cell(:number)
   number = EntryNumber.of(if typed.is_empty() { free_number } else { typed.to_int() else 0 })

@@ -273,9 +273,15 @@ test "week after week, a row is entered just if it wasn't in the show already" (
       continue
     }
 
-    after = with_entries_from(show, sheet)
+    Import { show: after, left_out } = import_sheet(show, sheet)
     expect after.entries.size == entered.size + fresh.size
     expect with_entries_from(after, sheet) == after
+    for at, listing in listings {
+      numbers = listing.numbers_in(entered)
+      listed = left_out.filter(left => left.row == at + 2)
+      expect listed.size == Int(not numbers.is_empty())
+      expect listed.all(left => numbers.has(left.number))
+    }
 
     // A row that's left out brings no class and no condition with it.
     new_terms = Int(fresh.any(listing => listing.is_in_new_class))
@@ -289,4 +295,35 @@ test "week after week, a row is entered just if it wasn't in the show already" (
 
     show = after
   }
+}
+
+fn rows_left_out(show: Show, sheet: Str) -> List<(Int, Int)> {
+  import_sheet(show, sheet).left_out.map(left => (left.row, Int(left.number)))
+}
+
+test "a maker may have several quilts with one title, and a number tells them apart" {
+  headings = "Number,Title,Maker,Class\n"
+  first = headings + ",Untitled,Ann Lee,Bed Quilts\n,Untitled,Ann Lee,Miniatures"
+  show = with_entries_from(show_of([]), first)
+  expect show.entries.keys() == [101, 102]
+  expect rows_left_out(show, first) == [(2, 101), (3, 102)]
+
+  second = headings + "101,Untitled,Ann Lee,Bed Quilts\n7,Untitled,Ann Lee,Wall Quilts"
+  expect rows_left_out(show, second) == [(2, 101)]
+  expect with_entries_from(show, second).entries.keys() == [101, 102, 7]
+  expect with_entries_from(show, headings + "101,Ash,Ann Lee,Bed Quilts") fails Refusal.bad_sheet(
+    "Row 2: There's already an entry No. 101."
+  )
+}
+
+test "a row is left out with no class and no number to spare, but not with a bad number" {
+  show = show_of([quilt(999_999, beds, "Ann")])
+  headings = "Number,Title,Maker,Class\n\n"
+  expect rows_left_out(show, headings + ",Quilt 999999,Ann,") == [(3, 999_999)]
+  expect import_sheet(show, headings + "B2,Quilt 999999,Ann,Beds") fails Refusal.bad_sheet(_)
+}
+
+test "a row that's already entered doesn't hide one that has run into it" {
+  sheet = "Title\tMaker\tClass\nQuilt 7\tMaker 7\t\"Beds\nStar 36\"\tCy\tBeds"
+  expect read(sheet) fails Refusal.bad_sheet(_)
 }

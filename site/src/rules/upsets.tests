@@ -101,8 +101,10 @@ pub fn Upset.apply(self, edit show: Show, judge: Judge) {
       entry = sketch.entry(show.next_number())
       if show.schedule.classes.has(entry.class) { show.add_entry(entry) }
     }
-    :import_late(maker) =>
-      show = with_entries_from(copy show, "Title,Maker,Class\nTiny,Maker {maker},Minis")
+    :import_late(maker) => show = with_entries_from(
+      copy show,
+      "Title,Maker,Class\nTiny {show.next_number()},Maker {maker},Minis",
+    )
     :withhold(pick) => show.withhold(picked(ribbons, pick) else return)
     :reopen(pick) => show.reopen(picked(ribbons, pick) else return)
     :judge_again(pick) => {

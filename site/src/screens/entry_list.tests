@@ -1,4 +1,5 @@
 import test_tabs { css, open_tab, role }
+import ../helpers { add_sheet, listed_entries, open_own_show, preview_sheet }
 import ../rules/schedules { Schedule }
 import ../rules/shows { Show }
 import ../rules/spreadsheets { with_entries_from }
@@ -59,6 +60,42 @@ test "a pasted sheet is added whole, or not at all" {
   expect tab.is_visible("This adds 2 entries. New classes: Crib. New conditions: Wool.")
   tab.click("Add them")
   expect tab.texts(css("hgroup p")) == ["20 quilts from 12 makers"]
+}
+
+test "an updated sheet adds its new rows, and the preview lists the others" {
+  set_time_limit(120s)
+  tab = open_own_show()
+  add_sheet(tab, ["Title,Maker,Class", "Oak,Ann Lee,Bed Quilts", "Elm,Bo Ray,Bed Quilts"])
+  for step in ["Change No. 102", "Move to another class…"] { tab.click(step) }
+  tab.type(css("dialog select"), "Miniatures")
+  tab.click("Move")
+
+  sheet: List<Str> = [
+    "Title,Maker,Class",
+    "OAK,ann lee,Art Quilts",
+    "Elm,Bo Ray,Bed Quilts",
+    "Oak,Cy Fox,Bed Quilts",
+  ]
+  preview_sheet(tab, sheet)
+  expect tab.is_visible("This adds 1 entry.")
+  expect tab.texts(css(".left-out li")) == [
+    "Row 2 is left out. It's already entered as No. 101, Oak.",
+    "Row 3 is left out. It's already entered as No. 102, Elm.",
+  ]
+  tab.click("Add them")
+  expect listed_entries(tab) == [
+    "101 | Oak | Ann Lee | Bed Quilts | Not yet seen",
+    "102 | Elm | Bo Ray | Miniatures | Not yet seen",
+    "103 | Oak | Cy Fox | Bed Quilts | Not yet seen",
+  ]
+
+  preview_sheet(tab, sheet)
+  expect tab.texts(css(".left-out li"))[2..]
+    == ["Row 4 is left out. It's already entered as No. 103, Oak."]
+  expect tab.is_visible("Every row is already entered, so there's nothing to add.")
+  expect tab.is_disabled("Add them")
+  for step in ["Cancel", "Setup"] { tab.click(step) }
+  expect tab.is_visible("Edit Miniatures") and not tab.is_visible("Edit Art Quilts")
 }
 
 test "the helper is warned if a sheet's numbers and conditions won't be read" {
