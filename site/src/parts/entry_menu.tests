@@ -1,5 +1,8 @@
 import test_tabs { BrowserTab, css, open_tab }
-import ../helpers { call, finish_contest, finish_show, go_to_contest, on_stage, prefer }
+import ../helpers {
+  add_sheet, call, finish_contest, finish_show, go_to_contest, listed_entries, on_stage,
+  open_own_show, prefer,
+}
 
 with test_tabs
 
@@ -107,4 +110,34 @@ test "only an entry that hasn't competed can be removed" {
   expect tab.count(css("dialog")) == 0
   tab.click("Change No. 102")
   expect not tab.is_visible("Remove…")
+}
+
+test "details that were opened before another tab's correction don't undo it" {
+  set_time_limit(120s)
+  (first, second) = (open_own_show(), open_tab("/entries"))
+  add_sheet(first, ["Number,Title,Maker,Class", "1,Oak,Ann Lee,Bed Quilts"])
+  for tab in [first, second] { begin(tab, 1, "Edit details…") }
+  first.type("Maker", "Bo Ray")
+  first.press_in("Title", "enter")
+  second.type("Title", "Oak Leaves")
+  second.press_in("Title", "enter")
+  expect listed_entries(first) == ["1 | Oak | Bo Ray | Bed Quilts | Not yet seen"]
+  expect second.has_text(css("dialog .danger"), "changed since") and second.is_disabled("Update")
+
+  second.click("Cancel")
+  begin(second, 1, "Edit details…")
+  second.type("Title", "Oak Leaves")
+  second.click("Update")
+  expect listed_entries(first) == ["1 | Oak Leaves | Bo Ray | Bed Quilts | Not yet seen"]
+}
+
+test "details are saved although another tab has held the quilt, which stays held" {
+  set_time_limit(120s)
+  (first, second) = (open_own_show(), open_tab("/entries"))
+  add_sheet(first, ["Number,Title,Maker,Class", "1,Oak,Ann Lee,Bed Quilts"])
+  begin(second, 1, "Edit details…")
+  for step in ["Judging", "Hold"] { call(first, step) }
+  second.type("Title", "Oak Leaves")
+  second.click("Update")
+  expect listed_entries(second) == ["1 | Oak Leaves | Ann Lee | Bed Quilts | Held"]
 }
