@@ -6,16 +6,17 @@ import ../art/rosette { Rosette }
 import ../desk
 import ../rules/consequences { Consequence, consequences_of }
 import ../rules/corrections { Correction }
-import ../rules/entries { Entry, EntryNumber }
+import ../rules/entries { Entry }
 
 type Forecast = allowed(List<Consequence>) | refused(Text)
 
-fn forecast(number: EntryNumber, correction: Correction) -> Forecast {
+fn forecast(opened_on: Entry, correction: Correction) -> Forecast {
   var trial = copy desk.show
-  correction.apply(edit trial, number) catch refusal { return :refused(refusal.sentence()) }
+  correction.submit(edit trial, opened_on) catch refusal { return :refused(refusal.sentence()) }
   :allowed(consequences_of(desk.show, trial))
 }
 
+// `entry` is as it was when the dialog opened.
 pub view ChangeDialog(
   entry: Entry,
   correction: Correction,
@@ -23,13 +24,13 @@ pub view ChangeDialog(
   on.close,
   children: view(),
 ) {
-  live outlook = forecast(entry.number, correction)
+  live outlook = forecast(entry, correction)
+  live latest = desk.show.entries.get(entry.number) else entry
 
   fn accept() {
-    number = entry.number
-    label = "{correction.past_tense} No. {number}"
-    made = copy correction
-    if desk.change(label, show => made.apply(edit show, number)) {
+    label = "{correction.past_tense} No. {entry.number}"
+    (made, opened_on) = (copy correction, copy entry)
+    if desk.change(label, show => made.submit(edit show, opened_on)) {
       toasts.show(label, kind: :success)
       on.close()
     }
@@ -40,7 +41,7 @@ pub view ChangeDialog(
     aria-label="{correction.verb} No. {entry.number}"
     on.close={on.close()}
   >
-    <h2>"{correction.verb} {entry.label()}"</h2>
+    <h2>"{correction.verb} {@latest.label()}"</h2>
     <form on.submit={accept()}>
       children()
       match @outlook {

@@ -1,20 +1,22 @@
 import widgets/menus { Menu, MenuItem }
 import ../desk
 import ../rules/corrections { Correction }
-import ../rules/entries { Entry, EntryNumber }
+import ../rules/entries { Entry }
 import ../rules/ribbons { ClassId }
 import ./change_dialog { ChangeDialog }
 import ./critique_dialog { CritiqueDialog }
 import ./entry_form { DetailFields }
 
 pub type Errand = describe | comment | move(ClassId) | disqualify | confirm(Correction)
-pub data Request { number: EntryNumber, errand: Errand }
+
+// `entry` is as it was when the helper asked, so that a form can tell what has changed since.
+pub data Request { entry: Entry, errand: Errand }
 
 // The screen keeps the request and draws its dialog, since a change may take this menu's row away.
 pub view EntryMenu(entry: Entry, edit request: Request?, children: view(), ...button) {
   live other_class = desk.schedule.classes.keys().first_where(id => id != entry.class)
 
-  fn ask(errand: Errand) { @request = Request { number: entry.number, errand } }
+  fn ask(errand: Errand) { @request = Request { entry, errand } }
 
   <Menu aria-label="Change No. {entry.number}" ...>
     view label() { children() }
@@ -41,12 +43,14 @@ pub view EntryMenu(entry: Entry, edit request: Request?, children: view(), ...bu
 }
 
 pub view EntryDialogs(edit request: Request?) {
-  Request { number, errand } = @request else return
-  entry = desk.show.entries.get(number) else return
+  Request { entry, errand } = @request else return
+  number = entry.number
 
   match errand {
     :describe => <Describe key={number} entry={entry} on.close={@request = none}/>
-    :comment => <CritiqueDialog entry={entry} on.close={@request = none}/>
+    :comment => if desk.show.entries.get(number) is some(latest) {
+      <CritiqueDialog entry={latest} on.close={@request = none}/>
+    }
     :move(class) => <Move key={number} entry={entry} suggested={class} on.close={@request = none}/>
     :disqualify => <Disqualify key={number} entry={entry} on.close={@request = none}/>
     :confirm(correction) => <ChangeDialog

@@ -22,7 +22,12 @@ fn try_reading(sheet: Str) -> Reading {
 
   classes = trial.schedule.classes.values()[desk.schedule.classes.size..].map(class => class.name)
   conditions = trial.schedule.conditions.values()[desk.schedule.conditions.size..].join(", ")
-  var words = if count == 0 { "Every row is already entered, so there's nothing to add." } else { "This adds {count.with_noun("entry", "entries")}." }
+  var words = if count == 0 {
+    "Every row is already entered, so there's nothing to add."
+  } else {
+    "This adds {count.with_noun("entry", "entries")}."
+  }
+
   if not classes.is_empty() { words += " New classes: {classes.join(", ")}." }
   if not conditions.is_empty() { words += " New conditions: {conditions}." }
   :good(Preview { words, can_add: count > 0, unread, left_out })
@@ -76,7 +81,9 @@ pub view ImportDialog(on.close) {
           "Choose a CSV file"
         </FileButton>
         <button type="button" on.click={on.close()}>"Cancel"</button>
-        <button class="primary" disabled={not (@reading is :good(preview) and preview.can_add)}>"Add them"</button>
+        <button class="primary" disabled={not (@reading is :good(preview) and preview.can_add)}>
+          "Add them"
+        </button>
       </footer>
     </form>
   </AlertDialog>

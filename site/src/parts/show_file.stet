@@ -6,6 +6,7 @@ import uploads { FileButton }
 import widgets/dialog { AlertDialog }
 import widgets/toasts
 import ../desk
+import ../rules/refusals { Refusal }
 import ../rules/shows { Show }
 import ../sample/sample { sample_show }
 
@@ -73,14 +74,21 @@ pub view NewShowButton(children: view(), ...button) {
 }
 
 view ReplaceDialog(question: Str, on.accept, on.close) {
+  var opened_on = json.encode(desk.show)  // Comparing with == would miss a new order of classes.
+  live has_changed = json.encode(desk.show) != @opened_on
+
   <AlertDialog aria-label={question} on.close={on.close()}>
     <h2>{question}</h2>
     <p>"This replaces the entries, verdicts and ribbons of {desk.show.name()}."</p>
+    if @has_changed {
+      <p class="alert danger" role="alert">{Refusal.changed_meanwhile.sentence()}</p>
+    }
     <footer>
       <button type="button" on.click={on.close()}>"Cancel"</button>
       <button
         type="button"
         class="primary"
+        disabled={@has_changed}
         on.click={
           on.accept()
           on.close()

@@ -2,6 +2,7 @@
 import ./entries { Details, Entry, EntryNumber }
 import ./judging { set_verdict }
 import ./passing { amend, changes_only_what_it_affects, harms_no_other_quilt }
+import ./refusals { Refusal }
 import ./reopening { reopens_only_what_it_affects }
 import ./ribbons { ClassId }
 import ./shows { Show }
@@ -72,4 +73,45 @@ pub fn Correction.apply(self, edit show: Show, number: EntryNumber) {
       proof reopening.amending_reopens_no_more(old show, show, number)
     }
   }
+}
+
+// Makes the correction for a form, which was opened when the entry was `opened_on`.
+pub fn Correction.submit(self, edit show: Show, opened_on: Entry) {
+  claim if fails { identical(show, old show) } else { @is_made(show, opened_on.number) }
+
+  // A verdict is refused only if another of its kind has been given since.
+  claim if (old show).entries.get(opened_on.number) is some(now) {
+    match self {
+      :hold | :release => succeeds == (now.verdict == opened_on.verdict)
+      :disqualify(_) | :reinstate =>
+        succeeds == (now.disqualification == opened_on.disqualification)
+      else => true
+    }
+  }
+
+  // Whatever has been changed since the form opened stays as it is.
+  claim if (old show).entries.get(opened_on.number) is some(now) {
+    now == opened_on
+      or (show.entries.get(opened_on.number) is some(after)
+        and (now.details() == opened_on.details() or after.details() == now.details())
+        and (now.class == opened_on.class or after.class == now.class)
+        and (now.verdict == opened_on.verdict or after.verdict == now.verdict)
+        and (now.disqualification == opened_on.disqualification
+          or after.disqualification == now.disqualification)
+        and identical(after.critique, now.critique))
+  } else {
+    fails
+  }
+
+  now = show.entries.get(opened_on.number) else fail Refusal.changed_meanwhile
+  is_unchanged = match self {
+    :describe(_) => now.details() == opened_on.details()
+    :hold | :release => now.verdict == opened_on.verdict
+    :move(_) => now.class == opened_on.class
+    :disqualify(_) | :reinstate => now.disqualification == opened_on.disqualification
+    :remove => now == opened_on
+  }
+
+  if not is_unchanged { fail Refusal.changed_meanwhile }
+  @apply(edit show, opened_on.number)
 }

@@ -15,6 +15,7 @@ pub type Refusal =
   | bad_sheet(problem: Text)
   | number_taken(EntryNumber)
   | over_limit(maker: Text)
+  | changed_meanwhile
 
 pub fn Refusal.sentence(self) -> Text {
   match self {
@@ -32,5 +33,6 @@ pub fn Refusal.sentence(self) -> Text {
     :number_taken(number) => "There's already an entry No. {number}."
     :over_limit(maker) =>
       "That would put {maker} over the award limit. Take back one of their ribbons first."
+    :changed_meanwhile => "This has been changed since you opened it, perhaps in another tab, so it can't be saved. Cancel, and look again."
   }
 }

@@ -62,6 +62,12 @@ pub fn Revision.apply(self, edit show: Show) {
     }
   }
 
+  // No award appears unasked.
+  claim every id, _ in show.schedule.specials {
+    earlier.specials.has(id) or (self is :put_special(named, _) and (named is none or named == id))
+  }
+
+  claim never fails :changed_meanwhile
   claim if shows_every_term(earlier) { shows_every_term(show.schedule) }
 
   var schedule = copy show.schedule
@@ -105,6 +111,58 @@ pub fn Revision.apply(self, edit show: Show) {
   }
 
   show.set_schedule(schedule)
+}
+
+// Makes the revision for a form, which was opened when the schedule was `opened_on`.
+pub fn Revision.submit(self, edit show: Show, opened_on: Schedule) {
+  spec now = (old show).schedule
+  claim if fails { identical(show, old show) }
+  claim if fails :changed_meanwhile { not identical(now, opened_on) }
+
+  // Whatever has been added, changed or removed since the form opened stays as it is. Only
+  // something new may take an id that's free.
+  claim every id: ClassId {
+    now.classes.get(id) == opened_on.classes.get(id)
+      or show.schedule.classes.get(id) == now.classes.get(id)
+      or (self is :put_class(none, _) and not now.classes.has(id))
+  }
+
+  claim every id: ConditionId {
+    now.conditions.get(id) == opened_on.conditions.get(id)
+      or show.schedule.conditions.get(id) == now.conditions.get(id)
+      or (self is :put_condition(none, _) and not now.conditions.has(id))
+  }
+
+  claim every id: SpecialId {
+    now.specials.get(id) == opened_on.specials.get(id)
+      or show.schedule.specials.get(id) == now.specials.get(id)
+      or (self is :put_special(none, _) and not now.specials.has(id))
+  }
+
+  claim limit_terms(now) == limit_terms(opened_on) or limit_terms(show.schedule) == limit_terms(now)
+
+  if not @edits_the_same_in(opened_on, show.schedule) { fail Refusal.changed_meanwhile }
+  @apply(edit show)
+}
+
+// Whether the part that this revision edits is the same in both schedules.
+fn Revision.edits_the_same_in(self, one: Schedule, other: Schedule) -> Bool {
+  match self {
+    :put_class(none, _) | :put_condition(none, _) | :put_special(none, _) => true
+    :put_class(some(id), _) | :remove_class(id) => one.classes.get(id) == other.classes.get(id)
+    :put_condition(some(id), _) | :remove_condition(id) =>
+      one.conditions.get(id) == other.conditions.get(id)
+    :put_special(some(id), _) | :remove_special(id) =>
+      one.specials.get(id) == other.specials.get(id)
+    :order_classes(_) => one.classes.keys() == other.classes.keys()
+    :order_specials(_) => one.specials.keys() == other.specials.keys()
+    :set_limit(_, _) =>
+      one.limit == other.limit and one.limit_counts_best_of_show == other.limit_counts_best_of_show
+  }
+}
+
+spec fn limit_terms(schedule: Schedule) -> (Limit?, Bool) {
+  (schedule.limit, schedule.limit_counts_best_of_show)
 }
 
 fn check_name(name: Str, taken: [Text]) {

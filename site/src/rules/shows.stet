@@ -320,6 +320,7 @@ pub fn Show.add_entry(edit self, entry: Entry) {
   }
 
   claim only_adds(old self, self)
+  claim if succeeds { @entries.size == (old @entries).size + 1 }
 
   if @entries.has(entry.number) { fail Refusal.number_taken(entry.number) }
   @put_entry(Entry { ..entry, maker: @maker_for(entry) })

@@ -3,7 +3,7 @@ import ../../desk
 import ../../parts/condition_picker { ConditionPicker }
 import ../../rules/revisions { Revision }
 import ../../rules/ribbons { ClassId, ConditionId, Place, SpecialId }
-import ../../rules/schedules { Class, Limit, Special }
+import ../../rules/schedules { Class, Limit, Schedule, Special }
 
 pub type Subject =
   | class(ClassId?)
@@ -124,9 +124,9 @@ view LimitDialog(on.close) {
 
 type Forecast = takes_back(List<Text>) | refused(Text)
 
-fn forecast(revision: Revision) -> Forecast {
+fn forecast(revision: Revision, opened_on: Schedule) -> Forecast {
   var trial = copy desk.show
-  revision.apply(edit trial) catch refusal { return :refused(refusal.sentence()) }
+  revision.submit(edit trial, opened_on) catch refusal { return :refused(refusal.sentence()) }
   lost = desk.show.winners.filter((ribbon, _) => not trial.winners.has(ribbon))
   :takes_back(lost.map((ribbon, number) => "{desk.schedule.short_name(ribbon)} from No. {number}"))
 }
@@ -139,11 +139,12 @@ view RevisionDialog(
   on.close,
   children: view(),
 ) {
-  live outlook = forecast(revision)
+  var opened_on = desk.schedule
+  live outlook = forecast(revision, @opened_on)
 
   <AlertDialog aria-label={heading} on.close={on.close()}>
     <h2>{heading}</h2>
-    <form on.submit={if revise(heading, revision) { on.close() }}>
+    <form on.submit={if revise(heading, revision, @opened_on) { on.close() }}>
       children()
       match @outlook {
         :takes_back(lost) => if not lost.is_empty() {
@@ -159,6 +160,6 @@ view RevisionDialog(
   </AlertDialog>
 }
 
-pub fn revise(label: Str, revision: Revision) -> ignorable Bool {
-  desk.change(label, show => revision.apply(edit show))
+pub fn revise(label: Str, revision: Revision, opened_on: Schedule) -> ignorable Bool {
+  desk.change(label, show => revision.submit(edit show, opened_on))
 }

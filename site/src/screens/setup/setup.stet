@@ -118,7 +118,7 @@ view Classes(edit subject: Subject?) {
     id={id => id}
     name={id => desk.schedule.class_name(id)}
     label="Order of classes"
-    on.move={revise("Reordered the classes", :order_classes(reordered(@ids, value)))}
+    on.move={revise("Reordered the classes", :order_classes(reordered(@ids, value)), desk.schedule)}
   >
     view row(id) {
       class = desk.schedule.classes.get(id) else return
@@ -142,7 +142,7 @@ view Specials(edit subject: Subject?) {
     id={id => id}
     name={id => desk.schedule.contest_name(:special(id))}
     label="Order of special awards"
-    on.move={revise("Reordered the awards", :order_specials(reordered(@ids, value)))}
+    on.move={revise("Reordered the awards", :order_specials(reordered(@ids, value)), desk.schedule)}
   >
     view row(id) {
       <Item
