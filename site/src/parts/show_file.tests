@@ -1,5 +1,7 @@
 import test_tabs { becomes_true, css, open_tab }
-import ../helpers { finish_show, on_stage, prefer, question }
+import ../helpers {
+  add_sheet, finish_show, listed_entries, on_stage, open_own_show, prefer, question,
+}
 
 with test_tabs
 
@@ -58,6 +60,28 @@ test "a backup carries the judging to another device, and a damaged one is refus
   tablet.click("Replace")
   tablet.click("Judging")
   expect on_stage(tablet) == [204, 205]
+}
+
+test "a backup whose last id is the largest there is can still take a new class" {
+  set_time_limit(120s)
+  tab = open_own_show()
+  for step in ["Setup", "Save a backup"] { tab.click(step) }
+  backup = tab.downloads()[0].text()
+  edited = backup.replace(`"last_id":9`, `"last_id":9223372036854775807`)
+  expect edited != backup
+  tab.add_file("show.json", "application/json", edited.bytes)
+  tab.type(css("input[type=file]"), "show.json")
+  expect becomes_true(10s, () => tab.count(css("dialog")) == 1)
+  for step in ["Replace", "Entries"] { tab.click(step) }
+  add_sheet(tab, ["Title,Maker,Class", "Oak,Ann Lee,Art Quilts", "Elm,Bo Ray,Crib Quilts"])
+  tab.reload()
+  for step in ["Change No. 102", "Move to another class…"] { tab.click(step) }
+  tab.type(css("dialog select"), "Art Quilts")
+  tab.click("Move")
+  expect listed_entries(tab) == [
+    "101 | Oak | Ann Lee | Art Quilts | Not yet seen",
+    "102 | Elm | Bo Ray | Art Quilts | Not yet seen",
+  ]
 }
 
 test "the helper is told if the show can't be read, or can't be saved" {
