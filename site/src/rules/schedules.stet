@@ -26,6 +26,7 @@ pub Schedule is Json
 
 // An edited backup may have too low a `last_id`, and a new class mustn't replace one that's there.
 pub fn Schedule.new_id(edit self) -> Int {
+  claim never panics
   claim result > old @last_id and not @has_id(result)
   claim identical(self, Schedule { ..old self, last_id: result })
 

@@ -33,3 +33,19 @@ test "a class or a condition is found by a name that looks like its own" {
   expect schedule.class_named("Children’s") == schedule.class_named("Children's")
   expect schedule.condition_named("First–time maker") == first_time
 }
+
+test "wherever a backup's count stands, no id is given twice, and the schedule reads back" {
+  last_id = each(Int.min_value(), -1, 6, Int.max_value() - 2, Int.max_value())
+  var schedule = Schedule { ..small_schedule(), last_id }
+  edge = each(Int.min_value(), Int.max_value())
+  schedule.conditions[ConditionId(edge)] = "Wool"
+
+  // None of the new ids is kept, as if each one's award had been removed.
+  var given: List<Int> = [1, 2, 3, 4, 5, 6, edge]
+  for _ in 0..4 {
+    id = schedule.new_id()
+    expect not given.has(id)
+    expect json.try_decode<Schedule>(json.encode(schedule)) == schedule
+    given.push(id)
+  }
+}
