@@ -27,13 +27,29 @@ pub Schedule is Json
 // An edited backup may have too low a `last_id`, and a new class mustn't replace one that's there.
 pub fn Schedule.new_id(edit self) -> Int {
   claim never panics
-  claim result > old @last_id and not @has_id(result)
+  claim not @has_id(result)
+  claim result > old @last_id or every id: Int { id <= old @last_id or @has_id(id) }
   claim identical(self, Schedule { ..old self, last_id: result })
 
-  var id = @last_id + 1
-  while @has_id(id) { id += 1 }
+  var id = id_after(@last_id)
+  while @has_id(id) {
+    invariant if id > @last_id {
+      every passed in @last_id + 1..id { @has_id(passed) }
+    } else {
+      every passed: Int { passed <= @last_id or @has_id(passed) }
+    }
+
+    id = id_after(id)
+  }
+
   @last_id = id
   id
+}
+
+// An edited backup may also leave no ids above its last. Counting starts at 1, so the lowest
+// numbers are still unused.
+fn id_after(id: Int) -> Int {
+  if id == Int.max_value() { Int.min_value() } else { id + 1 }
 }
 
 fn Schedule.has_id(self, id: Int) -> Bool {
