@@ -1,12 +1,14 @@
 import uploads { FileButton }
 import widgets/dialog { AlertDialog }
 import ../desk
+import ../rules/near_names { NearGroup, near_groups_since }
 import ../rules/spreadsheets { Import, LeftOut, import_sheet, unread_columns, with_entries_from }
+import ./near_warning { NearWarning }
 
 const example =
   "Title,Maker,Class,Conditions\nOhio Star,Ann Lee,Bed Quilts,Hand quilted; First-time maker"
 
-data Preview { words: Text, can_add: Bool, unread: List<Text>, left_out: List<LeftOut> }
+data Preview { words: Text, can_add: Bool, unread: List<Text>, left_out: List<LeftOut>, near_names: List<NearGroup> }
 type Reading = blank | good(Preview) | bad(Text)
 
 // New classes and conditions are named, since one may be a misspelling of another.
@@ -30,7 +32,8 @@ fn try_reading(sheet: Str) -> Reading {
 
   if not classes.is_empty() { words += " New classes: {classes.join(", ")}." }
   if not conditions.is_empty() { words += " New conditions: {conditions}." }
-  :good(Preview { words, can_add: count > 0, unread, left_out })
+  near_names = near_groups_since(desk.show, trial)
+  :good(Preview { words, can_add: count > 0, unread, left_out, near_names })
 }
 
 pub view ImportDialog(on.close) {
@@ -96,6 +99,7 @@ view Findings(preview: Preview) {
       "These columns won't be read: {preview.unread.join(", ")}."
     </p>
   }
+  <NearWarning groups={preview.near_names}/>
   if not preview.left_out.is_empty() {
     <ul class="alert left-out" aria-label="Rows that are left out" tabindex="0">
       for left in preview.left_out {

@@ -8,8 +8,10 @@ import ../frame { Frame }
 import ../parts/entry_form { AddEntries }
 import ../parts/entry_menu { EntryDialogs, EntryMenu, Request }
 import ../parts/import_dialog { ImportDialog }
+import ../parts/near_warning { NearWarning }
 import ../rules/cards { ribbons_of }
 import ../rules/entries { Entry, EntryNumber }
+import ../rules/near_names { near_groups }
 
 // An entry as the words that the table sorts and searches.
 data Row {
@@ -52,6 +54,7 @@ view EntryList() at "/entries" in Frame {
     data_table.actions_column("Changes"),
   ]
   live rows = desk.show.entries.map((_, entry) => row_for(entry))
+  live near_names = near_groups(desk.show)
   live table = data_table.table(@rows, row => "{row.number}", @columns, default_sort: "number")
 
   <title>"Entries · {desk.show.name()}"</title>
@@ -79,6 +82,7 @@ view EntryList() at "/entries" in Frame {
         "Add a class under Setup first, or import a sheet that names the classes."
       </p>
     }
+    <NearWarning groups={@near_names}/>
     <DataTable table={@table} label="Quilts" empty="No quilts have been entered yet.">
       view cell(row, field) {
         entry = desk.show.entries.get(row.number) else return
