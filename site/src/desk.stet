@@ -18,12 +18,53 @@ live saved = storage.slot(
 )
 
 pub live show = @saved.value
-pub live is_unreadable = @saved.is_unreadable
 pub live has_save_failed = @saved.has_failed
 pub live schedule = @show.schedule
 pub live queue = Queue(@show)
 pub live open_count = @queue.steps.count((_, step) => not step.is_settled())
 pub live is_finished = @queue.next_contest() is none
+
+// At the first save over a text that it can't read, the slot copies that to "show.unread", or to
+// "show.unread.2" and so on if that's taken.
+fn read_texts() -> Map<Text, Text> {
+  var found = Map<Text, Text>()
+  for key in Storage.keys(:unsent).filter(key => key == "show" or key.starts_with("show.unread")) {
+    if Storage.get(:unsent, key) is some(text) { found[key] = text }
+  }
+
+  found
+}
+
+var texts = read_texts()
+live other_tabs = storage.watch("show", on.outside_change: @texts = read_texts())
+
+// What's saved in place of the show, if that can't be read. The slot's answer alone may be out of
+// date, while it's behind or can't save.
+pub live unreadable_text = if @saved.is_unreadable
+    and @texts.get("show") is some(text)
+    and json.try_decode<Show>(text) is none {
+  some(copy text)
+} else {
+  none
+}
+
+// Every saved show that couldn't be read and hasn't been discarded, now or on an earlier visit.
+pub live unread_texts =
+  Set.of(@texts.filter((key, text) => key != "show" or text == @unreadable_text).values())
+
+pub fn discard(unread: Str) {
+  open_show = copy @show
+  for key, text in read_texts() {
+    if text != unread { continue }
+    if not Storage.set(:unsent, key, none) {
+      toasts.show("This browser couldn't discard it.", kind: :error)
+    } else if key == "show" {
+      @saved.set(open_show)  // It may not be the sample, which an empty slot would go back to.
+    }
+  }
+
+  @texts = read_texts()
+}
 
 // A show, and the change that led to it.
 data Version { show: Show, label: Text }
@@ -42,7 +83,7 @@ pub data Unsaved { reason: Text }
 // what's on the screen, so it's refused if another tab has saved something else meanwhile.
 fn save(make_change: pure fn(edit Show) fails Refusal) -> ignorable Show {
   seen = json.encode(@show)  // Comparing with == would miss a new order of classes.
-  @saved.change(show => {
+  before = @saved.change(show => {
     earlier = copy show
     make_change(edit show) catch refusal { fail Unsaved { reason: refusal.sentence() } }
     if json.encode(earlier) != seen {
@@ -50,7 +91,13 @@ fn save(make_change: pure fn(edit Show) fails Refusal) -> ignorable Show {
     }
 
     earlier
-  })
+  }) catch unsaved {
+    @texts = read_texts()  // The slot has caught up, and may have found a text that it can't read.
+    fail unsaved
+  }
+
+  @texts = read_texts()
+  before
 }
 
 // Makes a change and saves it. With `merges`, a run of changes with one label is undone together,

@@ -4,6 +4,7 @@ import widgets/shortcuts { Command }
 import widgets/toasts
 import ./art/rosette { Rosette }
 import ./desk
+import ./parts/unread_shows { DownloadButton }
 import ./screens/judging/keys
 
 type Travel = back | forward
@@ -71,10 +72,11 @@ view Trouble() {
     <p class="alert danger trouble screen-only" role="alert">
       "This browser couldn't save the last change. Save a backup under Setup before you close the page."
     </p>
-  } else if desk.is_unreadable {
-    <p class="alert danger trouble screen-only" role="alert">
-      "The saved show couldn't be read, so this is the sample. You can open a backup under Setup."
-    </p>
+  } else if desk.unreadable_text is some(text) {
+    <div class="alert danger row trouble screen-only" role="alert">
+      <span>"The saved show couldn't be read, so this is the sample. You can open a backup under Setup."</span>
+      <DownloadButton text={text}>"Download the saved text"</DownloadButton>
+    </div>
   }
 }
 

@@ -3,6 +3,7 @@ import extra/sortable { Move, Sortable }
 import ../../desk
 import ../../frame { Frame }
 import ../../parts/show_file { ShowFile }
+import ../../parts/unread_shows { UnreadShows }
 import ../../rules/revisions { Revision }
 import ./dialogs { SetupDialog, Subject, places_offered, revise }
 
@@ -56,6 +57,7 @@ view Setup() at "/setup" in Frame {
         }
       </Panel>
       <ShowFile/>
+      <UnreadShows/>
     </div>
     if @subject is some(subject) {
       <SetupDialog subject={subject} on.close={@subject = none}/>

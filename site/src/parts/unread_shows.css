@@ -1,0 +1,2 @@
+.row p { flex: 1 1 16rem; }
+small { display: block; }
