@@ -74,7 +74,9 @@ view Trouble() {
     </p>
   } else if desk.unreadable_text is some(text) {
     <div class="alert danger row trouble screen-only" role="alert">
-      <span>"The saved show couldn't be read, so this is the sample. You can open a backup under Setup."</span>
+      <span>
+        "The saved show couldn't be read, so this is the sample. You can open a backup under Setup."
+      </span>
       <DownloadButton text={text}>"Download the saved text"</DownloadButton>
     </div>
   }

@@ -8,7 +8,14 @@ import ./near_warning { NearWarning }
 const example =
   "Title,Maker,Class,Conditions\nOhio Star,Ann Lee,Bed Quilts,Hand quilted; First-time maker"
 
-data Preview { words: Text, can_add: Bool, unread: List<Text>, left_out: List<LeftOut>, near_names: List<NearGroup> }
+data Preview {
+  words: Text,
+  can_add: Bool,
+  unread: List<Text>,
+  left_out: List<LeftOut>,
+  near_names: List<NearGroup>,
+}
+
 type Reading = blank | good(Preview) | bad(Text)
 
 // New classes and conditions are named, since one may be a misspelling of another.
@@ -93,19 +100,21 @@ pub view ImportDialog(on.close) {
 }
 
 view Findings(preview: Preview) {
-  <p class="alert" class.success={preview.can_add} role="status">{preview.words}</p>
-  if not preview.unread.is_empty() {
-    <p class="alert warning" role="alert">
-      "These columns won't be read: {preview.unread.join(", ")}."
-    </p>
-  }
-  <NearWarning groups={preview.near_names}/>
-  if not preview.left_out.is_empty() {
-    <ul class="alert left-out" aria-label="Rows that are left out" tabindex="0">
-      for left in preview.left_out {
-        entry = desk.show.entries.get(left.number) else continue
-        <li>"Row {left.row} is left out. It's already entered as {entry.label()}."</li>
-      }
-    </ul>
-  }
+  <div class="stack tight findings">
+    <p class="alert" class.success={preview.can_add} role="status">{preview.words}</p>
+    if not preview.unread.is_empty() {
+      <p class="alert warning" role="alert">
+        "These columns won't be read: {preview.unread.join(", ")}."
+      </p>
+    }
+    <NearWarning groups={preview.near_names}/>
+    if not preview.left_out.is_empty() {
+      <ul class="alert left-out" aria-label="Rows that are left out" tabindex="0">
+        for left in preview.left_out {
+          entry = desk.show.entries.get(left.number) else continue
+          <li>"Row {left.row} is left out. It's already entered as {entry.label()}."</li>
+        }
+      </ul>
+    }
+  </div>
 }
