@@ -1,0 +1,44 @@
+#!/usr/bin/env node
+// Imports a very large sheet into the built site, and then the same sheet with one more row.
+import assert from "node:assert/strict";
+import { after, test } from "node:test";
+import { openTab, serve } from "./chromium.mjs";
+
+const site = await serve(process.env.SITE);
+const tab = await openTab();
+after(() => Promise.all([tab.close(), site.close()]));
+
+// Each maker's name is near one other's.
+const makerOf = (at) => (at % 2 ? `Ortega${at >> 1}, Ines` : `Inés Ortega${at >> 1}`);
+
+async function paste(count) {
+  const rows = Array.from({ length: count }, (_, at) => `Oak ${at}\t${makerOf(at)}\tClass ${at % 20}`);
+  await tab.click("Import");
+  await tab.until(() => document.querySelector("textarea") !== null);
+  await tab.run((sheet) => {
+    const field = document.querySelector("textarea");
+    field.value = sheet;
+    field.dispatchEvent(new Event("input", { bubbles: true }));
+  }, ["Title\tMaker\tClass", ...rows].join("\n"));
+}
+
+const shows = (words) => tab.until((words) => document.body.textContent.includes(words), words);
+const count = (selector) => tab.run((selector) => document.querySelectorAll(selector).length, selector);
+
+test("1,000 rows are entered once each, however often their sheet is imported", async () => {
+  await tab.call("Page.navigate", { url: site.origin });
+  for (const label of ["Start your own", "Replace", "Entries"]) await tab.click(label);
+  await paste(999);
+  await shows("This adds 999 entries.");
+  assert.equal(await count("dialog .near-names li"), 499);
+  await tab.click("Add them");
+  await shows("999 quilts from 999 makers");
+
+  await paste(1000);
+  await shows("This adds 1 entry.");
+  assert.equal(await count(".left-out li"), 999);
+  assert.equal(await count("dialog .near-names li"), 1);
+  await tab.click("Add them");
+  await shows("1,000 quilts from 1,000 makers");
+  assert.equal(await count(".near-names li"), 500);
+});
