@@ -40,7 +40,11 @@ pub fn import_sheet(take show: Show, sheet: Str) -> Import {
   Import { show, left_out }
 }
 
-pub fn with_entries_from(take show: Show, sheet: Str) -> Show { import_sheet(show, sheet).show }
+pub fn with_entries_from(take show: Show, sheet: Str) -> Show {
+  claim if succeeds { only_adds(old show, result) }
+
+  import_sheet(show, sheet).show
+}
 
 // The headings of the columns that have something in them, but that an import would pass over.
 pub fn unread_columns(sheet: Str) -> List<Text> {
