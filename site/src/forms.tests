@@ -86,7 +86,10 @@ const forms: List<Form> = [
   Form {
     opening: "Setup; Change the limit; Most ribbons for one maker=3",
     button: "Save",
-    rivals: ["Setup; Change the limit; Best of Show counts toward it; Save"],
+    rivals: [
+      "Setup; Change the limit; Best of Show counts toward it; Save",
+      "Setup; Change the limit; At the limit, a maker keeps=her best ribbons; Save",
+    ],
     bystander: add_class,
   },
   Form {

@@ -2,7 +2,7 @@
 import ./makers { lookalike_key, tidy }
 import ./refusals { Refusal }
 import ./ribbons { ClassId, ConditionId, Ribbon, SpecialId }
-import ./schedules { Class, Limit, Schedule, Special }
+import ./schedules { Class, Keeping, Limit, Schedule, Special }
 import ./shows { Show, keeps_the_judging }
 
 // A `put` with no id adds something new.
@@ -15,7 +15,7 @@ pub type Revision =
   | remove_special(SpecialId)
   | order_classes(List<ClassId>)
   | order_specials(List<SpecialId>)
-  | set_limit(limit: Limit?, counts_best_of_show: Bool)
+  | set_limit(limit: Limit?, counts_best_of_show: Bool, keeping: Keeping)
 
 // Whether the helper is asking for this ribbon to be offered no longer.
 spec fn Revision.drops(self, ribbon: Ribbon) -> Bool {
@@ -45,12 +45,17 @@ pub fn Revision.apply(self, edit show: Show) {
 
   // The limit and an award's conditions change only when the helper asks, and as asked.
   spec earlier = (old show).schedule
-  claim (show.schedule.limit, show.schedule.limit_counts_best_of_show)
-    == if succeeds and self is :set_limit(limit, counts) {
-      (limit, counts)
+  claim limit_terms(show.schedule)
+    == if succeeds and self is :set_limit(limit, counts, keeping) {
+      (limit, counts, keeping)
     } else {
-      (earlier.limit, earlier.limit_counts_best_of_show)
+      limit_terms(earlier)
     }
+
+  // No change to the limit takes back a ribbon.
+  claim if self is :set_limit(_, _, _) {
+    every ribbon: Ribbon { show.winners.get(ribbon) == (old show).winners.get(ribbon) }
+  }
 
   claim every id, special in earlier.specials {
     if succeeds and self is :put_special(named, asked) and named == id {
@@ -106,8 +111,11 @@ pub fn Revision.apply(self, edit show: Show) {
     :remove_special(id) => schedule.specials.retain((other, _) => other != id)
     :order_classes(ids) => schedule.classes = in_order(schedule.classes, ids)
     :order_specials(ids) => schedule.specials = in_order(schedule.specials, ids)
-    :set_limit(limit, counts) =>
-      (schedule.limit, schedule.limit_counts_best_of_show) = (limit, counts)
+    :set_limit(limit, counts, keeping) => (
+      schedule.limit,
+      schedule.limit_counts_best_of_show,
+      schedule.keeping,
+    ) = (limit, counts, keeping)
   }
 
   show.set_schedule(schedule)
@@ -156,13 +164,14 @@ fn Revision.edits_the_same_in(self, one: Schedule, other: Schedule) -> Bool {
       one.specials.get(id) == other.specials.get(id)
     :order_classes(_) => one.classes.keys() == other.classes.keys()
     :order_specials(_) => one.specials.keys() == other.specials.keys()
-    :set_limit(_, _) =>
-      one.limit == other.limit and one.limit_counts_best_of_show == other.limit_counts_best_of_show
+    :set_limit(_, _, _) => one.limit == other.limit
+      and one.limit_counts_best_of_show == other.limit_counts_best_of_show
+      and one.keeping == other.keeping
   }
 }
 
-spec fn limit_terms(schedule: Schedule) -> (Limit?, Bool) {
-  (schedule.limit, schedule.limit_counts_best_of_show)
+spec fn limit_terms(schedule: Schedule) -> (Limit?, Bool, Keeping) {
+  (schedule.limit, schedule.limit_counts_best_of_show, schedule.keeping)
 }
 
 fn check_name(name: Str, taken: [Text]) {

@@ -41,7 +41,7 @@ test "a change in Setup leaves withheld what the judge withheld" {
     Revision.put_class(beds, Class { name: "Bed Quilts" }),
     Revision.put_condition(none, "Wool"),
     Revision.put_special(SpecialId(5), Special { name: "Judge's Choice" }),
-    Revision.set_limit(3, false),
+    Revision.set_limit(3, false, :best),
   ).apply(edit show)
   expect board(show) == "1 w - | - - | 1 | w | -"
 }

@@ -11,6 +11,12 @@ pub data Special { name: Text, conditions: List<ConditionId> = [], class: ClassI
 
 pub type Limit = Int where it >= 1, "The limit has to be 1 or more."
 
+// Which ribbons a maker keeps, once she's at the limit.
+pub table Keeping | label: Str {
+  best            | "her best ribbons"
+  first_won       | "the first she wins"
+}
+
 pub data Schedule {
   classes: Map<ClassId, Class> = Map(),
   conditions: Map<ConditionId, Text> = Map(),
@@ -18,6 +24,8 @@ pub data Schedule {
   // The most ribbons that one maker may take home, if the guild has a limit.
   limit: Limit? = none,
   limit_counts_best_of_show: Bool = true,
+  // The default is for shows that were saved before there was a choice.
+  keeping: Keeping = :first_won,
   // Ids are never used twice, so a new award can't inherit the verdicts of one that was removed.
   last_id: Int = 0,
 }

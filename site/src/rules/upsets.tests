@@ -6,7 +6,7 @@ import ./judges { Judge }
 import ./judging
 import ./revisions { Revision }
 import ./ribbons { ConditionId }
-import ./schedules { Class, Schedule, Special }
+import ./schedules { Class, Keeping, Schedule, Special }
 import ./shows { Show }
 import ./spreadsheets { with_entries_from }
 
@@ -42,7 +42,7 @@ pub type SetupChange =
   | remove_special(Pick)
   | reverse_classes
   | reverse_specials
-  | set_limit(Few?, counts_best_of_show: Bool)
+  | set_limit(Few?, counts_best_of_show: Bool, keeping: Keeping)
 
 pub fn picked<T: Copy>(items: [T], pick: Pick?) -> T? {
   if items.is_empty() { none } else { items[(try pick) % items.size] }
@@ -114,7 +114,7 @@ pub fn Upset.apply(self, edit show: Show, judge: Judge) {
     :set_up(change) => {
       revision = change.revision(show.schedule) else return
       revision.apply(edit show) catch refusal {
-        expect (change, refusal) is (:set_limit(_, _), :over_limit(_))
+        expect (change, refusal) is (:set_limit(_, _, _), :over_limit(_))
           | (:remove_class(_), :class_has_entries | :needed_by(_))
       }
     }
@@ -156,6 +156,7 @@ fn SetupChange.revision(self, schedule: Schedule) -> Revision? {
     :remove_special(pick) => :remove_special(try picked(specials, pick))
     :reverse_classes => :order_classes(classes.reversed())
     :reverse_specials => :order_specials(specials.reversed())
-    :set_limit(limit, counts_best_of_show) => :set_limit(limit, counts_best_of_show)
+    :set_limit(limit, counts_best_of_show, keeping) =>
+      :set_limit(limit, counts_best_of_show, keeping)
   }
 }

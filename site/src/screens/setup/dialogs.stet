@@ -3,7 +3,7 @@ import ../../desk
 import ../../parts/condition_picker { ConditionPicker }
 import ../../rules/revisions { Revision }
 import ../../rules/ribbons { ClassId, ConditionId, Place, SpecialId }
-import ../../rules/schedules { Class, Limit, Schedule, Special }
+import ../../rules/schedules { Class, Keeping, Limit, Schedule, Special }
 
 pub type Subject =
   | class(ClassId?)
@@ -97,10 +97,11 @@ view SpecialDialog(id: SpecialId?, on.close) {
 view LimitDialog(on.close) {
   var limit: Limit? = desk.schedule.limit
   var counts_best = desk.schedule.limit_counts_best_of_show
+  var keeping = desk.schedule.keeping
 
   <RevisionDialog
     heading="Change the award limit"
-    revision={:set_limit(@limit, @counts_best)}
+    revision={:set_limit(@limit, @counts_best, @keeping)}
     on.close={on.close()}
   >
     <label>
@@ -108,6 +109,12 @@ view LimitDialog(on.close) {
       <select value={edit @limit}>
         <option value="">"No limit"</option>
         for most in 1..=10 { <option value={most}>"{most}"</option> }
+      </select>
+    </label>
+    <label>
+      "At the limit, a maker keeps"
+      <select disabled={@limit is none} value={edit @keeping}>
+        for choice in Keeping.all { <option value={choice.name}>{choice.label}</option> }
       </select>
     </label>
     <label>

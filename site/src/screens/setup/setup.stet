@@ -21,6 +21,9 @@ view Setup() at "/setup" in Frame {
         button="Change the limit"
         on.click={@subject = :limit}
       >
+        if desk.schedule.limit is not none {
+          <p class="muted">"At the limit, a maker keeps {desk.schedule.keeping.label}."</p>
+        }
         <Tallies/>
       </Panel>
       <Panel

@@ -40,6 +40,24 @@ test "the limit can't be set below what a maker already has" {
   expect tab.is_visible("No maker may win more than 3 ribbons, not counting Best of Show.")
 }
 
+test "the choice of which ribbons a maker keeps is saved, and goes on to a new show" {
+  set_time_limit(120s)
+  tab = open_tab("/setup")
+  for choice in ["her best ribbons", "the first she wins"] {
+    tab.click("Change the limit")
+    tab.type("At the limit, a maker keeps", choice)
+    for step in ["Save", "Start a new show", "Replace"] { tab.click(step) }
+    tab.reload()
+    expect tab.is_visible("At the limit, a maker keeps {choice}.")
+  }
+
+  tab.click("Change the limit")
+  tab.type("Most ribbons for one maker", "No limit")
+  expect tab.is_disabled("At the limit, a maker keeps")
+  tab.click("Save")
+  expect not tab.screen().contains("At the limit")
+}
+
 test "a change says which ribbons it will take back" {
   set_time_limit(120s)
   tab = open_tab("/setup")
