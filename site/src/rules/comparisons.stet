@@ -110,6 +110,12 @@ pub spec fn Comparisons.is_behind(
   any other in quilts { is_ahead(@made, contest, other, number) }
 }
 
+pub fn Comparisons.puts_ahead(self, one: EntryNumber, other: EntryNumber, contest: Contest) -> Bool {
+  claim result == is_ahead(@made, contest, one, other)
+
+  @beaten_by([one], contest).has(other)
+}
+
 // The quilts that lost to one of these, or to a quilt that did, and so on.
 fn Comparisons.beaten_by(self, quilts: [EntryNumber], contest: Contest) -> Set<EntryNumber> {
   claim every number: EntryNumber { result.has(number) == @is_behind(number, quilts, contest) }

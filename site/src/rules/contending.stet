@@ -1,12 +1,103 @@
 // Who contends for a ribbon, in the guild's terms. Show.is_eligible is proved to agree with this.
 import ./eligibility { Winners, counts_against, meets_conditions, tally }
 import ./entries { EntryNumber }
-import ./ribbons { Ribbon }
+import ./orders { is_ahead }
+import ./ribbons { Place, Ribbon }
 import ./shows { Show }
 
 pub spec fn is_contender(show: Show, number: EntryNumber, ribbon: Ribbon) -> Bool {
-  qualifies(show, number, ribbon)
-    and if show.schedule.limit is some(limit) { tally_with(show, number, ribbon) <= limit }
+  qualifies(show, number, ribbon) and has_room(show, number, ribbon)
+}
+
+// The ribbon wouldn't put the quilt's maker over the limit.
+pub spec fn has_room(show: Show, number: EntryNumber, ribbon: Ribbon) -> Bool {
+  if show.schedule.limit is some(limit) { tally_with(show, number, ribbon) <= limit }
+}
+
+// It would put her over. If she keeps her best, it's also known to be the least that she'd have.
+pub spec fn is_barred(show: Show, number: EntryNumber, ribbon: Ribbon) -> Bool {
+  not has_room(show, number, ribbon)
+    and (show.schedule.keeping == :first_won or every other, holder in show.winners {
+      if is_at_stake(show, number, ribbon, other, holder) {
+        is_better(show, other, holder, ribbon, number)
+      }
+    })
+}
+
+// Another ribbon of that maker's, which isn't Best of Show or the first place that it would rest on.
+pub spec fn is_at_stake(
+  show: Show,
+  number: EntryNumber,
+  ribbon: Ribbon,
+  other: Ribbon,
+  holder: EntryNumber,
+) -> Bool {
+  has_best_of_show =
+    if ribbon == :best_of_show { holder == number } else { show.winners.get(:best_of_show) == holder }
+  counts_beside(show, number, ribbon, other, holder)
+    and other != :best_of_show
+    and not (other is :place(_, 1) and has_best_of_show)
+}
+
+// Whether one ribbon, on its holder, is known to be better than another, on its rival.
+pub spec fn is_better(
+  show: Show,
+  one: Ribbon,
+  holder: EntryNumber,
+  other: Ribbon,
+  rival: EntryNumber,
+) -> Bool {
+  awards = show.schedule.specials.keys()
+  match (one, other) {
+    (_, :best_of_show) | (:special(_), :place(_, _)) => false
+    (:best_of_show, _) | (:place(_, _), :special(_)) => true
+    (:place(class, place), :place(_, other_place)) => place < other_place
+      or (place == other_place and is_ahead(show.comparisons.made, :class(class), holder, rival))
+    (:special(id), :special(other_id)) =>
+      (awards.find(id) else awards.size) < (awards.find(other_id) else awards.size)
+  }
+}
+
+// Her least ribbon is known, and the new one is better.
+pub spec fn is_least(show: Show, number: EntryNumber, ribbon: Ribbon, least: Ribbon) -> Bool {
+  loser = show.winners.get(least) else return false
+  is_at_stake(show, number, ribbon, least, loser)
+    and is_better(show, ribbon, number, least, loser)
+    and every other, holder in show.winners {
+      if other != least and is_at_stake(show, number, ribbon, other, holder) {
+        is_better(show, other, holder, least, loser)
+      }
+    }
+}
+
+// Each of two quilts may have her least ribbon, and the judge has put neither ahead of the other.
+pub spec fn is_in_doubt(
+  show: Show,
+  number: EntryNumber,
+  ribbon: Ribbon,
+  one: EntryNumber,
+  other: EntryNumber,
+) -> Bool {
+  one != other
+    and not is_ahead(show.comparisons.made, ribbon.contest(), one, other)
+    and not is_ahead(show.comparisons.made, ribbon.contest(), other, one)
+    and any place: Place {
+      would_have(show, number, ribbon, one, place) and would_have(show, number, ribbon, other, place)
+    }
+}
+
+// The quilt would have this place, as the new ribbon or as one that's at stake.
+spec fn would_have(
+  show: Show,
+  number: EntryNumber,
+  ribbon: Ribbon,
+  quilt: EntryNumber,
+  place: Place,
+) -> Bool {
+  entry = show.entries.get(quilt) else return false
+  won = Ribbon.place(entry.class, place)
+  (won == ribbon and quilt == number)
+    or (show.winners.get(won) == quilt and is_at_stake(show, number, ribbon, won, quilt))
 }
 
 // It meets the conditions, has no better place, and for Best of Show, has won its class.

@@ -2,7 +2,7 @@
 // keep the claims on Show.
 import json { Json }
 import ./comparisons { Comparisons }
-import ./contending { is_contender }
+import ./contending { has_room, is_contender }
 import ./eligibility {
   Entries, Winners, is_within_limit, may_hold, meets_conditions, tally_grows_only_by_gains,
 }
@@ -110,12 +110,14 @@ pub fn Show.is_eligible(self, entry: Entry, ribbon: Ribbon) -> Bool {
 
   may_hold(@schedule, @entries, @winners, ribbon, entry.number)
     and not @is_placed_above(entry.number, ribbon)
-    and is_within_limit(
-      @schedule,
-      @entries,
-      @winners_with(ribbon, entry.number),
-      entry.maker.identity,
-    )
+    and @has_room_for(entry, ribbon)
+}
+
+// Whether the quilt's maker would be within the limit with this ribbon, and nothing given up.
+pub fn Show.has_room_for(self, entry: Entry, ribbon: Ribbon) -> Bool {
+  claim if @entries.get(entry.number) == entry { result == has_room(self, entry.number, ribbon) }
+
+  is_within_limit(@schedule, @entries, @winners_with(ribbon, entry.number), entry.maker.identity)
 }
 
 pub fn Show.is_placed_above(self, number: EntryNumber, ribbon: Ribbon) -> Bool {
@@ -124,7 +126,7 @@ pub fn Show.is_placed_above(self, number: EntryNumber, ribbon: Ribbon) -> Bool {
 
 // Who would hold each ribbon if this one were given. A quilt that moves up leaves its lower place,
 // and one that loses first place loses Best of Show with it.
-fn Show.winners_with(self, ribbon: Ribbon, number: EntryNumber) -> Winners {
+pub fn Show.winners_with(self, ribbon: Ribbon, number: EntryNumber) -> Winners {
   claim result.get(ribbon) == number
   claim every other, holder in result { other == ribbon or @winners.get(other) == holder }
   claim if @entries.get(number) is some(entry) {
