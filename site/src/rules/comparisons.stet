@@ -110,7 +110,12 @@ pub spec fn Comparisons.is_behind(
   any other in quilts { is_ahead(@made, contest, other, number) }
 }
 
-pub fn Comparisons.puts_ahead(self, one: EntryNumber, other: EntryNumber, contest: Contest) -> Bool {
+pub fn Comparisons.puts_ahead(
+  self,
+  one: EntryNumber,
+  other: EntryNumber,
+  contest: Contest,
+) -> Bool {
   claim result == is_ahead(@made, contest, one, other)
 
   @beaten_by([one], contest).has(other)

@@ -6,7 +6,7 @@ import ./ribbons { Place, Ribbon }
 import ./shows { Show }
 
 pub spec fn is_contender(show: Show, number: EntryNumber, ribbon: Ribbon) -> Bool {
-  qualifies(show, number, ribbon) and has_room(show, number, ribbon)
+  qualifies(show, number, ribbon) and not is_barred(show, number, ribbon)
 }
 
 // The ribbon wouldn't put the quilt's maker over the limit.
@@ -24,7 +24,8 @@ pub spec fn is_barred(show: Show, number: EntryNumber, ribbon: Ribbon) -> Bool {
     })
 }
 
-// Another ribbon of that maker's, which isn't Best of Show or the first place that it would rest on.
+// Another ribbon of that maker's, which isn't Best of Show or the first place that it would rest
+// on.
 pub spec fn is_at_stake(
   show: Show,
   number: EntryNumber,
@@ -32,8 +33,12 @@ pub spec fn is_at_stake(
   other: Ribbon,
   holder: EntryNumber,
 ) -> Bool {
-  has_best_of_show =
-    if ribbon == :best_of_show { holder == number } else { show.winners.get(:best_of_show) == holder }
+  has_best_of_show = if ribbon == :best_of_show {
+    holder == number
+  } else {
+    show.winners.get(:best_of_show) == holder
+  }
+
   counts_beside(show, number, ribbon, other, holder)
     and other != :best_of_show
     and not (other is :place(_, 1) and has_best_of_show)
@@ -82,7 +87,8 @@ pub spec fn is_in_doubt(
     and not is_ahead(show.comparisons.made, ribbon.contest(), one, other)
     and not is_ahead(show.comparisons.made, ribbon.contest(), other, one)
     and any place: Place {
-      would_have(show, number, ribbon, one, place) and would_have(show, number, ribbon, other, place)
+      would_have(show, number, ribbon, one, place)
+        and would_have(show, number, ribbon, other, place)
     }
 }
 

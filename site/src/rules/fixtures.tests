@@ -2,7 +2,7 @@
 import ./entries { Entry, EntryNumber }
 import ./judging
 import ./makers { Maker }
-import ./queues { Queue }
+import ./queues { Queue, Task }
 import ./ribbons { ClassId, ConditionId, Ribbon, SpecialId }
 import ./schedules { Class, Limit, Schedule, Special }
 import ./shows { Show }
@@ -68,21 +68,27 @@ fn holder_of(show: Show, ribbon: Ribbon) -> Text {
   if show.withheld.has(ribbon) { "w" } else { "-" }
 }
 
-// Works through the queue as a judge who holds every quilt, and prefers the lower number. Returns
-// how many comparisons that took.
+// The first question, for a judge who takes the contests in order.
+pub fn next_task(show: Show) -> Task? {
+  queue = Queue(show)
+  queue.tasks[try queue.next_contest()]
+}
+
+// Answers as a judge who holds every quilt, and prefers the lower number.
+pub fn answer(edit show: Show, task: Task) {
+  match task {
+    :first_look(number) => show.put_entry(Entry { ..show.entries[number], verdict: :held })
+    :compare(ribbon, one, other) | :compare_places(ribbon, _, one, other) =>
+      judging.prefer(edit show, ribbon, min(one, other), max(one, other))
+    :confirm(ribbon, leader) => judging.pin(edit show, ribbon, leader)
+    :wait | :done => panic("the next contest always has something to do")
+  }
+}
+
+// Works through the queue as that judge. Returns how many comparisons that took.
 pub fn judge_all(edit show: Show) -> ignorable Int {
   asked_before = show.comparisons.made.size
-  loop {
-    queue = Queue(show)
-    match queue.tasks[queue.next_contest() else break] {
-      :first_look(number) => show.put_entry(Entry { ..show.entries[number], verdict: :held })
-      :compare(ribbon, one, other) =>
-        judging.prefer(edit show, ribbon, min(one, other), max(one, other))
-      :confirm(ribbon, leader) => judging.pin(edit show, ribbon, leader)
-      :wait | :done => panic("the next contest always has something to do")
-    }
-  }
-
+  while next_task(show) is some(task) { answer(edit show, task) }
   show.comparisons.made.size - asked_before
 }
 

@@ -47,6 +47,12 @@ pub fn cost_of(show: Show, entry: Entry, ribbon: Ribbon) -> Cost {
   :in_doubt(one, other)
 }
 
+// The ribbon that a pin would give up. The stage and the pin both go by this.
+pub fn given_up_for(show: Show, ribbon: Ribbon, number: EntryNumber) -> Ribbon? {
+  :gives_up(least) = cost_of(show, try show.entries.get(number), ribbon) else return none
+  least
+}
+
 pub fn limit_bars(show: Show, entry: Entry, ribbon: Ribbon) -> Bool {
   claim if show.entries.get(entry.number) == entry {
     result == is_barred(show, entry.number, ribbon)

@@ -43,7 +43,7 @@ pub fn Judge.answer(self, edit show: Show, task: Task) {
   match task {
     :first_look(number) =>
       judging.set_verdict(edit show, number, if @holds(number) { :held } else { :released })
-    :compare(ribbon, one, other) => {
+    :compare(ribbon, one, other) | :compare_places(ribbon, _, one, other) => {
       pair = [one, other].sorted_by(number => @rank(number, ribbon.contest()))
       judging.prefer(edit show, ribbon, pair[0], pair[1])
     }

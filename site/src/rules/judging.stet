@@ -1,8 +1,9 @@
 // The judge's verdicts.
 import ./comparisons { Comparison }
-import ./contending { is_contender }
+import ./contending { has_room, is_contender }
 import ./critiques { Critique }
 import ./entries { Entry, EntryNumber, Verdict }
+import ./giving_up { given_up_for }
 import ./orders { is_ahead }
 import ./passing { amend, changes_only_what_it_affects, harms_no_other_quilt, pass_on }
 import ./queues { field, is_in_field }
@@ -53,13 +54,19 @@ pub fn prefer(edit show: Show, ribbon: Ribbon, winner: EntryNumber, loser: Entry
   show.comparisons.record(Comparison { contest: ribbon.contest(), winner, loser })
 }
 
-// The only other ribbons to change are places below this one that had been given, and a Best of
-// Show whose quilt has lost this first place.
-spec fn upsets_only_what_follows(before: Show, after: Show, ribbon: Ribbon) -> Bool {
+// The only other ribbons to change are the one that's given up, places below either that had been
+// given, and a Best of Show whose quilt has lost this first place.
+spec fn upsets_only_what_follows(
+  before: Show,
+  after: Show,
+  ribbon: Ribbon,
+  given_up: Ribbon?,
+) -> Bool {
   is_taken_over = after.winners.get(ribbon) != before.winners.get(ribbon)
   every other: Ribbon {
     follows = ribbon.is_above(other)
       or (other == :best_of_show and before.bears_best_of_show(ribbon) and is_taken_over)
+      or (given_up is some(least) and (least == other or least.is_above(other)))
     after.withheld.has(other) == before.withheld.has(other)
       and (other == ribbon
         or after.winners.get(other) == before.winners.get(other)
@@ -68,23 +75,42 @@ spec fn upsets_only_what_follows(before: Show, after: Show, ribbon: Ribbon) -> B
 }
 
 // Gives a ribbon. If that upsets places that were already given, they follow the new order, and a
-// Best of Show that loses its holder passes on too.
+// Best of Show that loses its holder passes on too. So does the least ribbon of a maker who would
+// be over the limit.
 pub fn pin(edit show: Show, ribbon: Ribbon, number: EntryNumber) {
-  claim succeeds == (is_contender(old show, number, ribbon) and not (old show).withheld.has(ribbon))
+  spec foretold = given_up_for(old show, ribbon, number)
+  claim succeeds
+    == (is_contender(old show, number, ribbon)
+      and not (old show).withheld.has(ribbon)
+      and (has_room(old show, number, ribbon) or foretold is not none))
   claim if fails { identical(show, old show) } else { show.winners.get(ribbon) == number }
-  claim upsets_only_what_follows(old show, show, ribbon) and changes_only_ribbons(old show, show)
+  claim upsets_only_what_follows(old show, show, ribbon, foretold)
+    and changes_only_ribbons(old show, show)
+  claim if succeeds and foretold is some(least) {
+    show.winners.get(least) != (old show).winners.get(least)
+  }
 
   // A tab that's behind may still be offering a ribbon that was withheld in another.
   if show.withheld.has(ribbon) { fail Refusal.withheld }
+  if not show.is_eligible(show.entry(number), ribbon) { fail Refusal.not_eligible }
 
   before = copy show
+  given_up = given_up_for(show, ribbon, number)
+  if given_up is some(least) { show.reopen(least) }
   show.give(ribbon, number)
-  for other in before.schedule.ribbons() {
+
+  // This contest goes first, so that a maker who's only moving down in it doesn't seem to have
+  // room.
+  for other in before.schedule.ribbons().sorted_by(other => other.contest() != ribbon.contest()) {
     invariant show.winners.get(ribbon) == number
-    invariant upsets_only_what_follows(before, show, ribbon) and changes_only_ribbons(before, show)
+    invariant upsets_only_what_follows(before, show, ribbon, given_up)
+      and changes_only_ribbons(before, show)
 
     is_upset = ribbon.is_above(other) or not show.winners.has(other)
-    if before.winners.has(other) and is_upset { pass_on(edit show, other) }
+
+    // The stage said that it would be given up, even if the new order leaves her room for it.
+    not_to = if other == given_up { before.winners.get(other) } else { none }
+    if before.winners.has(other) and is_upset { pass_on(edit show, other, not_to) }
   }
 }
 

@@ -93,15 +93,15 @@ pub fn amend(edit show: Show, entry: Entry) {
   proof reopening.amending_reopens_no_more(before, show, entry.number)
 }
 
-// Gives a ribbon to the next quilt in line, if the judge's verdicts already say which that is.
-// Otherwise it's left for the queue.
-pub fn pass_on(edit show: Show, ribbon: Ribbon) {
+// Gives a ribbon to the next quilt in line, if the judge's verdicts already say which that is, its
+// maker has room, and it isn't `not_to`. Otherwise it's left for the queue.
+pub fn pass_on(edit show: Show, ribbon: Ribbon, not_to: EntryNumber? = none) {
   claim changes_only_ribbons(old show, show)
   claim every other: Ribbon { show.withheld.has(other) == (old show).withheld.has(other) }
   claim if not (old show).winners.has(ribbon) { only_fills(old show, show, ribbon) }
   claim only_hands_over(old show, show, ribbon)
   claim if show.winners.get(ribbon) != (old show).winners.get(ribbon) {
-    show.winners.get(ribbon) is some(heir) and is_best(old show, heir, ribbon)
+    show.winners.get(ribbon) is some(heir) and is_best(old show, heir, ribbon) and heir != not_to
   }
 
   // Filling an empty ribbon leaves no quilt worse off.
@@ -120,5 +120,6 @@ pub fn pass_on(edit show: Show, ribbon: Ribbon) {
   // A judge who withheld a place has found the class wanting, and may withhold this one too.
   if show.withheld.any(other => other.contest() == ribbon.contest()) { return }
   :confirm(heir) = Queue(show).step(ribbon) else return
+  if heir == not_to or not show.has_room_for(show.entries[heir], ribbon) { return }
   show.give(ribbon, heir) catch _ { panic("the queue brings up only eligible quilts") }
 }

@@ -1,6 +1,7 @@
 // The judging queue. It's worked out from the show, so it can't fall out of step with it.
-import ./contending { is_contender }
+import ./contending { has_room, is_contender, is_in_doubt }
 import ./entries { Entry, EntryNumber }
+import ./giving_up { cost_of, given_up_for }
 import ./orders { is_ahead }
 import ./ribbons { Contest, Ribbon }
 import ./shows { Show }
@@ -10,12 +11,16 @@ import ./shows { Show }
 pub type Step =
   | waiting
   | compare(EntryNumber, EntryNumber)
+  // The leader's maker would be over the limit, and either of these may have her least ribbon.
+  | compare_places(leader: EntryNumber, one: EntryNumber, other: EntryNumber)
   | confirm(EntryNumber)
   | given(EntryNumber)
   | withheld
   | no_contenders
 
-pub fn Step.needs_judge(self) -> Bool { self is :compare(_, _) | :confirm(_) }
+pub fn Step.needs_judge(self) -> Bool {
+  self is :compare(_, _) | :compare_places(_, _, _) | :confirm(_)
+}
 
 pub fn Step.is_settled(self) -> Bool { self is :given(_) | :withheld | :no_contenders }
 
@@ -23,6 +28,7 @@ pub fn Step.is_settled(self) -> Bool { self is :given(_) | :withheld | :no_conte
 pub type Task =
   | first_look(EntryNumber)
   | compare(Ribbon, EntryNumber, EntryNumber)
+  | compare_places(ribbon: Ribbon, leader: EntryNumber, one: EntryNumber, other: EntryNumber)
   | confirm(Ribbon, EntryNumber)
   | wait
   | done
@@ -52,15 +58,21 @@ pub spec fn is_all_decided(show: Show) -> Bool {
   every ribbon: Ribbon { is_decided(show, ribbon) or not show.schedule.offers(ribbon) }
 }
 
-// The judge is asked only about an undecided ribbon, to compare two of its contenders or to pin it
-// on the best.
+// The judge is asked only about an undecided ribbon: to compare two of its contenders, to compare
+// the equal places of the best one's maker, or to pin it on the best once its cost is known.
 spec fn Step.is_fair(self, show: Show, ribbon: Ribbon) -> Bool {
   match self {
     :compare(one, other) => not is_decided(show, ribbon)
       and one != other
       and is_contender(show, one, ribbon)
       and is_contender(show, other, ribbon)
-    :confirm(leader) => not is_decided(show, ribbon) and is_best(show, leader, ribbon)
+    :compare_places(leader, one, other) => not is_decided(show, ribbon)
+      and is_best(show, leader, ribbon)
+      and not has_room(show, leader, ribbon)
+      and is_in_doubt(show, leader, ribbon, one, other)
+    :confirm(leader) => not is_decided(show, ribbon)
+      and is_best(show, leader, ribbon)
+      and (has_room(show, leader, ribbon) or given_up_for(show, ribbon, leader) is not none)
     else => true
   }
 }
@@ -69,6 +81,8 @@ spec fn Step.is_fair(self, show: Show, ribbon: Ribbon) -> Bool {
 spec fn Task.is_fair(self, show: Show, contest: Contest) -> Bool {
   match self {
     :compare(ribbon, one, other) => Step.compare(one, other).is_fair(show, ribbon)
+    :compare_places(ribbon, leader, one, other) =>
+      Step.compare_places(leader, one, other).is_fair(show, ribbon)
     :confirm(ribbon, leader) => Step.confirm(leader).is_fair(show, ribbon)
     :done => every ribbon: Ribbon {
       if ribbon.contest() == contest and show.schedule.offers(ribbon) { is_decided(show, ribbon) }
@@ -150,6 +164,10 @@ fn Queue.add(edit self, show: Show, contest: Contest) {
     step = step_for(show, ribbon, is_due: task == :done)
     @steps[ribbon] = step
     if step is :compare(one, other) { task = :compare(ribbon, one, other) }
+    if step is :compare_places(leader, one, other) {
+      task = :compare_places(ribbon, leader, one, other)
+    }
+
     if step is :confirm(leader) { task = :confirm(ribbon, leader) }
   }
 
@@ -183,7 +201,11 @@ fn step_for(show: Show, ribbon: Ribbon, is_due: Bool) -> Step {
 
   match show.comparisons.unbeaten(contenders(show, ribbon), ribbon.contest()) {
     [] => :no_contenders
-    [leader] => if holder == leader { :given(leader) } else { :confirm(leader) }
+    [leader] if holder == leader => :given(leader)
+    [leader] => match cost_of(show, show.entries[leader], ribbon) {
+      :in_doubt(one, other) => :compare_places(leader, one, other)
+      else => :confirm(leader)
+    }
     [one, other, ..] => :compare(min(one, other), max(one, other))
   }
 }

@@ -2,11 +2,12 @@
 // keep the claims on Show.
 import json { Json }
 import ./comparisons { Comparisons }
-import ./contending { has_room, is_contender }
+import ./contending { has_room, is_contender, qualifies }
 import ./eligibility {
   Entries, Winners, is_within_limit, may_hold, meets_conditions, tally_grows_only_by_gains,
 }
 import ./entries { Entry, EntryNumber }
+import ./giving_up { limit_bars }
 import ./makers { Maker, lookalike_key }
 import ./refusals { Refusal }
 import ./ribbons { Ribbon }
@@ -102,15 +103,18 @@ pub fn Show.tally_of(self, maker: Maker) -> Int {
   eligibility.tally(@schedule, @entries, @winners, maker.identity)
 }
 
-// Whether the ribbon could go to this quilt now, in place of any other that has it.
+// Whether the ribbon could go to this quilt, in place of any other that has it. Its maker may have
+// to give up a lesser one.
 pub fn Show.is_eligible(self, entry: Entry, ribbon: Ribbon) -> Bool {
   claim if @entries.get(entry.number) == entry {
     result == is_contender(self, entry.number, ribbon)
   }
 
-  may_hold(@schedule, @entries, @winners, ribbon, entry.number)
-    and not @is_placed_above(entry.number, ribbon)
-    and @has_room_for(entry, ribbon)
+  @is_qualified(entry.number, ribbon) and not limit_bars(self, entry, ribbon)
+}
+
+fn Show.is_qualified(self, number: EntryNumber, ribbon: Ribbon) -> Bool {
+  may_hold(@schedule, @entries, @winners, ribbon, number) and not @is_placed_above(number, ribbon)
 }
 
 // Whether the quilt's maker would be within the limit with this ribbon, and nothing given up.
@@ -170,8 +174,9 @@ pub spec fn only_hands_over(before: Show, after: Show, ribbon: Ribbon) -> Bool {
   }
 }
 
+// The maker has to have room for it. Only the judge's pin makes room, by giving up another.
 pub fn Show.give(edit self, ribbon: Ribbon, number: EntryNumber) {
-  claim succeeds == (@entries.get(number) is some(entry) and (old self).is_eligible(entry, ribbon))
+  claim succeeds == (qualifies(old self, number, ribbon) and has_room(old self, number, ribbon))
   claim if fails { identical(self, old self) } else { @winners.get(ribbon) == number }
   claim changes_only_ribbons(old self, self)
   claim every other: Ribbon {
@@ -182,7 +187,10 @@ pub fn Show.give(edit self, ribbon: Ribbon, number: EntryNumber) {
   claim only_hands_over(old self, self, ribbon)
 
   entry = @entries.get(number) else fail Refusal.no_such_entry
-  if not @is_eligible(entry, ribbon) { fail Refusal.not_eligible }
+  if not (@is_qualified(number, ribbon) and @has_room_for(entry, ribbon)) {
+    fail Refusal.not_eligible
+  }
+
   winners = @winners_with(ribbon, number)
   prove every _, other in @entries {
     is_within_limit(@schedule, @entries, winners, other.maker.identity)

@@ -15,7 +15,7 @@ pub type Pick = Int where 0 <= it <= 23
 
 pub data Sketch { maker: Few, is_wall: Bool, is_by_hand: Bool, is_first_time: Bool }
 pub type Sketches = List<Sketch> where 1 <= it.size <= 12
-pub data Plan { sketches: Sketches, judge: Judge, counts_best_of_show: Bool, is_upset_early: Bool }
+pub data Plan { sketches: Sketches, judge: Judge, counts_best_of_show: Bool, keeping: Keeping, is_upset_early: Bool }
 
 pub type Upset =
   | disqualify(Pick)
@@ -65,6 +65,7 @@ fn Plan.entered(self, limit: Few? = none) -> Show {
     ..fixtures.small_schedule(),
     limit,
     limit_counts_best_of_show: @counts_best_of_show,
+    keeping: @keeping,
   })
 
   for index, sketch in @sketches { show.add_entry(sketch.entry(index + 1)) }

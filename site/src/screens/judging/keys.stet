@@ -8,7 +8,7 @@ pub live commands: List<Command<Call>> = match bench.next_task {
     command("h", "Hold", :look(number, :held)),
     command("r", "Release", :look(number, :released)),
   ]
-  :compare(ribbon, one, other) => [
+  :compare(ribbon, one, other) | :compare_places(ribbon, _, one, other) => [
     command("left", "No. {one}", :prefer(ribbon, one, other)),
     command("right", "No. {other}", :prefer(ribbon, other, one)),
     command("w", "Withhold", :withhold(ribbon)),

@@ -40,7 +40,7 @@ pub view RunningOrder() {
 fn stage_name(next: Task) -> Str {
   match next {
     :first_look(_) => "Hold or release"
-    :compare(_, _, _) => "Head to head"
+    :compare(_, _, _) | :compare_places(_, _, _, _) => "Head to head"
     :confirm(_, _) => "Ready to pin"
     :wait => "Waiting"
     :done => "Finished"

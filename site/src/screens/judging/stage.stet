@@ -2,6 +2,7 @@
 import icons { Icon }
 import ../../desk
 import ../../rules/entries { Entry }
+import ../../rules/giving_up { given_up_for }
 import ../../rules/queues
 import ../../rules/ribbons { Contest, Ribbon }
 import ./bench
@@ -15,6 +16,12 @@ pub view Stage() {
       :first_look(number) => <FirstLook entry={entries[number]}/>
       :compare(ribbon, one, other) => <HeadToHead
         ribbon={ribbon}
+        one={entries[one]}
+        other={entries[other]}
+      />
+      :compare_places(ribbon, leader, one, other) => <EqualPlaces
+        ribbon={ribbon}
+        leader={entries[leader]}
         one={entries[one]}
         other={entries[other]}
       />
@@ -55,6 +62,22 @@ view HeadToHead(ribbon: Ribbon, one: Entry, other: Entry) {
     context="{desk.schedule.short_name(ribbon)} · {left} unbeaten"
     question="Which does the judge prefer?"
   />
+  <Pair ribbon={ribbon} one={one} other={other}/>
+}
+
+view EqualPlaces(ribbon: Ribbon, leader: Entry, one: Entry, other: Entry) {
+  <Question
+    context="{desk.schedule.short_name(ribbon)} · No. {leader.number} leads"
+    question="Which does the judge prefer?"
+  />
+  <p class="note">
+    "Pinning No. {leader.number} would put its maker over the limit, and she keeps her best ribbons. "
+    "These two would have equal places, so the better ribbon is the one on the better quilt."
+  </p>
+  <Pair ribbon={ribbon} one={one} other={other}/>
+}
+
+view Pair(ribbon: Ribbon, one: Entry, other: Entry) {
   <div class="pair">
     <Choice ribbon={ribbon} entry={one} rival={other}/>
     <span class="or">"or"</span>
@@ -87,6 +110,12 @@ view Confirm(ribbon: Ribbon, leader: Entry) {
   <HungQuilt key={leader.number} entry={leader} ribbon={ribbon}/>
   if desk.show.winner_of(ribbon) is some(holder) {
     <p class="note">"It would take this ribbon from {holder.label()}."</p>
+  }
+  if given_up_for(desk.show, ribbon, leader.number) is some(least)
+      and desk.show.winner_of(least) is some(loser) {
+    <p class="alert warning giving-up" role="status">
+      "Its maker is at the limit, so pinning it gives up {desk.schedule.full_name(least)}, on {loser.label()}."
+    </p>
   }
   <div class="calls">
     <button class="primary" on.click={bench.tap(:pin(ribbon, leader.number))}>
