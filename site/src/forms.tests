@@ -88,7 +88,7 @@ const forms: List<Form> = [
     button: "Save",
     rivals: [
       "Setup; Change the limit; Best of Show counts toward it; Save",
-      "Setup; Change the limit; At the limit, a maker keeps=her best ribbons; Save",
+      "Setup; Change the limit; At the limit, a maker keeps=the first she wins; Save",
     ],
     bystander: add_class,
   },

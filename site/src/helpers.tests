@@ -44,6 +44,13 @@ pub fn finish_show(tab: BrowserTab) {
   }
 }
 
+// Goes from Setup back to the judging, by way of the limit's form.
+pub fn choose_keeping(tab: BrowserTab, choice: Str) {
+  tab.click("Change the limit")
+  tab.type("At the limit, a maker keeps", choice)
+  for step in ["Save", "Judging"] { tab.click(step) }
+}
+
 // Gives the page its print styles, at the width of A4 within its margins. Letter is a little wider.
 pub fn lay_out_for_paper(tab: BrowserTab) {
   tab.resize(718, 1046)

@@ -1,7 +1,7 @@
 import test_tabs { BrowserTab, css, open_tab }
 import ../helpers {
-  add_sheet, call, finish_contest, finish_show, go_to_contest, listed_entries, on_stage,
-  open_own_show, prefer,
+  add_sheet, call, choose_keeping, finish_contest, finish_show, go_to_contest, listed_entries,
+  on_stage, open_own_show, prefer,
 }
 
 with test_tabs
@@ -38,7 +38,12 @@ test "a disqualification does what it forecast, and can be reversed" {
 }
 
 test "disqualifying Best of Show reopens it, and leaves the other contests alone" {
-  tab = open_tab("/")
+  (keeping, standing, pair) = each(
+    ("the first she wins", "Maker at the limit", [201, 301]),
+    ("her best ribbons", "Held", [101, 201]),
+  )
+  tab = open_tab("/setup")
+  choose_keeping(tab, keeping)
   finish_show(tab)
   go_to_contest(tab, "Bed Quilts")
   begin(tab, 104, "Disqualify…")
@@ -49,7 +54,7 @@ test "disqualifying Best of Show reopens it, and leaves the other contests alone
   // No. 101 now leads its class, but its maker has two ribbons, and No. 201 has yet to meet
   // No. 301.
   call(tab, "Next: Best of Show")
-  expect tab.texts(css(".standing"))[0] == "Maker at the limit" and on_stage(tab) == [201, 301]
+  expect tab.texts(css(".standing"))[0] == standing and on_stage(tab) == pair
 }
 
 test "a moved quilt gives up its place, and is compared in its new class" {

@@ -15,7 +15,14 @@ pub type Pick = Int where 0 <= it <= 23
 
 pub data Sketch { maker: Few, is_wall: Bool, is_by_hand: Bool, is_first_time: Bool }
 pub type Sketches = List<Sketch> where 1 <= it.size <= 12
-pub data Plan { sketches: Sketches, judge: Judge, counts_best_of_show: Bool, keeping: Keeping, is_upset_early: Bool }
+
+pub data Plan {
+  sketches: Sketches,
+  judge: Judge,
+  counts_best_of_show: Bool,
+  keeping: Keeping,
+  is_upset_early: Bool,
+}
 
 pub type Upset =
   | disqualify(Pick)

@@ -43,7 +43,7 @@ fn build() -> Show {
 }
 
 fn schedule() -> Schedule {
-  var made = Schedule { limit: 2 }
+  var made = Schedule { limit: 2, keeping: :best }
   for (name, condition) in [
     ("Best Hand Quilting", "Hand quilted"),
     ("Best First Entry", "First-time maker"),

@@ -113,7 +113,7 @@ view Confirm(ribbon: Ribbon, leader: Entry) {
   }
   if given_up_for(desk.show, ribbon, leader.number) is some(least)
       and desk.show.winner_of(least) is some(loser) {
-    <p class="alert warning giving-up" role="status">
+    <p class="alert warning" role="status">
       "Its maker is at the limit, so pinning it gives up {desk.schedule.full_name(least)}, on {loser.label()}."
     </p>
   }

@@ -1,5 +1,7 @@
 import test_tabs { css, open_tab }
-import ../../helpers { call, finish_contest, finish_show, on_stage, prefer, question }
+import ../../helpers {
+  call, choose_keeping, finish_contest, finish_show, on_stage, prefer, question,
+}
 
 with test_tabs
 
@@ -54,8 +56,9 @@ test "verdicts outlast a reload" {
 // The limit is two. Ruth Yoder reaches it with 101 and 204, so 302 isn't placed and 101 can't have
 // Best Hand Quilting. Nor can 104, which has its class and Best of Show. That brings Priya Raman's
 // 203 to two, so Best First Entry goes on to 205.
-test "the whole sample ends with the awards that were worked out by hand" {
-  tab = open_tab("/")
+test "with the first she wins, the whole sample ends with the awards that were worked out by hand" {
+  tab = open_tab("/setup")
+  choose_keeping(tab, "the first she wins")
   finish_show(tab)
   tab.click("See the awards")
   expect tab.texts(css(".best h2")) == ["Stars over Cedar Lake"]
@@ -64,4 +67,15 @@ test "the whole sample ends with the awards that were worked out by hand" {
     == "104 101 106 201 203 204 301 303 304 203 205 106"
   expect tab.texts(css("hgroup p")) == ["13 ribbons awarded · Judged by Marian Holloway"]
   expect tab.count(css("main .alert")) == 0
+}
+
+// Ruth Yoder gives up 204's third place, which passes to 205, for 302's second. With that, Marcus
+// Bell still has room for Best First Entry.
+test "as it opens, the whole sample ends with each maker's best ribbons" {
+  tab = open_tab("/")
+  finish_show(tab)
+  tab.click("See the awards")
+  expect tab.texts(css(".best h2")) == ["Stars over Cedar Lake"]
+  expect tab.texts(css(".outcome")).map(text => Text(text[4..7])).join(" ")
+    == "104 101 106 201 203 205 301 302 303 203 205 106"
 }

@@ -112,14 +112,14 @@ view LimitDialog(on.close) {
       </select>
     </label>
     <label>
+      <input type="checkbox" disabled={@limit is none} checked={edit @counts_best}/>
+      "Best of Show counts toward it"
+    </label>
+    <label>
       "At the limit, a maker keeps"
       <select disabled={@limit is none} value={edit @keeping}>
         for choice in Keeping.all { <option value={choice.name}>{choice.label}</option> }
       </select>
-    </label>
-    <label>
-      <input type="checkbox" disabled={@limit is none} checked={edit @counts_best}/>
-      "Best of Show counts toward it"
     </label>
     if @limit == 1 and @counts_best {
       <p class="alert warning">

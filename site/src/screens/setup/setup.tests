@@ -43,7 +43,7 @@ test "the limit can't be set below what a maker already has" {
 test "the choice of which ribbons a maker keeps is saved, and goes on to a new show" {
   set_time_limit(120s)
   tab = open_tab("/setup")
-  for choice in ["her best ribbons", "the first she wins"] {
+  for choice in ["the first she wins", "her best ribbons"] {
     tab.click("Change the limit")
     tab.type("At the limit, a maker keeps", choice)
     for step in ["Save", "Start a new show", "Replace"] { tab.click(step) }

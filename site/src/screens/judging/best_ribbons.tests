@@ -1,0 +1,179 @@
+// What the page says and does when a maker keeps her best ribbons.
+import test_tabs { BrowserTab, becomes_true, css, open_tab, wait }
+import ../../helpers {
+  add_sheet, call, choose_keeping, finish_contest, finish_show, go_to_contest, on_stage,
+  open_own_show, prefer, question,
+}
+
+with test_tabs
+
+// The backup of `two_early_seconds`, judged to the end by the last build that had no choice.
+const old_backup: [u8] = embed "before_the_choice.json"
+
+const two_early_seconds: List<Text> = [
+  "2,Bo,Bed Quilts",
+  "4,Ann,Bed Quilts",
+  "6,Di,Bed Quilts",
+  "3,Cy,Wall Quilts",
+  "5,Ann,Wall Quilts",
+  "1,Ann,Miniatures",
+  "7,Ed,Miniatures",
+]
+
+// Each row has a number, a maker and a class.
+fn open_show_of(rows: [Text]) -> BrowserTab {
+  tab = open_own_show()
+  sheet = rows.map(row => "Quilt {row.cut(',').0},{row}").join("\n")
+  add_sheet(tab, ["Title,Number,Maker,Class", sheet])
+  tab.click("Judging")
+  tab
+}
+
+// Ann has two second places, and her No. 1 leads Miniatures.
+fn open_at_equal_places() -> BrowserTab {
+  tab = open_show_of(two_early_seconds)
+  for next in ["Next: Wall Quilts", "Next: Miniatures"] {
+    finish_contest(tab)
+    call(tab, next)
+  }
+
+  for _ in 0..2 { call(tab, "Hold") }
+  expect standings(tab) == ["Held", "Held"]
+  prefer(tab, 1)
+  tab
+}
+
+fn standings(tab: BrowserTab) -> List<Text> { tab.texts(css(".standing")) }
+
+fn warnings(tab: BrowserTab) -> List<Text> { tab.texts(css(".stage .alert")) }
+
+// The places of the three classes, with "-" for one that nobody has, and then Best of Show.
+fn awards(tab: BrowserTab) -> Text {
+  tab.click("Awards")
+  places = tab.texts(css(".outcome"))[..9]
+    .map(text => if text.starts_with("No. ") { Text(text[4..5]) } else { "-" })
+  best = tab.texts(css(".best h2")).join("")
+  tab.click("Judging")
+  "{places.chunks(3).map(class => class.join(" ")).join(" | ")} | {best}"
+}
+
+test "the stage asks about equal places, says why, and says what each pin gives up" {
+  set_time_limit(120s)
+  tab = open_at_equal_places()
+  expect on_stage(tab) == [4, 5]
+  expect tab.texts(css(".stage hgroup p")) == ["First place · No. 1 leads"]
+  expect tab.has_text(css(".stage .note"), "Pinning No. 1 would put its maker over the limit")
+  expect not tab.screen().contains("Ann")
+  tab.press("left")
+  wait(1s)
+  expect warnings(tab) == [
+    "Its maker is at the limit, so pinning it gives up Second place, Wall Quilts, on No. 5, Quilt 5.",
+  ]
+  expect not tab.screen().contains("Ann")
+  call(tab, "Pin the ribbon")
+  expect question(tab) == "Second place to No. 7?" and warnings(tab).is_empty()
+
+  for step in ["Pin the ribbon", "Next: Best of Show"] { call(tab, step) }
+  for _ in 0..2 { prefer(tab, on_stage(tab)[0]) }
+  expect tab.has_text(css(".stage .alert"), "gives up Second place, Bed Quilts, on No. 4, Quilt 4.")
+  before = tab.stored(:unsent, "show")
+  call(tab, "Pin the ribbon")
+  expect awards(tab) == "2 6 - | 3 - - | 1 7 - | Quilt 1"
+  go_to_contest(tab, "Bed Quilts")
+  expect standings(tab) == ["First place", "Maker at the limit", "Second place"]
+
+  tab.click("Undo")
+  expect awards(tab) == "2 4 6 | 3 - - | 1 7 - | " and tab.stored(:unsent, "show") == before
+}
+
+test "a quilt that has given up its ribbon keeps its card and its comments" {
+  set_time_limit(120s)
+  tab = open_show_of(two_early_seconds)
+  call(tab, "Hold")
+  tab.type("Judge's comments", "Every point meets.")
+  finish_show(tab)
+  tab.click("Cards")
+  cards = tab.texts(css(".comment-card"))
+  expect cards.size == 7
+  expect cards[1].contains("Quilt 4") and cards[1].contains("Every point meets.")
+  expect cards[2].contains("Quilt 5")
+  expect cards.map(card => card.contains(" place")) == [true, false, false, true, true, true, true]
+}
+
+test "the judge may withhold a ribbon while its leader's equal places are in doubt" {
+  set_time_limit(120s)
+  tab = open_at_equal_places()
+  call(tab, "Withhold this ribbon")
+  expect tab.texts(css(".stage hgroup p")) == ["Second place · No. 1 leads"]
+  expect awards(tab) == "2 4 6 | 3 5 - | - - - | "
+}
+
+test "a tab that's behind gives up no ribbon but the one that its stage names" {
+  set_time_limit(120s)
+  tab = open_at_equal_places()
+  prefer(tab, 5)
+  newer = tab.stored(:unsent, "show")
+  tab.click("Undo")
+  prefer(tab, 4)
+  tab.store(:unsent, "show", newer, is_heard: false)
+  call(tab, "Pin the ribbon")
+  expect tab.stored(:unsent, "show") == newer
+  expect tab.has_text(css(".stage .alert"), "on No. 4, Quilt 4.")
+}
+
+test "a quilt is marked only once it's barred from the ribbon that's up" {
+  set_time_limit(120s)
+  tab = open_show_of(
+    two_early_seconds[..5] + ["1,Ed,Miniatures", "7,Flo,Miniatures", "8,Ann,Miniatures"]
+  )
+  for next in ["Next: Wall Quilts", "Next: Miniatures"] {
+    finish_contest(tab)
+    call(tab, next)
+  }
+
+  while question(tab) != "Second place to No. 7?" {
+    expect not standings(tab).has("Maker at the limit")
+    if tab.count(css(".choice")) == 2 {
+      prefer(tab, on_stage(tab)[0])
+    } else {
+      call(tab, tab.texts(css(".calls .primary"))[0])
+    }
+  }
+
+  call(tab, "Pin the ribbon")
+  expect standings(tab) == ["First place", "Second place", "Maker at the limit"]
+}
+
+test "a backup from before the choice opens as it ended, and can go on under the new one" {
+  set_time_limit(120s)
+  tab = open_tab("/setup")
+  tab.add_file("show.json", "application/json", old_backup)
+  tab.type(css("input[type=file]"), "show.json")
+  expect becomes_true(10s, () => tab.count(css("dialog")) == 1)
+  tab.click("Replace")
+  expect tab.is_visible("At the limit, a maker keeps the first she wins.")
+  expect awards(tab) == "2 4 6 | 3 5 - | 7 - - | Quilt 2" and tab.is_visible("See the awards")
+
+  tab.click("Setup")
+  choose_keeping(tab, "her best ribbons")
+  expect awards(tab) == "2 4 6 | 3 5 - | 7 - - | Quilt 2" and on_stage(tab) == [1, 7]
+  finish_show(tab)
+  expect awards(tab) == "2 6 - | 3 - - | 1 7 - | Quilt 1"
+}
+
+test "the forecast says that a ribbon that would cost another goes back to the judge" {
+  set_time_limit(120s)
+  tab = open_show_of([
+    "1,Bo,Bed Quilts", "2,Ann,Wall Quilts", "3,Ann,Wall Quilts", "4,Cy,Wall Quilts",
+  ])
+  finish_show(tab)
+  for step in ["Entries", "Change No. 1", "Disqualify…"] { tab.click(step) }
+  expect tab.texts(css(".consequence p > *"))[2..]
+    == ["Best of Show", "Leaves No. 1, and goes back to the judge"]
+  tab.click("Disqualify")
+  expect awards(tab) == "- - - | 2 3 4 | - - - | "
+  expect tab.has_text(
+    css(".stage .alert"),
+    "gives up Second place, Wall Quilts, on No. 3, Quilt 3.",
+  )
+}
