@@ -83,10 +83,23 @@ export async function openTab() {
       return control !== undefined;
     }, label);
 
+  async function openBackup(show) {
+    await click("Setup");
+    await until(() => document.querySelector("input[type=file]") !== null);
+    await run((backup) => {
+      const chosen = new DataTransfer();
+      chosen.items.add(new File([backup], "show.json", { type: "application/json" }));
+      const input = document.querySelector("input[type=file]");
+      input.files = chosen.files;
+      input.dispatchEvent(new Event("change", { bubbles: true }));
+    }, JSON.stringify(show));
+    await click("Replace");
+  }
+
   async function close() {
     await Promise.allSettled([once(browser, "exit"), send("Browser.close")]);
     rmSync(profile, { recursive: true, force: true, maxRetries: 10 });
   }
 
-  return { call, run, until, click, close };
+  return { call, run, until, click, openBackup, close };
 }

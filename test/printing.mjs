@@ -57,18 +57,12 @@ await tab.call("Page.navigate", { url: site.origin });
 
 // Opens the show as a backup, and presses the button that prints one of its screens.
 async function askToPrint(show, screen, button) {
-  await tab.click("Setup");
-  await tab.until(() => document.querySelector("input[type=file]") !== null);
-  await tab.run((backup) => {
-    const chosen = new DataTransfer();
-    chosen.items.add(new File([backup], "show.json", { type: "application/json" }));
-    const input = document.querySelector("input[type=file]");
-    input.files = chosen.files;
-    input.dispatchEvent(new Event("change", { bubbles: true }));
+  await tab.openBackup(show);
+  await tab.run(() => {
     window.wasAskedToPrint = false;
     window.print = () => (window.wasAskedToPrint = true);
-  }, JSON.stringify(show));
-  for (const label of ["Replace", screen, button]) await tab.click(label);
+  });
+  for (const label of [screen, button]) await tab.click(label);
   await tab.until(() => window.wasAskedToPrint);
 }
 

@@ -1,0 +1,77 @@
+#!/usr/bin/env node
+// Judges a very large show in the built site, where so few makers enter that most reach the limit.
+import assert from "node:assert/strict";
+import { after, test } from "node:test";
+import { setTimeout as sleep } from "node:timers/promises";
+import { openTab, serve } from "./chromium.mjs";
+
+const upTo = (count) => Array.from({ length: count }, (_, index) => index + 1);
+const [numbers, classCount] = [upTo(1000), 5];
+
+// The judge prefers the lower number, so the best quilts are in the last class.
+const classOf = (number) => classCount - ((number - 1) % classCount);
+const makerOf = (number) => `Maker ${(number * number) % 13}`;
+
+// Each class has been put in order, and nothing has been pinned.
+const show = {
+  schedule: {
+    classes: upTo(classCount).map((id) => [id, { name: `Class ${id}` }]),
+    limit: 2,
+    keeping: "best",
+    last_id: classCount,
+  },
+  entries: numbers.map((number) => [
+    number,
+    { number, title: "Oak", maker: makerOf(number), class: classOf(number), verdict: "held" },
+  ]),
+  comparisons: numbers.slice(classCount).map((loser) => (
+    { contest: { class: classOf(loser) }, winner: loser - classCount, loser }
+  )),
+};
+
+// No. 1 has Best of Show. Then come the firsts, the seconds and the thirds, each from the best quilt.
+function expectedPlaces() {
+  const counted = [makerOf(1)];
+  const places = upTo(classCount).map(() => []);
+  for (const place of [0, 1, 2]) {
+    for (const number of numbers) {
+      const placed = places[classOf(number) - 1];
+      const hasRoom = counted.filter((maker) => maker === makerOf(number)).length < 2;
+      if (placed.length === place && !placed.includes(number) && hasRoom) {
+        placed.push(number);
+        counted.push(makerOf(number));
+      }
+    }
+  }
+  return places.flatMap((placed) => [0, 1, 2].map((place) => (
+    placed[place] ? `No. ${placed[place]}, Oak` : "No eligible quilt"
+  )));
+}
+
+const site = await serve(process.env.SITE);
+const tab = await openTab();
+after(() => Promise.all([tab.close(), site.close()]));
+
+const texts = (selector) =>
+  tab.run((selector) => [...document.querySelectorAll(selector)].map((one) => one.textContent), selector);
+
+test("among 1,000 quilts, each maker ends with her best ribbons", async () => {
+  await tab.call("Page.navigate", { url: site.origin });
+  await tab.openBackup(show);
+  await tab.click("Judging");
+  await tab.until(() => document.querySelector(".stage") !== null);
+
+  let givenUp = 0;
+  for (let taps = 0; !(await texts(".stage a")).includes("See the awards"); taps++) {
+    assert.ok(taps < 300, "the judging doesn't come to an end");
+    givenUp += (await texts(".stage .alert")).length;
+    await tab.run(() => document.querySelector(".stage .choice, .stage .primary").click());
+    await sleep(320); // A quicker tap would be taken for a double one.
+  }
+
+  assert.ok(givenUp > 0);
+  await tab.click("Awards");
+  await tab.until(() => document.querySelector(".best") !== null);
+  assert.deepEqual(await texts(".best-words p:last-child"), ["No. 1 · Class 5"]);
+  assert.deepEqual(await texts(".outcome"), expectedPlaces());
+});
