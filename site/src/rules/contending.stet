@@ -3,7 +3,7 @@ import ./eligibility { Winners, counts_against, meets_conditions, tally }
 import ./entries { EntryNumber }
 import ./orders { is_ahead }
 import ./ribbons { Place, Ribbon }
-import ./shows { Show }
+import ./shows { Show, changes_only_ribbons }
 
 pub spec fn is_contender(show: Show, number: EntryNumber, ribbon: Ribbon) -> Bool {
   qualifies(show, number, ribbon) and not is_barred(show, number, ribbon)
@@ -92,7 +92,6 @@ pub spec fn is_in_doubt(
     }
 }
 
-// The quilt would have this place, as the new ribbon or as one that's at stake.
 spec fn would_have(
   show: Show,
   number: EntryNumber,
@@ -100,10 +99,20 @@ spec fn would_have(
   quilt: EntryNumber,
   place: Place,
 ) -> Bool {
-  entry = show.entries.get(quilt) else return false
-  won = Ribbon.place(entry.class, place)
-  (won == ribbon and quilt == number)
-    or (show.winners.get(won) == quilt and is_at_stake(show, number, ribbon, won, quilt))
+  show.entries.get(quilt) is some(entry)
+    and may_go(show, number, ribbon, :place(entry.class, place), quilt)
+}
+
+// It's the new ribbon, or one that's at stake.
+pub spec fn may_go(
+  show: Show,
+  number: EntryNumber,
+  ribbon: Ribbon,
+  other: Ribbon,
+  holder: EntryNumber,
+) -> Bool {
+  (other == ribbon and holder == number)
+    or (show.winners.get(other) == holder and is_at_stake(show, number, ribbon, other, holder))
 }
 
 // It meets the conditions, has no better place, and for Best of Show, has won its class.
@@ -142,7 +151,85 @@ pub spec fn counts_beside(
 }
 
 pub proof fn a_holder_contends(show: Show, ribbon: Ribbon) {
-  claim if show.winners.get(ribbon) is some(holder) { is_contender(show, holder, ribbon) }
+  claim if show.winners.get(ribbon) is some(holder) {
+    is_contender(show, holder, ribbon) and has_room(show, holder, ribbon)
+  }
+}
+
+// If neither of two ribbons that she might give up is known to be better, they're equal places.
+pub proof fn only_equal_places_tie(
+  show: Show,
+  number: EntryNumber,
+  ribbon: Ribbon,
+  one: Ribbon,
+  holder: EntryNumber,
+  other: Ribbon,
+  rival: EntryNumber,
+) {
+  require qualifies(show, number, ribbon) and one != other
+  require may_go(show, number, ribbon, one, holder) and may_go(show, number, ribbon, other, rival)
+  require not is_better(show, one, holder, other, rival)
+    and not is_better(show, other, rival, one, holder)
+  require ribbon is not :special(_) or not is_better(show, one, holder, ribbon, number)
+  claim is_in_doubt(show, number, ribbon, holder, rival)
+
+  prove one is :place(_, _) and other is :place(_, _)
+
+  if one is :place(class, place) and other is :place(other_class, _) {
+    prove ribbon is not :special(_)
+    orders.classes_share_an_order(show.comparisons.made, :class(class), ribbon.contest())
+    orders.classes_share_an_order(show.comparisons.made, :class(other_class), ribbon.contest())
+    prove would_have(show, number, ribbon, holder, place)
+      and would_have(show, number, ribbon, rival, place)
+  }
+}
+
+pub proof fn moving_up_needs_no_room(
+  show: Show,
+  number: EntryNumber,
+  ribbon: Ribbon,
+  lower: Ribbon,
+) {
+  require show.winners.get(lower) == number and ribbon.is_above(lower)
+  claim has_room(show, number, ribbon)
+
+  maker = show.entries[number].maker.identity
+  counted = show.winners.entry_list()
+    .filter(won => counts_against(show.schedule, show.entries, won.key, won.value, maker))
+  kept =
+    show.winners.entry_list().filter(won => counts_beside(show, number, ribbon, won.key, won.value))
+  prove any won in counted { won.key == lower }
+  pigeonhole(kept, won => won, counted)
+  prove kept.size < counted.size
+}
+
+// The maker's other ribbons are within the limit, so one fewer leaves room for the new one.
+pub proof fn giving_up_makes_room(
+  before: Show,
+  after: Show,
+  number: EntryNumber,
+  ribbon: Ribbon,
+  least: Ribbon,
+) {
+  require changes_only_ribbons(before, after) and qualifies(before, number, ribbon)
+  require before.winners.get(least) is some(loser)
+    and is_at_stake(before, number, ribbon, least, loser)
+  require every other: Ribbon {
+    after.winners.get(other) == (if other == least { none } else { before.winners.get(other) })
+  }
+
+  claim qualifies(after, number, ribbon) and has_room(after, number, ribbon)
+
+  prove every other, holder in after.winners { before.winners.get(other) == holder }
+
+  maker = before.entries[number].maker.identity
+  counted = before.winners.entry_list()
+    .filter(won => counts_against(before.schedule, before.entries, won.key, won.value, maker))
+  kept = after.winners.entry_list()
+    .filter(won => counts_beside(after, number, ribbon, won.key, won.value))
+  prove any won in counted { won.key == least }
+  pigeonhole(kept, won => won, counted)
+  prove kept.size < counted.size
 }
 
 // The code counts by trying the ribbon on the quilt, and `tally_with` comes to the same.

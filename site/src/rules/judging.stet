@@ -5,7 +5,7 @@ import ./critiques { Critique }
 import ./entries { Entry, EntryNumber, Verdict }
 import ./giving_up { given_up_for }
 import ./orders { is_ahead }
-import ./passing { amend, changes_only_what_it_affects, harms_no_other_quilt, pass_on }
+import ./passing { affects, amend, changes_only_what_it_affects, harms_no_other_quilt, pass_on }
 import ./queues { field, is_in_field }
 import ./refusals { Refusal }
 import ./reopening { reopens_only_what_it_affects }
@@ -74,6 +74,25 @@ spec fn upsets_only_what_follows(
   }
 }
 
+// Every quilt keeps each of its ribbons or trades it for a better place, apart from the one that's
+// given up, and those that this ribbon displaces.
+spec fn harms_only_the_displaced(
+  before: Show,
+  after: Show,
+  ribbon: Ribbon,
+  given_up: Ribbon?,
+) -> Bool {
+  every other, holder in before.winners {
+    is_displaced(before, ribbon, other) or other == given_up or affects(after, holder, other)
+  }
+}
+
+spec fn is_displaced(show: Show, ribbon: Ribbon, other: Ribbon) -> Bool {
+  other == ribbon
+    or ribbon.is_above(other)
+    or (other == :best_of_show and show.bears_best_of_show(ribbon))
+}
+
 // Gives a ribbon. If that upsets places that were already given, they follow the new order, and a
 // Best of Show that loses its holder passes on too. So does the least ribbon of a maker who would
 // be over the limit.
@@ -90,19 +109,34 @@ pub fn pin(edit show: Show, ribbon: Ribbon, number: EntryNumber) {
     show.winners.get(least) != (old show).winners.get(least)
   }
 
+  // Nobody else pays for what she gives up.
+  claim harms_only_the_displaced(old show, show, ribbon, foretold)
+
   // A tab that's behind may still be offering a ribbon that was withheld in another.
   if show.withheld.has(ribbon) { fail Refusal.withheld }
   if not show.is_eligible(show.entry(number), ribbon) { fail Refusal.not_eligible }
 
   before = copy show
   given_up = given_up_for(show, ribbon, number)
-  if given_up is some(least) { show.reopen(least) }
-  show.give(ribbon, number)
+  if given_up is some(least) {
+    show.reopen(least)
+    proof contending.giving_up_makes_room(before, show, number, ribbon, least)
+  }
 
-  // This contest goes first, so that a maker who's only moving down in it doesn't seem to have
-  // room.
+  show.give(ribbon, number)
+  prove every other: Ribbon {
+    is_displaced(before, ribbon, other)
+      or other == given_up
+      or show.winners.get(other) == before.winners.get(other)
+  }
+
+  prove every other, holder in show.winners { affects(show, holder, other) }
+
+  // This contest goes first, or a maker who's only moving down in it would seem to have room.
   for other in before.schedule.ribbons().sorted_by(other => other.contest() != ribbon.contest()) {
     invariant show.winners.get(ribbon) == number
+    invariant harms_only_the_displaced(before, show, ribbon, given_up)
+    invariant if given_up is some(least) { show.winners.get(least) != before.winners.get(least) }
     invariant upsets_only_what_follows(before, show, ribbon, given_up)
       and changes_only_ribbons(before, show)
 
@@ -110,7 +144,18 @@ pub fn pin(edit show: Show, ribbon: Ribbon, number: EntryNumber) {
 
     // The stage said that it would be given up, even if the new order leaves her room for it.
     not_to = if other == given_up { before.winners.get(other) } else { none }
+    spec earlier = show
     if before.winners.has(other) and is_upset { pass_on(edit show, other, not_to) }
+    prove every won, holder in before.winners {
+      if not is_displaced(before, ribbon, won) and won != given_up { affects(show, holder, won) }
+    } by {
+      prove affects(earlier, holder, won)
+      if ribbon.is_above(other) {
+        prove every own, same in earlier.winners {
+          if own == won or own.is_above(won) { show.winners.get(own) == same }
+        }
+      }
+    }
   }
 }
 

@@ -1,5 +1,8 @@
 // Which awards a change to one quilt may send back to the judge. Only claims use this file.
-import ./contending { counts_beside, is_contender, qualifies, tally_with }
+import ./contending {
+  counts_beside, is_at_stake, is_barred, is_better, is_contender, qualifies, tally_with,
+}
+import ./eligibility { counts_against }
 import ./entries { EntryNumber }
 import ./orders { is_ahead }
 import ./passing { affects, changes_only_what_it_affects, harms_no_other_quilt }
@@ -131,6 +134,9 @@ proof fn no_other_quilt_comes_in(
     prove qualifies(before, newcomer, ribbon)
     if before.schedule.limit is not none {
       no_other_maker_gains_room(before, after, number, newcomer, ribbon)
+      if before.schedule.keeping == :best {
+        no_other_maker_gains_a_lesser_ribbon(before, after, number, newcomer, ribbon)
+      }
     }
   }
 }
@@ -174,4 +180,70 @@ proof fn no_other_maker_gains_room(
     won => (won.key.contest(), won.value),
     later.map(won => (won.key.contest(), won.value)),
   )
+}
+
+// A ribbon of the maker's that she wouldn't give up for this one.
+spec fn stands_in_the_way(
+  show: Show,
+  number: EntryNumber,
+  ribbon: Ribbon,
+  other: Ribbon,
+  holder: EntryNumber,
+) -> Bool {
+  counts_beside(show, number, ribbon, other, holder)
+    and (not is_at_stake(show, number, ribbon, other, holder)
+      or is_better(show, other, holder, ribbon, number))
+}
+
+// A maker who was barred has kept or bettered each ribbon that barred her, and those fill her
+// limit.
+proof fn no_other_maker_gains_a_lesser_ribbon(
+  before: Show,
+  after: Show,
+  number: EntryNumber,
+  other: EntryNumber,
+  ribbon: Ribbon,
+) {
+  require is_amended(before, after, number) and not affects(before, number, ribbon)
+  require before.entries.get(other) is some(entry)
+    and before.entries.get(number)?.maker.identity != entry.maker.identity
+  require before.schedule.keeping == :best and is_barred(before, other, ribbon)
+  claim every won, holder in after.winners {
+    if is_at_stake(after, other, ribbon, won, holder) {
+      is_better(after, won, holder, ribbon, other)
+    }
+  }
+
+  maker = before.entries[other].maker.identity
+  counted = before.winners.entry_list()
+    .filter(won => counts_beside(before, other, ribbon, won.key, won.value))
+  later = after.winners.entry_list()
+    .filter(won => stands_in_the_way(after, other, ribbon, won.key, won.value))
+  hers = after.winners.entry_list()
+    .filter(won => counts_against(after.schedule, after.entries, won.key, won.value, maker))
+  prove every won, holder in before.winners {
+    every kept, same in after.winners {
+      if counts_beside(before, other, ribbon, won, holder)
+          and same == holder
+          and (kept == won or kept.is_above(won)) {
+        stands_in_the_way(after, other, ribbon, kept, holder)
+      }
+    }
+  }
+
+  prove every won in counted { won.value != number and affects(after, won.value, won.key) }
+  prove every won in counted {
+    any kept in later {
+      kept.value == won.value and kept.key.contest() == won.key.contest()
+    }
+  }
+
+  pigeonhole(
+    counted,
+    won => (won.key.contest(), won.value),
+    later.map(won => (won.key.contest(), won.value)),
+  )
+  prove hers.size <= counted.size
+  pigeonhole(later, won => won, hers)
+  prove every won in hers { later.has(won) }
 }
