@@ -24,8 +24,7 @@ pub spec fn is_barred(show: Show, number: EntryNumber, ribbon: Ribbon) -> Bool {
     })
 }
 
-// Another ribbon of that maker's, which isn't Best of Show or the first place that it would rest
-// on.
+// Another of that maker's ribbons, but not Best of Show or the first place that it would rest on.
 pub spec fn is_at_stake(
   show: Show,
   number: EntryNumber,
@@ -75,7 +74,7 @@ pub spec fn is_least(show: Show, number: EntryNumber, ribbon: Ribbon, least: Rib
     }
 }
 
-// Each of two quilts may have her least ribbon, and the judge has put neither ahead of the other.
+// Two of her quilts would have equal places, and the judge has put neither ahead of the other.
 pub spec fn is_in_doubt(
   show: Show,
   number: EntryNumber,
@@ -173,10 +172,7 @@ pub proof fn only_equal_places_tie(
   require ribbon is not :special(_) or not is_better(show, one, holder, ribbon, number)
   claim is_in_doubt(show, number, ribbon, holder, rival)
 
-  prove one is :place(_, _) and other is :place(_, _)
-
   if one is :place(class, place) and other is :place(other_class, _) {
-    prove ribbon is not :special(_)
     orders.classes_share_an_order(show.comparisons.made, :class(class), ribbon.contest())
     orders.classes_share_an_order(show.comparisons.made, :class(other_class), ribbon.contest())
     prove would_have(show, number, ribbon, holder, place)

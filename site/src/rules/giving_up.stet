@@ -138,7 +138,7 @@ fn rank_of(schedule: Schedule, ribbon: Ribbon) -> (Int, Int) {
   }
 }
 
-// The rules again, as a maker would put them, with none of the helpers that rank her ribbons.
+// The rule again, as a maker would put it, with none of the helpers that rank her ribbons.
 pub proof fn a_lesser_ribbon_never_bars_a_better(
   show: Show,
   entry: Entry,
@@ -162,16 +162,10 @@ pub proof fn a_lesser_ribbon_never_bars_a_better(
 
   if show.winners.get(lesser) == entry.number and ribbon.is_above(lesser) {
     contending.moving_up_needs_no_room(show, entry.number, ribbon, lesser)
-  } else if show.entries.get(entry.number) == entry
-      and is_lesser
-      and show.winners.get(lesser) is some(holder)
-      and show.entries[holder].maker == entry.maker
-      and qualifies(show, entry.number, ribbon) {
-    prove is_at_stake(show, entry.number, ribbon, lesser, holder)
-    prove not is_better(show, lesser, holder, ribbon, entry.number)
   }
 }
 
+// She loses one of her own, only at the limit, and never for a ribbon of a lower kind.
 pub proof fn she_gives_up_only_her_own_for_a_better(show: Show, entry: Entry, ribbon: Ribbon) {
   claim if show.entries.get(entry.number) == entry
       and qualifies(show, entry.number, ribbon)

@@ -86,7 +86,6 @@ pub proof fn a_finished_award_stands(
   require before.schedule.limit is none and is_all_decided(before)
   claim is_decided(after, ribbon)
 
-  contending.a_holder_contends(after, ribbon)
   prove is_decided(before, ribbon)
 
   // A new class winner is behind the old one, which was behind Best of Show.
@@ -195,8 +194,7 @@ spec fn stands_in_the_way(
       or is_better(show, other, holder, ribbon, number))
 }
 
-// A maker who was barred has kept or bettered each ribbon that barred her, and those fill her
-// limit.
+// She has kept or bettered each ribbon that barred her, and those fill her limit.
 proof fn no_other_maker_gains_a_lesser_ribbon(
   before: Show,
   after: Show,
