@@ -1,7 +1,7 @@
 // What the judge has said head to head. It's all remembered, so that nothing is asked twice, and
 // a ribbon that comes free can often pass down without another verdict.
 import json { Json }
-import ./entries { EntryNumber }
+import ./entries { EntryNumber, swapped }
 import ./orders { has_no_circle, is_ahead }
 import ./refusals { Refusal }
 import ./ribbons { Contest }
@@ -72,6 +72,16 @@ pub fn Comparisons.forget(edit self, contest: Contest, quilts: [EntryNumber]) {
   prove every other: Contest { has_no_circle(@made, other) } by {
     orders.forgetting_adds_no_chain(old @made, @made, other)
   }
+}
+
+// What was said of either number is now said of the other. Unlike giving one's verdicts to the
+// other, that can't make a circle, even in a backup that compares a quilt it doesn't have.
+pub fn Comparisons.swap(edit self, one: EntryNumber, other: EntryNumber) {
+  @made = @made.map(made => Comparison {
+    ..made,
+    winner: swapped(made.winner, one, other),
+    loser: swapped(made.loser, one, other),
+  })
 }
 
 // The contenders that no other contender is ahead of. Those with the fewest wins come first, so

@@ -8,6 +8,11 @@ import ./ribbons { ClassId, ConditionId }
 // The number on the quilt's tag.
 pub type EntryNumber = Int where 1 <= it <= 999_999, "Use a number from 1 to 999999."
 
+// What a number becomes when two others trade places. No two numbers become the same.
+pub fn swapped(number: EntryNumber, one: EntryNumber, other: EntryNumber) -> EntryNumber {
+  if number == one { other } else if number == other { one } else { number }
+}
+
 pub table Verdict | label: Str {
   unseen          | "Not yet seen"
   held            | "Held"

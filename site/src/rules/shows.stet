@@ -6,7 +6,7 @@ import ./contending { has_room, is_contender, qualifies }
 import ./eligibility {
   Entries, Winners, is_within_limit, may_hold, meets_conditions, tally_grows_only_by_gains,
 }
-import ./entries { Entry, EntryNumber }
+import ./entries { Entry, EntryNumber, swapped }
 import ./giving_up { limit_bars }
 import ./makers { Maker, lookalike_key }
 import ./refusals { Refusal }
@@ -334,6 +334,21 @@ pub fn Show.add_entry(edit self, entry: Entry) {
 
   if @entries.has(entry.number) { fail Refusal.number_taken(entry.number) }
   @put_entry(Entry { ..entry, maker: @maker_for(entry) })
+}
+
+// Corrects an entry's number. Its ribbons and its comparisons go with it.
+pub fn Show.renumber(edit self, from: EntryNumber, to: EntryNumber) {
+  entry = @entry(from)
+  if to == from { return }
+  if @entries.has(to) { fail Refusal.number_taken(to) }
+
+  // It keeps its place in the order of entry, which decides how a maker's name is spelled.
+  @entries = Map.of(@entries.values(), other => {
+    if other.number == from { (to, Entry { ..entry, number: to }) } else { (other.number, other) }
+  })
+
+  @winners = Map.of(@winners.keys(), ribbon => (ribbon, swapped(@winners[ribbon], from, to)))
+  @comparisons.swap(from, to)
 }
 
 pub fn Show.next_number(self) -> Int { (@entries.keys().max() else 100) + 1 }
