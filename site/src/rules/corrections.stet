@@ -77,10 +77,15 @@ pub fn Correction.apply(self, edit show: Show, number: EntryNumber) {
 
 // Makes the correction for a form, which was opened when the entry was `opened_on`.
 pub fn Correction.submit(self, edit show: Show, opened_on: Entry) {
-  claim if fails { identical(show, old show) } else { @is_made(show, opened_on.number) }
+  spec latest = (old show).latest(opened_on)
+  claim if fails {
+    identical(show, old show)
+  } else {
+    latest is some(now) and @is_made(show, now.number)
+  }
 
   // A verdict is refused only if another of its kind has been given since.
-  claim if (old show).entries.get(opened_on.number) is some(now) {
+  claim if latest is some(now) {
     match self {
       :hold | :release => succeeds == (now.verdict == opened_on.verdict)
       :disqualify(_) | :reinstate =>
@@ -90,9 +95,9 @@ pub fn Correction.submit(self, edit show: Show, opened_on: Entry) {
   }
 
   // Whatever has been changed since the form opened stays as it is.
-  claim if (old show).entries.get(opened_on.number) is some(now) {
+  claim if latest is some(now) {
     now == opened_on
-      or (show.entries.get(opened_on.number) is some(after)
+      or (show.entries.get(now.number) is some(after)
         and (now.details() == opened_on.details() or after.details() == now.details())
         and (now.class == opened_on.class or after.class == now.class)
         and (now.verdict == opened_on.verdict or after.verdict == now.verdict)
@@ -103,9 +108,9 @@ pub fn Correction.submit(self, edit show: Show, opened_on: Entry) {
     fails
   }
 
-  now = show.entries.get(opened_on.number) else fail Refusal.changed_meanwhile
+  now = show.latest(opened_on) else fail Refusal.changed_meanwhile
   is_unchanged = match self {
-    :describe(_) => now.details() == opened_on.details()
+    :describe(_) => now.number == opened_on.number and now.details() == opened_on.details()
     :hold | :release => now.verdict == opened_on.verdict
     :move(_) => now.class == opened_on.class
     :disqualify(_) | :reinstate => now.disqualification == opened_on.disqualification
@@ -113,5 +118,5 @@ pub fn Correction.submit(self, edit show: Show, opened_on: Entry) {
   }
 
   if not is_unchanged { fail Refusal.changed_meanwhile }
-  @apply(edit show, opened_on.number)
+  @apply(edit show, now.number)
 }

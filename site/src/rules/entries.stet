@@ -19,6 +19,11 @@ pub table Verdict | label: Str {
   released        | "Released"
 }
 
+// Tells a quilt from the others, whatever becomes of its number. `repeat` sets apart one that was
+// entered under a number that a correction had freed.
+pub data EntryId { first_number: EntryNumber, repeat: Int = 0 }
+pub EntryId is Json
+
 pub data Entry {
   key number: EntryNumber,
   title: Text,
@@ -30,6 +35,8 @@ pub data Entry {
   // The reason, if it's disqualified. The verdict is kept, in case it's reinstated.
   disqualification: Text? = none,
   critique: Critique = Critique {},
+  // Its id, unless that follows from its number, as it does until a number is corrected.
+  kept_id: EntryId? = none,
 }
 
 pub Entry is Json
@@ -57,6 +64,16 @@ pub fn Entry.details(self) -> Details {
 pub fn Entry.with_details(self, details: Details) -> Entry {
   Details { title, maker, conditions, look } = details
   Entry { ..self, title: tidy(title), maker: Maker(maker), conditions, look }
+}
+
+pub fn Entry.id(self) -> EntryId { @kept_id else EntryId { first_number: @number } }
+
+pub fn Entry.with_id(self, id: EntryId) -> Entry {
+  Entry { ..self, kept_id: if id == (EntryId { first_number: @number }) { none } else { id } }
+}
+
+pub fn Entry.with_number(self, number: EntryNumber) -> Entry {
+  Entry { ..self, number }.with_id(@id())
 }
 
 pub fn Entry.is_disqualified(self) -> Bool { @disqualification is not none }

@@ -1,5 +1,6 @@
 // Correcting an entry's number, which must change nothing else that the judge has said.
 import json
+import ./corrections { Correction }
 import ./entries { Entry, EntryNumber }
 import ./fixtures { beds, best_hand, board, by_hand, judge_all, judged, next_task, quilt, show_of }
 import ./judging
@@ -64,7 +65,7 @@ test "a quilt takes on no verdict that a backup has for a number with no entry" 
 fn without_numbers(show: Show) -> List<Text> {
   numbers = show.entries.keys()
   queue = Queue(show)
-  var lines = show.entries.map((_, entry) => { json.encode(Entry { ..entry, number: 1 }) })
+  var lines = show.entries.map((_, entry) => { json.encode(entry.with_number(1)) })
   for made in show.comparisons.made {
     lines.push(json.encode((made.contest, numbers.find(made.winner), numbers.find(made.loser))))
   }
@@ -104,4 +105,48 @@ test "at any point in a show, corrected numbers change nothing but the numbers" 
 
   expect without_numbers(show) == before
   expect json.try_decode<Show>(json.encode(show)) == show
+}
+
+test "a number that's corrected and then put back leaves the show as it was" {
+  var show = finished()
+  show.renumber(1, 41)
+  show.renumber(41, 1)
+  expect json.encode(show) == json.encode(finished())
+}
+
+test "a form stays with its quilt, though one just like it now has the number" {
+  var show = show_of([quilt(14, beds), Entry { ..quilt(14, beds), number: 3 }])
+  opened_on = copy show.entries[14]
+  show.renumber(14, 41)
+  if each(false, true) { show.renumber(3, 14) } else { show.add_entry(quilt(14, beds)) }
+  Correction.disqualify("A kit").submit(edit show, opened_on)
+  expect show.entries.filter((_, entry) => entry.is_disqualified()).keys() == [41]
+}
+
+test "a form whose quilt was removed doesn't pass to one that's corrected to its number" {
+  var show = show_of([quilt(14, beds), quilt(3, beds)])
+  opened_on = copy show.entries[14]
+  show.remove_entry(14)
+  show.renumber(3, 14)
+  expect Correction.release.submit(edit show, opened_on) fails Refusal.changed_meanwhile
+}
+
+test "each quilt is found again, however numbers are corrected and used again" (
+  steps: List<(Pick?, Few)>,
+) {
+  var show = show_of([])
+  var earlier = List<Entry>()
+  for at, (pick, number) in steps {
+    if show.entries.has(number) { continue }
+    if picked(show.entries.keys(), pick) is some(from) {
+      show.renumber(from, number)
+    } else {
+      show.add_entry(Entry { ..quilt(number, beds), title: "Step {at}" })
+    }
+
+    earlier.push(show.entries[number])
+  }
+
+  saved = json.decode<Show>(json.encode(show))
+  for entry in earlier { expect saved.latest(entry)?.title == entry.title }
 }

@@ -6,7 +6,7 @@ import ./contending { has_room, is_contender, qualifies }
 import ./eligibility {
   Entries, Winners, is_within_limit, may_hold, meets_conditions, tally_grows_only_by_gains,
 }
-import ./entries { Entry, EntryNumber, swapped }
+import ./entries { Entry, EntryId, EntryNumber, swapped }
 import ./giving_up { limit_bars }
 import ./makers { Maker, lookalike_key }
 import ./refusals { Refusal }
@@ -77,6 +77,12 @@ pub fn Show.name(self) -> Str {
 
 pub fn Show.entry(self, number: EntryNumber) -> Entry {
   @entries.get(number) else fail Refusal.no_such_entry
+}
+
+// An earlier entry as it is now. Its number may have been corrected, and given to another quilt.
+pub fn Show.latest(self, earlier: Entry) -> Entry? {
+  if @entries.get(earlier.number) is some(entry) and entry.id() == earlier.id() { return entry }
+  @entries.values().first_where(entry => entry.id() == earlier.id())
 }
 
 pub fn Show.winner_of(self, ribbon: Ribbon) -> Entry? { @entries.get(try @winners.get(ribbon)) }
@@ -326,14 +332,22 @@ pub fn Show.add_entry(edit self, entry: Entry) {
   claim if fails {
     identical(self, old self)
   } else {
-    identical(@entries.get(entry.number), Entry { ..entry, maker: (old self).maker_for(entry) })
+    @entries.get(entry.number) is some(added)
+      and identical(added, Entry {
+        ..entry,
+        maker: (old self).maker_for(entry),
+        kept_id: added.kept_id,
+      })
+      and every _, other in old @entries { other.id() != added.id() }
   }
 
   claim only_adds(old self, self)
   claim if succeeds { @entries.size == (old @entries).size + 1 }
 
   if @entries.has(entry.number) { fail Refusal.number_taken(entry.number) }
-  @put_entry(Entry { ..entry, maker: @maker_for(entry) })
+  var id = EntryId { first_number: entry.number }
+  while @entries.any((_, other) => other.id() == id) { id.repeat += 1 }
+  @put_entry(Entry { ..entry.with_id(id), maker: @maker_for(entry) })
 }
 
 // Corrects an entry's number. Its ribbons and its comparisons go with it.
@@ -344,7 +358,7 @@ pub fn Show.renumber(edit self, from: EntryNumber, to: EntryNumber) {
 
   // It keeps its place in the order of entry, which decides how a maker's name is spelled.
   @entries = Map.of(@entries.values(), other => {
-    if other.number == from { (to, Entry { ..entry, number: to }) } else { (other.number, other) }
+    if other.number == from { (to, entry.with_number(to)) } else { (other.number, other) }
   })
 
   @winners = Map.of(@winners.keys(), ribbon => (ribbon, swapped(@winners[ribbon], from, to)))
