@@ -25,10 +25,10 @@ pub view ChangeDialog(
   children: view(),
 ) {
   live outlook = forecast(entry, correction)
-  live latest = desk.show.entries.get(entry.number) else entry
+  live latest = desk.show.latest(entry) else entry
 
   fn accept() {
-    label = "{correction.past_tense} No. {entry.number}"
+    label = "{correction.past_tense} No. {correction.number_after(@latest.number)}"
     (made, opened_on) = (copy correction, copy entry)
     if desk.change(label, show => made.submit(edit show, opened_on)) {
       toasts.show(label, kind: :success)
@@ -37,8 +37,8 @@ pub view ChangeDialog(
   }
 
   <AlertDialog
-    class.roomy={correction is :describe(_)}
-    aria-label="{correction.verb} No. {entry.number}"
+    class.roomy={correction is :describe(_, _)}
+    aria-label="{correction.verb} No. {@latest.number}"
     on.close={on.close()}
   >
     <h2>"{correction.verb} {@latest.label()}"</h2>

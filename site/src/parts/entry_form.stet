@@ -32,18 +32,15 @@ pub view AddEntries(on.close) {
   <AlertDialog class="roomy" aria-label="Add entries" on.close={on.close()}>
     <h2>"Add entries"</h2>
     <form on.submit={add()}>
-      <DetailFields details={edit @details}>
-        <div class="pair">
-          <label>"Number" <input inputmode="numeric" value={edit @number}/></label>
-          <label>
-            "Class"
-            <select value={edit @class}>
-              for id, offered in desk.schedule.classes key id {
-                <option value={Int(id)}>{offered.name}</option>
-              }
-            </select>
-          </label>
-        </div>
+      <DetailFields number={edit @number} details={edit @details}>
+        <label>
+          "Class"
+          <select value={edit @class}>
+            for id, offered in desk.schedule.classes key id {
+              <option value={Int(id)}>{offered.name}</option>
+            }
+          </select>
+        </label>
       </DetailFields>
       if not @problem.is_empty() { <p class="alert danger" role="alert">{@problem}</p> }
       <footer>
@@ -58,7 +55,8 @@ pub view AddEntries(on.close) {
 
 fn blank_details() -> Details { Details { look: look_for(desk.show.entries.size) } }
 
-pub view DetailFields(edit details: Details, children: view()) {
+// The children go beside the number.
+pub view DetailFields(edit number: EntryNumber?, edit details: Details, children: view()) {
   // Offering the names that are known keeps one maker from being spelled as two.
   live makers = desk.show.makers()
     .map(maker => maker.name)
@@ -81,7 +79,10 @@ pub view DetailFields(edit details: Details, children: view()) {
           view row(name) { {name} }
         </Combobox>
       </div>
-      children()
+      <div class="pair">
+        <label>"Number" <input inputmode="numeric" value={edit @number}/></label>
+        children()
+      </div>
       <ConditionPicker label="Conditions it meets" chosen={edit @details.conditions}/>
     </div>
     <LookPicker look={edit @details.look}/>

@@ -1,7 +1,7 @@
 import widgets/menus { Menu, MenuItem }
 import ../desk
 import ../rules/corrections { Correction }
-import ../rules/entries { Entry }
+import ../rules/entries { Entry, EntryNumber }
 import ../rules/ribbons { ClassId }
 import ./change_dialog { ChangeDialog }
 import ./critique_dialog { CritiqueDialog }
@@ -62,15 +62,16 @@ pub view EntryDialogs(edit request: Request?) {
 }
 
 view Describe(entry: Entry, on.close) {
+  var number: EntryNumber? = entry.number
   var details = entry.details()
 
   <ChangeDialog
     entry={entry}
-    correction={:describe(@details)}
-    is_ready={@details.is_complete()}
+    correction={:describe(@number else entry.number, @details)}
+    is_ready={@number is not none and @details.is_complete()}
     on.close={on.close()}
   >
-    <DetailFields details={edit @details}/>
+    <DetailFields number={edit @number} details={edit @details}/>
   </ChangeDialog>
 }
 

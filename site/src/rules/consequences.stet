@@ -12,7 +12,8 @@ pub fn consequences_of(before: Show, after: Show) -> List<Consequence> {
     step = queue_after.step(ribbon)
     is_challenged = step.needs_judge() and not queue_before.step(ribbon).needs_judge()
     words = match after.winners.get(ribbon) {
-      some(heir) if heir != holder => "Passes from No. {holder} to {after.entries[heir].label()}"
+      some(heir) if after.entries[heir].id() != before.entries[holder].id() =>
+        "Passes from No. {holder} to {after.entries[heir].label()}"
       some(_) if is_challenged => "Stays with No. {holder} for now, but has a new contender"
       some(_) => return none
       none if step == :no_contenders => "Leaves No. {holder}, and no other quilt is eligible"

@@ -7,20 +7,25 @@ import ./reopening { reopens_only_what_it_affects }
 import ./ribbons { ClassId }
 import ./shows { Show }
 
-pub table Correction         | verb: Str    | past_tense: Str {
-  describe(details: Details) | "Update"     | "Updated"
-  hold                       | "Hold"       | "Held"
-  release                    | "Release"    | "Released"
-  move(class: ClassId)       | "Move"       | "Moved"
-  disqualify(reason: Text)   | "Disqualify" | "Disqualified"
-  reinstate                  | "Reinstate"  | "Reinstated"
-  remove                     | "Remove"     | "Removed"
+pub table Correction       | verb: Str                       | past_tense: Str {
+  describe(number: EntryNumber, details: Details) | "Update" | "Updated"
+  hold                     | "Hold"                          | "Held"
+  release                  | "Release"                       | "Released"
+  move(class: ClassId)     | "Move"                          | "Moved"
+  disqualify(reason: Text) | "Disqualify"                    | "Disqualified"
+  reinstate                | "Reinstate"                     | "Reinstated"
+  remove                   | "Remove"                        | "Removed"
+}
+
+// The number that the quilt has afterwards.
+pub fn Correction.number_after(self, number: EntryNumber) -> EntryNumber {
+  if self is :describe(corrected, _) { corrected } else { number }
 }
 
 spec fn Correction.is_made(self, show: Show, number: EntryNumber) -> Bool {
-  entry = show.entries.get(number) else return self == :remove
+  entry = show.entries.get(@number_after(number)) else return self == :remove
   match self {
-    :describe(details) => entry.conditions == details.conditions
+    :describe(_, details) => entry.conditions == details.conditions
     :hold => entry.verdict == :held
     :release => entry.verdict == :released
     :move(class) => entry.class == class
@@ -45,7 +50,7 @@ pub fn Correction.apply(self, edit show: Show, number: EntryNumber) {
   claim if self is not :remove and (old show).entries.get(number) is some(before) {
     show.entries.get(number) is some(after)
       and identical(after.critique, before.critique)
-      and (after.details() == before.details() or self is :describe(_))
+      and (after.details() == before.details() or self is :describe(_, _))
       and (after.verdict == before.verdict or self is :hold | :release)
       and (after.class == before.class or self is :move(_))
       and (after.disqualification == before.disqualification or self is :disqualify(_) | :reinstate)
@@ -59,9 +64,13 @@ pub fn Correction.apply(self, edit show: Show, number: EntryNumber) {
   }
 
   match self {
-    :describe(details) => {
-      entry = show.entry(number).with_details(details)
-      amend(edit show, Entry { ..entry, maker: show.maker_for(entry) })
+    :describe(new_number, details) => {
+      // This is a copy, so that the number isn't changed if the details are refused.
+      var corrected = copy show
+      corrected.renumber(number, new_number)
+      entry = corrected.entry(new_number).with_details(details)
+      amend(edit corrected, Entry { ..entry, maker: corrected.maker_for(entry) })
+      show = corrected
     }
     :hold => set_verdict(edit show, number, :held)
     :release => set_verdict(edit show, number, :released)
@@ -110,7 +119,7 @@ pub fn Correction.submit(self, edit show: Show, opened_on: Entry) {
 
   now = show.latest(opened_on) else fail Refusal.changed_meanwhile
   is_unchanged = match self {
-    :describe(_) => now.number == opened_on.number and now.details() == opened_on.details()
+    :describe(_, _) => now.number == opened_on.number and now.details() == opened_on.details()
     :hold | :release => now.verdict == opened_on.verdict
     :move(_) => now.class == opened_on.class
     :disqualify(_) | :reinstate => now.disqualification == opened_on.disqualification

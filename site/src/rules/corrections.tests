@@ -7,7 +7,7 @@ test "a card keeps its marks and comments through every correction" {
   critique.toggle(:piecing, :excellent)
   for number in 1..=2 { judging.set_critique(edit show, number, critique) }
   each(
-    Correction.describe(quilt(3, beds).details()),
+    Correction.describe(1, quilt(3, beds).details()),
     Correction.hold,
     Correction.release,
     Correction.move(walls),

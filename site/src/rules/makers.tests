@@ -50,7 +50,7 @@ fn Route.enter(self, edit show: Show, name: Str) {
     )
     :correction => {
       show.add_entry(quilt(entry.number, beds))
-      Correction.describe(entry.details()).apply(edit show, entry.number)
+      Correction.describe(entry.number, entry.details()).apply(edit show, entry.number)
     }
   }
 }
@@ -73,7 +73,7 @@ test "a maker's name can still be corrected, in its capitals or if it's her only
   var show =
     show_of([quilt(1, beds, "o'brien"), quilt(2, beds, "o'brien"), quilt(3, beds, "d'arcy")])
   for (number, name) in [(1, "O'Brien"), (3, "D’Arcy")] {
-    Correction.describe(quilt(number, beds, name).details()).apply(edit show, number)
+    Correction.describe(number, quilt(number, beds, name).details()).apply(edit show, number)
     expect show.entries[number].maker.name == name
   }
 }

@@ -1,7 +1,8 @@
 // Correcting an entry's number, which must change nothing else that the judge has said.
 import json
+import ./consequences { consequences_of }
 import ./corrections { Correction }
-import ./entries { Entry, EntryNumber }
+import ./entries { Details, Entry, EntryNumber }
 import ./fixtures { beds, best_hand, board, by_hand, judge_all, judged, next_task, quilt, show_of }
 import ./judging
 import ./passing
@@ -149,4 +150,25 @@ test "each quilt is found again, however numbers are corrected and used again" (
 
   saved = json.decode<Show>(json.encode(show))
   for entry in earlier { expect saved.latest(entry)?.title == entry.title }
+}
+
+test "the number isn't saved if the maker is refused, nor the maker if the number is" {
+  var show = judged([quilt(1, beds, "Ann"), quilt(2, beds, "Bo")], limit: 1)
+  before = json.encode(show)
+  details = show.entries[2].details()
+  expect Correction.describe(42, Details { ..details, maker: "Ann" })
+    .apply(edit show, 2) fails Refusal.over_limit("Ann")
+  expect Correction.describe(1, Details { ..details, maker: "Cy" })
+    .apply(edit show, 2) fails Refusal.number_taken(1)
+  expect json.encode(show) == before
+}
+
+test "a form that corrects the number is forecast to move only what its other fields do" {
+  before = finished()
+  var after = copy before
+  Correction.describe(41, Details { ..before.entries[1].details(), conditions: [] })
+    .apply(edit after, 1)
+  expect board(after) == "41 2 3 | - - | 41 | 2 | -"
+  expect consequences_of(before, after).map(consequence => consequence.words)
+    == ["Passes from No. 1 to No. 2, Quilt 2"]
 }

@@ -103,7 +103,10 @@ pub fn Upset.apply(self, edit show: Show, judge: Judge) {
     }
     :hold(pick) => correct(edit show, pick, :hold)
     :release(pick) => correct(edit show, pick, :release)
-    :describe(pick, sketch) => correct(edit show, pick, :describe(sketch.entry(1).details()))
+    :describe(pick, sketch) => {
+      number = picked(show.entries.keys(), pick) else return
+      correct(edit show, pick, :describe(number, sketch.entry(1).details()))
+    }
     :remove(pick) => correct(edit show, pick, :remove)
     :enter_late(sketch) => {
       entry = sketch.entry(show.next_number())
@@ -137,7 +140,7 @@ pub fn Upset.apply(self, edit show: Show, judge: Judge) {
 fn correct(edit show: Show, pick: Pick, correction: Correction) {
   number = picked(show.entries.keys(), pick) else return
   correction.apply(edit show, number) catch refusal {
-    expect (correction, refusal) is (:describe(_), :over_limit(_)) | (:remove, :has_competed)
+    expect (correction, refusal) is (:describe(_, _), :over_limit(_)) | (:remove, :has_competed)
   }
 }
 

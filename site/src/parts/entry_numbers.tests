@@ -1,0 +1,169 @@
+// Correcting an entry's number, in "Edit details…".
+import test_tabs { BrowserTab, becomes_true, css, open_tab }
+import ../helpers { add_sheet, finish_show, listed_entries, on_stage, open_own_show, preview_sheet }
+
+with test_tabs
+
+const oak = "3 | Oak | Ann | Bed Quilts | Not yet seen"
+const elm = "14 | Elm | Bo | Bed Quilts | Not yet seen"
+const ash = "20 | Ash | Cy | Bed Quilts | Not yet seen"
+const corrected_elm = "41 | Elm | Bo | Bed Quilts | Not yet seen"
+
+fn open_three() -> BrowserTab {
+  tab = open_own_show()
+  add_sheet(tab, [
+    "Number,Title,Maker,Class",
+    "3,Oak,Ann,Bed Quilts",
+    "14,Elm,Bo,Bed Quilts",
+    "20,Ash,Cy,Bed Quilts",
+  ])
+  tab
+}
+
+fn begin(tab: BrowserTab, number: Int, item: Str = "Edit details…") {
+  tab.click("Change No. {number}")
+  tab.click(item)
+}
+
+fn renumber(tab: BrowserTab, from: Int, to: Int) {
+  begin(tab, from)
+  tab.type("Number", "{to}")
+  tab.click("Update")
+}
+
+// The block and the fabrics that the form has for an entry.
+fn picture_of(tab: BrowserTab, number: Int) -> List<Text?> {
+  begin(tab, number)
+  expect tab.value("Number") == "{number}"
+  picture = ["Block", "Fabrics"].map(group => {
+    tab.attribute(css("[aria-label={group}] [aria-pressed=true]"), "aria-label")
+  })
+
+  tab.click("Cancel")
+  picture
+}
+
+fn expect_elm_at_41(tab: BrowserTab) {
+  tab.click("Entries")
+  expect listed_entries(tab) == [oak, ash, corrected_elm]
+  expect picture_of(tab, 41) == [some("Log cabin"), some("Autumn")]
+  tab.click("Add entries")
+  expect tab.value("Number") == "42"
+  for step in ["Close", "Cards"] { tab.click(step) }
+  expect tab.texts(css("[data-number='41'] .names > *")) == ["No. 41 · Bed Quilts", "Elm", "Bo"]
+  expect tab.count(css(".comment-card")) == 3
+}
+
+test "a corrected number is on every screen, and in a reload and a backup" {
+  set_time_limit(180s)
+  tab = open_three()
+  expect picture_of(tab, 14) == [some("Log cabin"), some("Autumn")]
+  renumber(tab, 14, 41)
+  expect tab.is_visible("Updated No. 41")
+  expect_elm_at_41(tab)
+  tab.reload()
+  expect_elm_at_41(tab)
+
+  for step in ["Setup", "Save a backup"] { tab.click(step) }
+  tablet = open_tab("/setup", browser: "tablet")
+  tablet.add_file("show.json", "application/json", tab.downloads()[0].body)
+  tablet.type(css("input[type=file]"), "show.json")
+  expect becomes_true(10s, () => tablet.count(css("dialog")) == 1)
+  tablet.click("Replace")
+  expect_elm_at_41(tablet)
+}
+
+test "a number and a title are one change to undo" {
+  set_time_limit(120s)
+  tab = open_three()
+  begin(tab, 14)
+  tab.type("Number", "41")
+  tab.type("Title", "Elm Leaves")
+  for step in ["Update", "Undo"] { tab.click(step) }
+  expect listed_entries(tab) == [oak, elm, ash]
+  tab.click("Redo")
+  expect listed_entries(tab) == [oak, ash, "41 | Elm Leaves | Bo | Bed Quilts | Not yet seen"]
+}
+
+test "a number that's taken stops the whole form, even if its quilt is disqualified" {
+  set_time_limit(120s)
+  tab = open_three()
+  if each(false, true) {
+    begin(tab, 3, "Disqualify…")
+    tab.click("Disqualify")
+  }
+
+  before = tab.stored(:unsent, "show")
+  begin(tab, 14)
+  tab.type("Number", "3")
+  tab.type("Title", "Elm Leaves")
+  tab.press_in("Title", "enter")
+  expect tab.texts(css("dialog .danger")) == ["There's already an entry No. 3."]
+  expect tab.is_disabled("Update")
+  tab.click("Cancel")
+  expect listed_entries(tab)[1] == elm and tab.stored(:unsent, "show") == before
+}
+
+test "only a whole number from 1 to 999999 can be saved" {
+  set_time_limit(120s)
+  tab = open_three()
+  begin(tab, 14)
+  tab.type("Title", "Elm Leaves")
+  for typed in ["0", "1000000", "A-12", "", "-4", "4.5"] {
+    tab.type("Number", typed)
+    tab.press_in("Number", "enter")
+    expect tab.is_disabled("Update") and listed_entries(tab) == [oak, elm, ash]
+  }
+
+  tab.type("Number", "999999")
+  tab.click("Update")
+  expect listed_entries(tab) == [oak, ash, "999999 | Elm Leaves | Bo | Bed Quilts | Not yet seen"]
+}
+
+test "two numbers are swapped by way of a spare one" {
+  set_time_limit(120s)
+  tab = open_three()
+  for (from, to) in [(3, 99), (20, 3), (99, 20)] { renumber(tab, from, to) }
+  expect listed_entries(tab) == [
+    "3 | Ash | Cy | Bed Quilts | Not yet seen",
+    elm,
+    "20 | Oak | Ann | Bed Quilts | Not yet seen",
+  ]
+  tab.click("Judging")
+  expect on_stage(tab) == [3] and tab.texts(css(".stage .title")) == ["Ash"]
+}
+
+test "an import goes by the numbers as they now are" {
+  set_time_limit(120s)
+  tab = open_three()
+  renumber(tab, 14, 41)
+  (title, maker) = each(("Yew", "Di"), ("Elm", "Bo"))
+  preview_sheet(tab, [
+    "Number,Title,Maker,Class",
+    "41,Elm,Bo,Bed Quilts",
+    "14,{title},{maker},Bed Quilts",
+  ])
+  expect tab.texts(css(".left-out li"))
+    == ["Row 2 is left out. It's already entered as No. 41, Elm."]
+  tab.click("Add them")
+  expect listed_entries(tab)
+    == [oak, "14 | {title} | {maker} | Bed Quilts | Not yet seen", ash, corrected_elm]
+}
+
+test "Best of Show's number is corrected after the judging, and no ribbon moves" {
+  set_time_limit(180s)
+  tab = open_tab("/")
+  finish_show(tab)
+  tab.click("Awards")
+  awards = tab.texts(css("main hgroup, .best-words, .ribbon-line"))
+  tab.click("Entries")
+  begin(tab, 104)
+  tab.type("Number", "401")
+  expect tab.texts(css(".consequences p")) == ["No ribbon changes hands."]
+  for step in ["Update", "Awards"] { tab.click(step) }
+  expect tab.texts(css("main hgroup, .best-words, .ribbon-line"))
+    == awards.map(line => line.replace("No. 104", "No. 401"))
+  expect tab.has_text(css(".best-words"), "No. 401") and tab.count(css("main .alert")) == 0
+  tab.click("Cards")
+  expect tab.texts(css("[data-number='401'] .won b")) == ["Best of Show", "First place"]
+}
