@@ -18,6 +18,7 @@ data Form { opening: Text, button: Text, rivals: List<Text>, bystander: Text }
 
 const entry = "Entries; Change No. 305"
 const retitle = "{entry}; Edit details…; Title=Elm; Update"
+const renumber = "{entry}; Edit details…; Number=350; Update"
 const move = "{entry}; Move to another class…; From Miniatures to=Wall Quilts; Move"
 const disqualify = "{entry}; Disqualify…; Reason, for the maker's card=A kit; Disqualify"
 const remove = "{entry}; Remove…; Remove"
@@ -29,7 +30,7 @@ const forms: List<Form> = [
   Form {
     opening: "{entry}; Edit details…; Title=Oak",
     button: "Update",
-    rivals: ["{entry}; Edit details…; Tulip; Plum; Update", remove],
+    rivals: ["{entry}; Edit details…; Tulip; Plum; Update", renumber, remove],
     bystander: move,
   },
   Form {
@@ -59,7 +60,7 @@ const forms: List<Form> = [
   Form {
     opening: "{entry}; Remove…",
     button: "Remove",
-    rivals: [retitle, "{entry}; Comment card…; Color: Good"],
+    rivals: [retitle, renumber, "{entry}; Comment card…; Color: Good"],
     bystander: name_judge,
   },
   Form {

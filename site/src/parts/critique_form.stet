@@ -28,7 +28,7 @@ pub view CritiqueForm(entry: Entry) {
     <label>
       "Judge's comments"
       <textarea
-        key={entry.number}
+        key={entry.id()}
         value={entry.critique.comment}
         on.input={write(entry.number, value)}
       ></textarea>

@@ -48,7 +48,7 @@ pub view EntryDialogs(edit request: Request?) {
 
   match errand {
     :describe => <Describe key={number} entry={entry} on.close={@request = none}/>
-    :comment => if desk.show.entries.get(number) is some(latest) {
+    :comment => if desk.show.latest(entry) is some(latest) {
       <CritiqueDialog entry={latest} on.close={@request = none}/>
     }
     :move(class) => <Move key={number} entry={entry} suggested={class} on.close={@request = none}/>

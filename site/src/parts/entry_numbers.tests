@@ -167,3 +167,63 @@ test "Best of Show's number is corrected after the judging, and no ribbon moves"
   tab.click("Cards")
   expect tab.texts(css("[data-number='401'] .won b")) == ["Best of Show", "First place"]
 }
+
+// In another tab, Elm becomes No. 41 and Oak takes its old number.
+fn pass_on_elms_number() {
+  other = open_tab("/entries")
+  for (from, to) in [(14, 41), (3, 14)] { renumber(other, from, to) }
+}
+
+test "a form that's left open stays with its quilt, and not with the number" {
+  set_time_limit(120s)
+  (item, button, notice, row) = each(
+    (
+      "Disqualify…",
+      "Disqualify",
+      "Disqualified No. 41",
+      "41 | Elm | Bo | Bed Quilts | Disqualified",
+    ),
+    (
+      "Move to another class…",
+      "Move",
+      "Moved No. 41",
+      "41 | Elm | Bo | Wall Quilts | Not yet seen",
+    ),
+  )
+  tab = open_three()
+  begin(tab, 14, item)
+  pass_on_elms_number()
+  expect tab.texts(css("dialog h2")) == ["{button} No. 41, Elm"]
+  tab.click(button)
+  expect listed_entries(tab) == ["14 | Oak | Ann | Bed Quilts | Not yet seen", ash, row]
+  expect tab.is_visible(notice)
+}
+
+test "a comment card that's left open stays with its quilt" {
+  set_time_limit(120s)
+  tab = open_three()
+  for step in each(["Cards", "Edit card 14"], ["Change No. 14", "Comment card…"]) {
+    tab.click(step)
+  }
+
+  pass_on_elms_number()
+  expect tab.texts(css("dialog h2")) == ["No. 41, Elm"]
+  tab.type("Judge's comments", "Lovely.")
+  for step in ["Done", "Cards"] { tab.click(step) }
+  expect tab.texts(css("[data-number='41'] .comment")) == ["Lovely."]
+  expect tab.texts(css("hgroup p")) == ["3 cards for 3 makers · 2 without a comment"]
+}
+
+test "two tabs can't give one number to two quilts, even if one hasn't heard of the other" {
+  set_time_limit(120s)
+  tab = open_three()
+  other = open_tab("/entries", browser: "other")
+  other.store(:unsent, "show", tab.stored(:unsent, "show"))
+  begin(tab, 14)
+  tab.type("Number", "41")
+  renumber(other, 3, 41)
+  tab.store(:unsent, "show", other.stored(:unsent, "show"), is_heard: each(true, false))
+  if tab.is_enabled("Update") { tab.click("Update") }
+  expect tab.texts(css("dialog .danger")) == ["There's already an entry No. 41."]
+  expect tab.stored(:unsent, "show") == other.stored(:unsent, "show")
+}

@@ -6,10 +6,10 @@ import ../frame { Frame }
 import ../parts/critique_dialog { CritiqueDialog }
 import ../rules/cards { Card, cards_for }
 import ../rules/critiques { Aspect, Critique, Mark }
-import ../rules/entries { EntryNumber }
+import ../rules/entries { Entry }
 
 view CommentCards() at "/cards" in Frame {
-  var editing: EntryNumber? = none
+  var editing: Entry? = none
   live all_cards = cards_for(desk.show)
 
   <title>"Cards · {desk.show.name()}"</title>
@@ -30,10 +30,10 @@ view CommentCards() at "/cards" in Frame {
     }
     <div class="cards">
       for card in @all_cards key card.entry.number {
-        <CommentCard card={card} on.edit={@editing = card.entry.number}/>
+        <CommentCard card={card} on.edit={@editing = card.entry}/>
       }
     </div>
-    if @editing is some(number) and desk.show.entries.get(number) is some(entry) {
+    if @editing is some(opened_on) and desk.show.latest(opened_on) is some(entry) {
       <CritiqueDialog entry={entry} on.close={@editing = none}/>
     }
   </main>
