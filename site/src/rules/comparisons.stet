@@ -2,7 +2,7 @@
 // a ribbon that comes free can often pass down without another verdict.
 import json { Json }
 import ./entries { EntryNumber, swapped }
-import ./orders { has_no_circle, is_ahead }
+import ./orders { are_swapped, has_no_circle, is_ahead }
 import ./refusals { Refusal }
 import ./ribbons { Contest }
 
@@ -77,11 +77,17 @@ pub fn Comparisons.forget(edit self, contest: Contest, quilts: [EntryNumber]) {
 // What was said of either number is now said of the other. Unlike giving one's verdicts to the
 // other, that can't make a circle, even in a backup that compares a quilt it doesn't have.
 pub fn Comparisons.swap(edit self, one: EntryNumber, other: EntryNumber) {
+  claim are_swapped(old @made, @made, one, other)
+
   @made = @made.map(made => Comparison {
     ..made,
     winner: swapped(made.winner, one, other),
     loser: swapped(made.loser, one, other),
   })
+
+  prove every contest: Contest { has_no_circle(@made, contest) } by {
+    orders.swapping_keeps_each_chain(old @made, @made, one, other, contest)
+  }
 }
 
 // The contenders that no other contender is ahead of. Those with the fewest wins come first, so

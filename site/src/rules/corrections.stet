@@ -5,7 +5,7 @@ import ./passing { amend, changes_only_what_it_affects, harms_no_other_quilt }
 import ./refusals { Refusal }
 import ./reopening { reopens_only_what_it_affects }
 import ./ribbons { ClassId }
-import ./shows { Show }
+import ./shows { Show, is_renumbered }
 
 pub table Correction       | verb: Str                       | past_tense: Str {
   describe(number: EntryNumber, details: Details) | "Update" | "Updated"
@@ -23,6 +23,7 @@ pub fn Correction.number_after(self, number: EntryNumber) -> EntryNumber {
 }
 
 spec fn Correction.is_made(self, show: Show, number: EntryNumber) -> Bool {
+  if @number_after(number) != number and show.entries.has(number) { return false }
   entry = show.entries.get(@number_after(number)) else return self == :remove
   match self {
     :describe(_, details) => entry.conditions == details.conditions
@@ -35,25 +36,54 @@ spec fn Correction.is_made(self, show: Show, number: EntryNumber) -> Bool {
   }
 }
 
-pub fn Correction.apply(self, edit show: Show, number: EntryNumber) {
-  claim if fails { identical(show, old show) }
-  claim changes_only_what_it_affects(old show, show, number)
-  claim harms_no_other_quilt(old show, show, number)
-  claim reopens_only_what_it_affects(old show, show, number)
-  claim identical(show.comparisons, (old show).comparisons)
+// The show with only the quilt's number corrected, which changes no ribbon and reopens none.
+spec fn Correction.renumbered(self, show: Show, number: EntryNumber) -> Show {
+  var renumbered = copy show
+  renumbered.renumber(number, @number_after(number)) catch _ { return show }
+  renumbered
+}
 
-  // No correction touches another quilt's entry, or wipes a card.
-  claim every other: EntryNumber {
-    other == number or identical(show.entries.get(other), (old show).entries.get(other))
+pub fn Correction.apply(self, edit show: Show, number: EntryNumber) {
+  spec tag = @number_after(number)
+  spec start = @renumbered(old show, number)
+  claim if fails { identical(show, old show) }
+  claim if tag == number {
+    identical(start, old show)
+  } else if succeeds {
+    is_renumbered(old show, start, number, tag)
   }
 
-  claim if self is not :remove and (old show).entries.get(number) is some(before) {
-    show.entries.get(number) is some(after)
+  claim if succeeds { changes_only_what_it_affects(start, show, tag) }
+  claim if succeeds { harms_no_other_quilt(start, show, tag) }
+  claim if succeeds { reopens_only_what_it_affects(start, show, tag) }
+  claim if succeeds { identical(show.comparisons, start.comparisons) }
+
+  // No correction touches another quilt's entry, even one whose number it asks for, or wipes a
+  // card.
+  claim every other: EntryNumber {
+    other == number
+      or (other == tag and not (old show).entries.has(tag))
+      or identical(show.entries.get(other), (old show).entries.get(other))
+  }
+
+  claim if succeeds and self is not :remove and (old show).entries.get(number) is some(before) {
+    show.entries.get(tag) is some(after)
+      and after.id() == before.id()
       and identical(after.critique, before.critique)
       and (after.details() == before.details() or self is :describe(_, _))
       and (after.verdict == before.verdict or self is :hold | :release)
       and (after.class == before.class or self is :move(_))
       and (after.disqualification == before.disqualification or self is :disqualify(_) | :reinstate)
+  }
+
+  // If the details leave its conditions as they are, it keeps every ribbon under its new number.
+  claim if succeeds
+      and self is :describe(_, details)
+      and (old show).entries.get(number) is some(before)
+      and before.conditions == details.conditions {
+    every ribbon, holder in (old show).winners {
+      holder != number or show.winners.get(ribbon) == tag
+    }
   }
 
   // It does what the helper asked, and no verdict on a quilt in the show is refused.
@@ -106,7 +136,9 @@ pub fn Correction.submit(self, edit show: Show, opened_on: Entry) {
   // Whatever has been changed since the form opened stays as it is.
   claim if latest is some(now) {
     now == opened_on
-      or (show.entries.get(now.number) is some(after)
+      or (show.entries.get(if fails { now.number } else { @number_after(now.number) })
+          is some(after)
+        and (now.number == opened_on.number or after.number == now.number)
         and (now.details() == opened_on.details() or after.details() == now.details())
         and (now.class == opened_on.class or after.class == now.class)
         and (now.verdict == opened_on.verdict or after.verdict == now.verdict)
@@ -115,6 +147,11 @@ pub fn Correction.submit(self, edit show: Show, opened_on: Entry) {
         and identical(after.critique, now.critique))
   } else {
     fails
+  }
+
+  // It never changes another quilt, even one that now has the number that the form opened on.
+  claim every number, other in (old show).entries {
+    other.id() == opened_on.id() or identical(show.entries.get(number), other)
   }
 
   now = show.latest(opened_on) else fail Refusal.changed_meanwhile

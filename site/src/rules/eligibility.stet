@@ -66,7 +66,8 @@ pub proof fn tally_grows_only_by_gains(
 ) {
   require every ribbon, number in later_winners {
     if counts_against(schedule, later_entries, ribbon, number, maker) {
-      winners.get(ribbon) == number and counts_against(schedule, entries, ribbon, number, maker)
+      winners.get(ribbon) is some(holder)
+        and counts_against(schedule, entries, ribbon, holder, maker)
     }
   }
 
@@ -77,5 +78,9 @@ pub proof fn tally_grows_only_by_gains(
     winners.entry_list().filter(won => counts_against(schedule, entries, won.key, won.value, maker))
   later = later_winners.entry_list()
     .filter(won => counts_against(schedule, later_entries, won.key, won.value, maker))
-  pigeonhole(later, won => won, counted)
+  prove every won in later {
+    any same in counted { same.key == won.key }
+  }
+
+  pigeonhole(later, won => won.key, counted.map(won => won.key))
 }

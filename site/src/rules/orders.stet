@@ -1,6 +1,6 @@
 // What the judge's comparisons add up to. Only claims and proofs use this file.
 import ./comparisons { Comparison }
-import ./entries { EntryNumber }
+import ./entries { EntryNumber, swapped }
 import ./ribbons { Contest }
 
 // Whether a chain of comparisons that bear on the contest leads down from one quilt to the other.
@@ -86,6 +86,40 @@ pub proof fn classes_share_an_order(made: [Comparison], contest: Contest, other:
 
   if made.size > 0 {
     classes_share_an_order(made[..made.size - 1], contest, other)
+  }
+}
+
+// These are the same verdicts, with two numbers in each other's places.
+pub spec fn are_swapped(
+  made: [Comparison],
+  later: [Comparison],
+  one: EntryNumber,
+  other: EntryNumber,
+) -> Bool {
+  later.size == made.size and every at in 0..made.size {
+    later[at].contest == made[at].contest
+      and later[at].winner == swapped(made[at].winner, one, other)
+      and later[at].loser == swapped(made[at].loser, one, other)
+  }
+}
+
+pub proof fn swapping_keeps_each_chain(
+  made: [Comparison],
+  later: [Comparison],
+  one: EntryNumber,
+  other: EntryNumber,
+  contest: Contest,
+) {
+  require are_swapped(made, later, one, other)
+  claim every top: EntryNumber {
+    every bottom: EntryNumber {
+      is_ahead(later, contest, top, bottom)
+        == is_ahead(made, contest, swapped(top, one, other), swapped(bottom, one, other))
+    }
+  }
+
+  if made.size > 0 {
+    swapping_keeps_each_chain(made[..made.size - 1], later[..later.size - 1], one, other, contest)
   }
 }
 

@@ -9,6 +9,7 @@ import ./eligibility {
 import ./entries { Entry, EntryId, EntryNumber, swapped }
 import ./giving_up { limit_bars }
 import ./makers { Maker, lookalike_key }
+import ./orders { are_swapped }
 import ./refusals { Refusal }
 import ./ribbons { Ribbon }
 import ./schedules { Schedule }
@@ -69,6 +70,11 @@ pub proof fn no_quilt_takes_two_places(show: Show, one: Ribbon, other: Ribbon) {
   }
 }
 
+// No two entries have the same number.
+pub proof fn no_number_is_shared(show: Show) {
+  claim show.entries.values().all_distinct(entry => entry.number)
+}
+
 pub fn Show.new(take schedule: Schedule) -> Show { Show { schedule } }
 
 pub fn Show.name(self) -> Str {
@@ -81,6 +87,16 @@ pub fn Show.entry(self, number: EntryNumber) -> Entry {
 
 // An earlier entry as it is now. Its number may have been corrected, and given to another quilt.
 pub fn Show.latest(self, earlier: Entry) -> Entry? {
+  claim if result is some(now) {
+    identical(@entries.get(now.number), now) and now.id() == earlier.id()
+  } else {
+    every _, entry in @entries { entry.id() != earlier.id() }
+  }
+
+  claim if @entries.get(earlier.number) is some(entry) and entry.id() == earlier.id() {
+    identical(result, entry)
+  }
+
   if @entries.get(earlier.number) is some(entry) and entry.id() == earlier.id() { return entry }
   @entries.values().first_where(entry => entry.id() == earlier.id())
 }
@@ -350,18 +366,63 @@ pub fn Show.add_entry(edit self, entry: Entry) {
   @put_entry(Entry { ..entry.with_id(id), maker: @maker_for(entry) })
 }
 
+// One quilt has a new number, under which it has all that it had. Nothing else has changed.
+pub spec fn is_renumbered(before: Show, after: Show, from: EntryNumber, to: EntryNumber) -> Bool {
+  entry = before.entries.get(from) else return false
+  renumbered = after.entries.get(to) else return false
+  identical(after, Show {
+    ..before,
+    entries: after.entries,
+    winners: after.winners,
+    comparisons: after.comparisons,
+  })
+    and identical(renumbered, Entry { ..entry, number: to, kept_id: renumbered.kept_id })
+    and renumbered.id() == entry.id()
+    and (to == from or not (before.entries.has(to) or after.entries.has(from)))
+    and (every other: EntryNumber {
+      other == from or other == to or identical(after.entries.get(other), before.entries.get(other))
+    })
+    and (every ribbon: Ribbon {
+      holder = before.winners.get(ribbon)
+      after.winners.get(ribbon) == (if holder == from { some(to) } else { holder })
+    })
+    and are_swapped(before.comparisons.made, after.comparisons.made, from, to)
+}
+
 // Corrects an entry's number. Its ribbons and its comparisons go with it.
 pub fn Show.renumber(edit self, from: EntryNumber, to: EntryNumber) {
+  claim succeeds == ((old @entries).has(from) and (to == from or not (old @entries).has(to)))
+  claim if fails or to == from { identical(self, old self) }
+  claim if succeeds { is_renumbered(old self, self, from, to) }
+
   entry = @entry(from)
   if to == from { return }
   if @entries.has(to) { fail Refusal.number_taken(to) }
 
   // It keeps its place in the order of entry, which decides how a maker's name is spelled.
-  @entries = Map.of(@entries.values(), other => {
+  entries = Map.of(@entries.values(), other => {
     if other.number == from { (to, entry.with_number(to)) } else { (other.number, other) }
   })
 
-  @winners = Map.of(@winners.keys(), ribbon => (ribbon, swapped(@winners[ribbon], from, to)))
+  prove identical(entries.get(to), entry.with_number(to)) and not entries.has(from)
+  prove every other: EntryNumber {
+    other == from or other == to or identical(entries.get(other), @entries.get(other))
+  }
+
+  winners = Map.of(@winners.keys(), ribbon => (ribbon, swapped(@winners[ribbon], from, to)))
+  prove every ribbon: Ribbon {
+    holder = @winners.get(ribbon)
+    winners.get(ribbon) == (if holder == from { some(to) } else { holder })
+  }
+
+  prove every _, other in entries {
+    is_within_limit(@schedule, entries, winners, other.maker.identity)
+  } by {
+    prove is_within_limit(@schedule, @entries, @winners, other.maker.identity)
+    tally_grows_only_by_gains(@schedule, @entries, @winners, entries, winners, other.maker.identity)
+  }
+
+  (@entries, @winners) = (entries, winners)
   @comparisons.swap(from, to)
 }
 
