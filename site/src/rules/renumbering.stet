@@ -37,8 +37,6 @@ pub proof fn no_award_is_reopened_or_settled(
 
   prove every number: EntryNumber {
     is_contender(after, number, ribbon) == is_contender(before, swapped(number, from, to), ribbon)
-  } by {
-    the_same_quilts_contend(before, after, from, to, swapped(number, from, to), ribbon)
   }
 
   orders.swapping_keeps_each_chain(
