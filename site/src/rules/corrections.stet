@@ -7,14 +7,14 @@ import ./reopening { reopens_only_what_it_affects }
 import ./ribbons { ClassId }
 import ./shows { Show, is_renumbered }
 
-pub table Correction       | verb: Str                       | past_tense: Str {
-  describe(number: EntryNumber, details: Details) | "Update" | "Updated"
-  hold                     | "Hold"                          | "Held"
-  release                  | "Release"                       | "Released"
-  move(class: ClassId)     | "Move"                          | "Moved"
-  disqualify(reason: Text) | "Disqualify"                    | "Disqualified"
-  reinstate                | "Reinstate"                     | "Reinstated"
-  remove                   | "Remove"                        | "Removed"
+pub table Correction             | verb: Str    | past_tense: Str {
+  describe(EntryNumber, Details) | "Update"     | "Updated"
+  hold                           | "Hold"       | "Held"
+  release                        | "Release"    | "Released"
+  move(class: ClassId)           | "Move"       | "Moved"
+  disqualify(reason: Text)       | "Disqualify" | "Disqualified"
+  reinstate                      | "Reinstate"  | "Reinstated"
+  remove                         | "Remove"     | "Removed"
 }
 
 // The number that the quilt has afterwards.
