@@ -53,3 +53,55 @@ Each was seen in the built site. Those most likely to hurt someone come first.
 10. **Of two verdicts in two tabs within about 10 ms, one is lost.** Its tab says "Recorded", and no
     warning follows, though README says that a tab that's behind refuses its own change. At 20 ms
     both were kept. It took a script, since one person can't do it.
+
+## 2027-01-08, a second look, at 6ea45eb
+
+**No bug was found that counts as one.** This looked where the review above didn't. The code is the
+same, so its ten cases are still open.
+
+### What was tried
+
+- The rules, on 4,000 generated shows whose judge answers at random, and so changes her mind when a
+  contest is judged again. Each was upset many times, in the middle of contests too. All
+  came to an end and read back from a backup, none panicked, and no known verdict was asked for.
+- The built site in Chromium: killing the browser 50 ms after a verdict, blocked storage, Back with a
+  form open, 205 changes and then Undo, verdict keys in menus, and double taps on a form's buttons and
+  on a page slowed fourfold.
+- Setup by mouse and keys, the filters and search in Entries, the lists of makers and conditions,
+  comments typed through an input method, names in other alphabets, and a screen 360 pixels wide.
+- 21 sheets chosen as files, with other encodings, line ends and separators, cut short or doubled.
+  Backups under odd names, and one chosen twice.
+- Printing in dark mode, in landscape and on A5, with 45 special awards and over 20 ribbons on one
+  quilt. Typing comments and importing 200 late rows into judged shows of 150 to 1,000 quilts, where
+  a key took up to 0.3 s and the import's preview up to 7 s.
+
+### For the owner to decide
+
+Each was seen in the built site. Those most likely to hurt someone come first.
+
+1. **With *the first she wins*, a special award keeps the runner-up from Best of Show.** Under a limit
+   of 2, Ann's No. 1 beats Cy's No. 3 in Beds, and Bo's No. 2, the Walls winner, for Best of Show.
+   No. 2 then wins a special award. Disqualify No. 1: Best of Show passes by itself to No. 3, which was
+   never compared with No. 2, and the forecast doesn't say that No. 2 was passed over. If the judge
+   chooses "Compare these again" instead, No. 1 is "The only contender". No. 2 is marked "Maker at the
+   limit", as README says, but special awards are judged last to prevent just this. Should Best of
+   Show go back to the judge here?
+2. **With *the first she wins*, reinstating a quilt may not restore its ribbons.** Under a limit of 1
+   that doesn't count Best of Show, Ann's No. 1 has Beds and Best of Show. Disqualify it, and finish
+   the queue, which offers her No. 4 second place in Walls. Reinstate No. 1: it's "Maker at the limit",
+   and the form says only "No ribbon changes hands." Should it warn?
+3. **A comment that's typed outside its box is taken as verdicts.** In the sample's Miniatures, tap
+   "Design: Good" and type "Rich color, with very sharp points throughout." without tapping the box.
+   That holds or releases all five quilts, and no comment is saved. It's the same after typing one
+   quilt's comment and tapping Hold, since the next quilt's box doesn't take the focus. Undo mends it.
+4. **Judging a class again can award Best of Show with no comparison.** No. 1 beats No. 3 in Beds, and
+   No. 2 for Best of Show. The judge finds a flaw in No. 1, compares Beds again, and now prefers No. 3.
+   Best of Show is offered to No. 3 as "Ahead of every other contender", on the strength of what she
+   said of No. 1 before she changed her mind. That follows from README's "A to B and B to C", and she
+   can compare Best of Show again, but nothing suggests it.
+5. **A corrected sheet's new condition is dropped.** Import the sample's No. 102 again, now with "Hand
+   quilted". The preview says only that it's already entered, so the quilt never contends for Best
+   Hand Quilting. README says "whatever its class and conditions". Should the preview say what differs?
+6. **Removing a condition doesn't warn that quilts have it.** In the sample, remove Best Hand Quilting
+   and then "Hand quilted". The form has no warning, and when the condition is added again it has 0
+   quilts, where it had 6. Only Undo or a backup brings them back.
