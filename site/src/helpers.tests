@@ -78,3 +78,15 @@ pub fn add_sheet(tab: BrowserTab, lines: [Str]) {
 pub fn listed_entries(tab: BrowserTab) -> List<Text> {
   tab.texts(css("tbody td")).chunks(7).map(cells => cells[..5].join(" | "))
 }
+
+// Types wherever the focus happens to be, at five keys a second unless a `gap` is given.
+pub fn type_on(tab: BrowserTab, sentence: Str, gap: Duration = 200ms) {
+  for char in sentence.chars {
+    tab.press(match char {
+      ' ' => "space"
+      '\n' => "enter"
+      else => "{char}"
+    })
+    wait(gap)
+  }
+}
