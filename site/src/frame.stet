@@ -6,6 +6,7 @@ import ./art/rosette { Rosette }
 import ./desk
 import ./parts/unread_shows { DownloadButton }
 import ./screens/judging/keys
+import ./typing
 
 type Travel = back | forward
 
@@ -26,7 +27,7 @@ pub view Frame(children: view()) {
     }
   }
 
-  <div class="shell" on.keydown={press(event)}>
+  <div class="shell" on.mount={typing.listen()} on.keydown={press(event)}>
     <header class="screen-only">
       <a class="brand" href="/"><Rosette ribbon={:best_of_show}/>"Quilt Show Ribbons"</a>
       <nav>
@@ -40,7 +41,7 @@ pub view Frame(children: view()) {
           <Icon name={icons.message_square_text}/>"Cards"
         </a>
       </nav>
-      <div class="row">
+      <div class="row history">
         <button
           class="ghost"
           aria-label="Undo"

@@ -177,3 +177,18 @@ test "tapping a mark or a verdict leaves the focus in no field, so a tablet show
     expect tab.count(css("textarea:focus, input:focus")) == 0
   }
 }
+
+test "comments and verdicts can take turns, from the keyboard alone" {
+  set_time_limit(120s)
+  tab = open_tab("/")
+  go_to_contest(tab, "Miniatures")
+  for (comment, key) in [("Neat.", "f2"), ("Wavy.", "f4"), ("Bold.", "f2")] {
+    type_on(tab, comment)
+    tab.press(key)
+  }
+
+  expect tab.texts(css(".standing"))[..4] == ["Held", "Released", "Held", "Not yet seen"]
+  entries = saved_show(tab).entries
+  expect [301, 302, 303].map(number => entries[number].critique.comment)
+    == ["Neat.", "Wavy.", "Bold."]
+}

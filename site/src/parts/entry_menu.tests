@@ -79,7 +79,7 @@ test "a moved quilt gives up its place, and is compared in its new class" {
 test "a dialog that's canceled changes nothing, and its keys don't reach the stage" {
   tab = open_tab("/")
   begin(tab, 201, "Release after all…")
-  tab.press("w")
+  tab.press("f9")
   tab.click("Cancel")
   expect on_stage(tab) == [201, 203] and tab.is_disabled("Undo")
 }

@@ -2,23 +2,24 @@ import widgets/shortcuts { Command, Keys }
 import ../../desk
 import ./bench { Call }
 
-// The keys that answer the question that's on the stage.
+// The keys that answer the question that's on the stage. None of them types a character, even with
+// Alt, so none can be in a sentence.
 pub live commands: List<Command<Call>> = match bench.next_task {
   :first_look(number) => [
-    command("h", "Hold", :look(number, :held)),
-    command("r", "Release", :look(number, :released)),
+    command("f2", "Hold", :look(number, :held)),
+    command("f4", "Release", :look(number, :released)),
   ]
   :compare(ribbon, one, other) | :compare_places(ribbon, _, one, other) => [
     command("left", "No. {one}", :prefer(ribbon, one, other)),
     command("right", "No. {other}", :prefer(ribbon, other, one)),
-    command("w", "Withhold", :withhold(ribbon)),
+    command("f9", "Withhold", :withhold(ribbon)),
   ]
   :confirm(ribbon, number) => [
-    command("p", "Pin", :pin(ribbon, number)),
-    command("w", "Withhold", :withhold(ribbon)),
+    command("f8", "Pin", :pin(ribbon, number)),
+    command("f9", "Withhold", :withhold(ribbon)),
   ]
   :wait | :done => if desk.queue.next_contest() is some(next) {
-    [command("n", "Next", :go_to(next))]
+    [command("mod+enter", "Next", :go_to(next))]
   } else {
     []
   }
@@ -27,7 +28,9 @@ pub live commands: List<Command<Call>> = match bench.next_task {
 var listener = shortcuts.Listener()
 
 pub fn press(key: KeyEvent) {
-  if not key.repeat and @listener.press(key, @commands) is some(call) { bench.tap(call) }
+  // An open menu lets the function keys through.
+  if key.repeat or not Window.find("[role=menu]", "").is_empty() { return }
+  if @listener.press(key, @commands) is some(call) { bench.tap(call) }
 }
 
 fn command(keys: Keys, label: Str, call: Call) -> Command<Call> {

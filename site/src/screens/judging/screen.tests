@@ -55,17 +55,18 @@ test "comparing a class again starts from its held quilts" {
 
 test "the keys give the verdicts that the page shows for them" {
   tab = open_tab("/")
+  expect tab.texts(css(".center kbd kbd")) == ["←", "→", "F9"]
   for (key, recorded) in [
     ("right", "No. 203 over No. 201"),
     ("left", "No. 204 over No. 205"),
-    ("h", "No. 204 over No. 205"),
+    ("f2", "No. 204 over No. 205"),
     ("left", "No. 203 over No. 204"),
-    ("p", "No. 203: First place, Wall Quilts"),
-    ("w", "Withheld Second place, Wall Quilts"),
-    ("w", "Withheld Third place, Wall Quilts"),
-    ("n", "Withheld Third place, Wall Quilts"),
-    ("h", "No. 301: Held"),
-    ("r", "No. 302: Released"),
+    ("f8", "No. 203: First place, Wall Quilts"),
+    ("f9", "Withheld Second place, Wall Quilts"),
+    ("f9", "Withheld Third place, Wall Quilts"),
+    ("ctrl+enter", "Withheld Third place, Wall Quilts"),
+    ("f2", "No. 301: Held"),
+    ("f4", "No. 302: Released"),
   ] {
     tab.press(key)
     wait(1s)
@@ -76,9 +77,9 @@ test "the keys give the verdicts that the page shows for them" {
 test "a key that's held down gives one verdict" {
   tab = open_tab("/")
   go_to_contest(tab, "Miniatures")
-  tab.key_down("h")
+  tab.key_down("f2")
   wait(1s)
-  tab.key_repeat("h")
+  tab.key_repeat("f2")
   expect on_stage(tab) == [302]
 }
 
@@ -90,7 +91,7 @@ test "the keys still give verdicts after the Undo button is pressed" {
   expect tab.texts(css(".last-change")) == ["Recorded “No. 204 over No. 205”"]
 }
 
-test "a key gives its verdict wherever the focus is, except in a field" {
+test "a key gives its verdict wherever the focus is, and a letter in the comments gives none" {
   tab = open_tab("/")
   go_to_contest(tab, "Miniatures")
   call(tab, "Hold")
@@ -107,15 +108,16 @@ test "a key gives its verdict wherever the focus is, except in a field" {
       css("[aria-label='Color: Good']"),
       css("[aria-label='Change No. 305']"),
       css(".stage"),
+      css("textarea"),
     )
   )
-  tab.press("r")
+  tab.press("f4")
   expect tab.texts(css(".last-change")) == ["Recorded “No. 302: Released”"]
 }
 
 test "a key gives no verdict from an open menu, or from another screen" {
   tab = open_tab("/")
   tab.click(each("Change Third place", "Change No. 205", "Setup", "Entries", "Awards", "Cards"))
-  for key in ["w", "left"] { tab.press(key) }
+  for key in ["f9", "left"] { tab.press(key) }
   expect tab.is_disabled("Undo")
 }
