@@ -1,4 +1,4 @@
-import test_tabs { css, open_tab }
+import test_tabs { css, open_tab, wait }
 import ../../helpers {
   call, choose_keeping, finish_contest, finish_show, on_stage, prefer, question,
 }
@@ -44,6 +44,15 @@ test "a double tap gives one verdict, and a released quilt doesn't come back" {
   expect on_stage(tab) == [302] and tab.texts(css(".stage hgroup p")) == ["First look · 4 to see"]
   for verdict in ["Release", "Hold", "Release", "Hold"] { call(tab, verdict) }
   expect on_stage(tab) == [303, 305]
+}
+
+test "a slow double click gives one verdict, and a click a second later gives another" {
+  (gap, recorded) = each((450ms, "No. 203 over No. 201"), (1s, "No. 205 over No. 204"))
+  tab = open_tab("/")
+  tab.click("Prefer No. 203, First of May")
+  wait(gap)
+  tab.click("Prefer No. 205, Crosswalk")
+  expect tab.texts(css(".last-change")) == ["Recorded “{recorded}”"]
 }
 
 test "verdicts outlast a reload" {
