@@ -1,0 +1,60 @@
+// However a verdict is given, the stage takes no tap for half a second, and does after a second.
+import test_tabs { BrowserTab, css, open_tab, wait }
+import ../../helpers { add_sheet, go_to_contest, open_own_show }
+
+with test_tabs
+
+fn expect_a_pause(tab: BrowserTab, target: Str) {
+  state = (tab.address(), tab.stored(:unsent, "show"), tab.texts(css(".stage")))
+
+  // A tap that's ignored doesn't make the pause longer.
+  for gap in [0ms, 250ms, 250ms] {
+    wait(gap)
+    tab.click(target)
+    expect (tab.address(), tab.stored(:unsent, "show"), tab.texts(css(".stage"))) == state
+  }
+
+  wait(500ms)
+  tab.click(target)
+  expect (tab.address(), tab.stored(:unsent, "show"), tab.texts(css(".stage"))) != state
+}
+
+test "every control on the stage pauses after each answer, from a first look to the awards" {
+  set_time_limit(120s)
+  tab = open_own_show()
+  add_sheet(tab, ["Title,Maker,Class", "Oak,Ann,Bed Quilts", "Elm,Bo,Bed Quilts"])
+  for step in ["Judging", "Hold"] { tab.click(step) }
+  targets: List<Str> = each(
+    [
+      "Hold", "Prefer No. 101, Oak", "Pin the ribbon", "Pin the ribbon", "Next: Best of Show",
+      "Pin the ribbon", "See the awards",
+    ],
+    ["Hold", "Withhold this ribbon", "Prefer No. 102, Elm", "Withhold it", "Withhold it"],
+    ["Release", "Pin the ribbon"],
+  )
+  for target in targets { expect_a_pause(tab, target) }
+}
+
+test "the stage pauses after a verdict from a key, a menu or a form" {
+  set_time_limit(120s)
+  tab = open_tab("/")
+  steps: List<Str> = each(
+    [],
+    ["Change Third place", "Withhold"],
+    ["Change No. 202", "Hold after all…", "Hold"],
+    ["Change No. 205", "Release after all…", "Release"],
+  )
+  for step in steps { tab.click(step) }
+  if steps.is_empty() { tab.press("right") }
+  expect_a_pause(tab, "Withhold this ribbon")
+}
+
+test "a key has a shorter pause than a tap" {
+  (gap, left) = each((250ms, 4), (350ms, 3))
+  tab = open_tab("/")
+  go_to_contest(tab, "Miniatures")
+  tab.press("f2")
+  wait(gap)
+  tab.press("f2")
+  expect tab.texts(css(".stage hgroup p")) == ["First look · {left} to see"]
+}
