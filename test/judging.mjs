@@ -66,7 +66,7 @@ test("among 1,000 quilts, each maker ends with her best ribbons", async () => {
     assert.ok(taps < 300, "the judging doesn't come to an end");
     givenUp += (await texts(".stage .alert")).length;
     await tab.run(() => document.querySelector(".stage .choice, .stage .primary").click());
-    await sleep(320); // A quicker tap would be taken for a double one.
+    await sleep(720); // A quicker tap would be taken for a double one.
   }
 
   assert.ok(givenUp > 0);

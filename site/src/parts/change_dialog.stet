@@ -4,6 +4,7 @@ import widgets/dialog { AlertDialog }
 import widgets/toasts
 import ../art/rosette { Rosette }
 import ../desk
+import ../pause
 import ../rules/consequences { Consequence, consequences_of }
 import ../rules/corrections { Correction }
 import ../rules/entries { Entry }
@@ -31,6 +32,7 @@ pub view ChangeDialog(
     label = "{correction.past_tense} No. {correction.number_after(@latest.number)}"
     (made, opened_on) = (copy correction, copy entry)
     if desk.change(label, show => made.submit(edit show, opened_on)) {
+      if made is :hold | :release { pause.begin() }
       toasts.show(label, kind: :success)
       on.close()
     }

@@ -1,5 +1,6 @@
 // Which contest is in front of the judge, and the calls that the helper taps in.
 import ../../desk
+import ../../pause
 import ../../rules/entries { EntryNumber, Verdict }
 import ../../rules/judging
 import ../../rules/ribbons { Contest, Ribbon }
@@ -36,12 +37,9 @@ pub fn choose(contest: Contest) {
   Window.scroll("html", 0, 0)
 }
 
-// The next question appears under the same finger, so a double tap mustn't answer that one too.
-pub action tap(call: Call) {
-  skip if running
-
-  enter(call)
-  await sleep(300ms)
+// Every button on the stage calls this.
+pub fn tap(call: Call) {
+  if pause.takes_taps { enter(call) }
 }
 
 pub fn enter(call: Call) {
@@ -67,6 +65,8 @@ pub fn enter(call: Call) {
     )
     :go_to(next) => choose(next)
   }
+
+  if call is not :reopen(_) | :judge_again(_) { pause.begin() }
 }
 
 fn name_of(ribbon: Ribbon) -> Text { desk.schedule.full_name(ribbon) }

@@ -1,5 +1,6 @@
 import widgets/shortcuts { Command, Keys }
 import ../../desk
+import ../../pause
 import ./bench { Call }
 
 // The keys that answer the question that's on the stage. None of them types a character, even with
@@ -30,7 +31,7 @@ var listener = shortcuts.Listener()
 pub fn press(key: KeyEvent) {
   // An open menu lets the function keys through.
   if key.repeat or not Window.find("[role=menu]", "").is_empty() { return }
-  if @listener.press(key, @commands) is some(call) { bench.tap(call) }
+  if @listener.press(key, @commands) is some(call) and pause.takes_keys { bench.enter(call) }
 }
 
 fn command(keys: Keys, label: Str, call: Call) -> Command<Call> {

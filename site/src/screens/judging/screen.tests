@@ -30,7 +30,7 @@ test "a ribbon that's been pinned can be withheld, and then offered again" {
   tab = open_tab("/")
   go_to_contest(tab, "Bed Quilts")
   tab.click("Change First place")
-  tab.click("Withhold")
+  call(tab, "Withhold")
   expect tab.is_visible("It would take this ribbon from No. 101, Barn Raising.")
   call(tab, "Pin the ribbon")
 

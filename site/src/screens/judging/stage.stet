@@ -1,6 +1,7 @@
 // The one question that's in front of the judge. Makers' names are kept off it, as at a real show.
 import icons { Icon }
 import ../../desk
+import ../../pause
 import ../../rules/entries { Entry }
 import ../../rules/giving_up { given_up_for }
 import ../../rules/queues
@@ -160,7 +161,13 @@ view Onward() {
         "Next: {desk.schedule.contest_name(next)}"<Icon name={icons.arrow_right}/>
       </button>
     } else {
-      <a class="button primary" href="/awards">"See the awards"</a>
+      <a
+        class="button primary"
+        href="/awards"
+        on.click={if not pause.takes_taps { event.prevent_default() }}
+      >
+        "See the awards"
+      </a>
     }
   </div>
 }
