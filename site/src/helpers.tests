@@ -74,6 +74,8 @@ pub fn add_sheet(tab: BrowserTab, lines: [Str]) {
   tab.click("Add them")
 }
 
+pub fn forecast(tab: BrowserTab) -> List<Text> { tab.texts(css(".consequence p")) }
+
 // The number, title, maker, class and status of each row of Entries.
 pub fn listed_entries(tab: BrowserTab) -> List<Text> {
   tab.texts(css("tbody td")).chunks(7).map(cells => cells[..5].join(" | "))

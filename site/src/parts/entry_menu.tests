@@ -1,6 +1,6 @@
 import test_tabs { BrowserTab, css, open_tab }
 import ../helpers {
-  add_sheet, call, choose_keeping, finish_contest, finish_show, go_to_contest, listed_entries,
+  add_sheet, call, choose_keeping, finish_contest, finish_show, forecast, go_to_contest, listed_entries,
   on_stage, open_own_show, prefer,
 }
 
@@ -10,8 +10,6 @@ fn begin(tab: BrowserTab, number: Int, item: Str) {
   tab.click("Change No. {number}")
   tab.click(item)
 }
-
-fn forecast(tab: BrowserTab) -> List<Text> { tab.texts(css(".consequence p")) }
 
 test "a disqualification does what it forecast, and can be reversed" {
   tab = open_tab("/")

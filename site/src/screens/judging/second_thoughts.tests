@@ -1,0 +1,52 @@
+// What the judge is asked, and what the helper is told, when a finished show is changed.
+import test_tabs { BrowserTab, css }
+import ../../helpers {
+  add_sheet, call, choose_keeping, finish_show, forecast, go_to_contest, on_stage, open_own_show,
+  prefer, question,
+}
+
+with test_tabs
+
+const three_quilts: List<Str> = [
+  "1,Oak,Ann,Bed Quilts,",
+  "2,Elm,Bo,Wall Quilts,Hand quilted",
+  "3,Ash,Cy,Bed Quilts,",
+]
+
+fn finished_show(rows: [Str], keeping: Str) -> BrowserTab {
+  tab = open_own_show()
+  add_sheet(tab, ["Number,Title,Maker,Class,Conditions", rows.join("\n")])
+  tab.click("Setup")
+  choose_keeping(tab, keeping)
+  finish_show(tab)
+  tab
+}
+
+test "Best of Show goes back to the judge if a class winner is barred, and the page names it" {
+  set_time_limit(120s)
+  tab = finished_show(three_quilts, "the first she wins")
+  go_to_contest(tab, "Bed Quilts")
+  for step in ["Change No. 1", "Disqualify…"] { tab.click(step) }
+  expect forecast(tab) == [
+    "First place, Bed Quilts Passes from No. 1 to No. 3, Ash",
+    "Second place, Bed Quilts Leaves No. 3, and no other quilt is eligible",
+    "Best of Show Leaves No. 1, and goes back to the judge. The limit bars No. 2 from it.",
+  ]
+  call(tab, "Disqualify")
+  call(tab, "Next: Best of Show")
+  expect question(tab) == "Best of Show to No. 3?"
+  expect tab.texts(css(".stage .barred")) == [
+    "The limit bars No. 2 from Best of Show. Taking back a maker's other ribbon can let her quilt contend.",
+  ]
+
+  go_to_contest(tab, "Best Hand Quilting")
+  for step in ["Change Best Hand Quilting", "Take it back", "Next: Best of Show"] {
+    call(tab, step)
+  }
+
+  expect on_stage(tab) == [2, 3] and tab.count(css(".stage .barred")) == 0
+  prefer(tab, 2)
+  call(tab, "Pin the ribbon")
+  go_to_contest(tab, "Best Hand Quilting")
+  expect tab.texts(css(".outcome")) == ["No eligible quilt"]
+}
