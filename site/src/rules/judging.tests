@@ -1,6 +1,7 @@
 // Whole shows, judged through the queue and compared with a plain model.
 import json
 import random
+import ./corrections { Correction }
 import ./entries { Entry }
 import ./fixtures {
   beds, best_hand, board, by_hand, first_time, judge_all, judged, quilt, show_of, walls,
@@ -377,6 +378,41 @@ test "a disqualification leaves the judge no ribbon to pin that could have passe
         ribbon,
       )
     expect show.winners.has(ribbon) or not could_pass
+  }
+}
+
+fn expect_no_winner_passed_over(before: Show, after: Show) {
+  heir = after.winners.get(:best_of_show) else return
+  if before.winners.get(:best_of_show) == heir { return }
+  for ribbon, winner in after.winners {
+    if ribbon is :place(_, 1) { expect winner == heir or model_is_ahead(after, heir, winner) }
+  }
+}
+
+test "Best of Show passes by itself only to a quilt that's ahead of every class winner" (
+  judge: Judge,
+  keeping: Keeping,
+) {
+  set_time_limit(120s)
+  var rng = random.new(Int(judge.seed))
+  var before = crowded_show(edit rng, 12, 8)
+  before.set_schedule(Schedule { ..before.schedule, keeping })
+  judge.finish(edit before)
+  best = before.winners.get(:best_of_show) else return
+  class = before.schedule.classes.keys()[rng.below(5)]
+  for correction in [Correction.disqualify(""), :release, :move(class)] {
+    var show = copy before
+    correction.apply(edit show, best)
+    expect_no_winner_passed_over(before, show)
+
+    // Once it's back, it takes first place from a quilt that may now have Best of Show.
+    judge.finish(edit show)
+    passing.amend(edit show, before.entries[best])
+    while judge.open_tasks(show).first() is some(task) {
+      earlier = copy show
+      judge.answer(edit show, task)
+      if task is not :confirm(:best_of_show, _) { expect_no_winner_passed_over(earlier, show) }
+    }
   }
 }
 

@@ -1,5 +1,7 @@
 // Passing ribbons down, when a quilt is moved, disqualified or corrected after it has won them.
+import ./contending { is_contender }
 import ./entries { Entry, EntryNumber }
+import ./orders { is_ahead }
 import ./queues { Queue, is_all_decided, is_best, is_decided }
 import ./reopening { reopens_only_what_it_affects }
 import ./ribbons { ClassId, Ribbon }
@@ -102,6 +104,18 @@ pub fn pass_on(edit show: Show, ribbon: Ribbon, not_to: EntryNumber? = none) {
   claim only_hands_over(old show, show, ribbon)
   claim if show.winners.get(ribbon) != (old show).winners.get(ribbon) {
     show.winners.get(ribbon) is some(heir) and is_best(old show, heir, ribbon) and heir != not_to
+  }
+
+  // Best of Show passes only if every class winner contends, and only to one that the judge has put
+  // ahead of all the others.
+  claim if show.winners.get(:best_of_show) is some(heir)
+      and (old show).winners.get(:best_of_show) != heir {
+    every first, winner in (old show).winners {
+      if first is :place(_, 1) {
+        is_contender(old show, winner, :best_of_show)
+          and (winner == heir or is_ahead(show.comparisons.made, :best_of_show, heir, winner))
+      }
+    }
   }
 
   // Filling an empty ribbon leaves no quilt worse off.
