@@ -1,7 +1,7 @@
 import test_tabs { BrowserTab, css, open_tab }
 import ../helpers {
-  add_sheet, call, choose_keeping, finish_contest, finish_show, forecast, go_to_contest, listed_entries,
-  on_stage, open_own_show, prefer,
+  add_sheet, call, choose_keeping, finish_contest, finish_show, forecast, go_to_contest,
+  listed_entries, on_stage, open_own_show, prefer,
 }
 
 with test_tabs
@@ -36,16 +36,16 @@ test "a disqualification does what it forecast, and can be reversed" {
 }
 
 test "disqualifying Best of Show reopens it, and leaves the other contests alone" {
-  (keeping, standing, pair) = each(
-    ("the first she wins", "Maker at the limit", [201, 301]),
-    ("her best ribbons", "Held", [101, 201]),
+  (keeping, standing, pair, barred) = each(
+    ("the first she wins", "Maker at the limit", [201, 301], ". The limit bars No. 101 from it."),
+    ("her best ribbons", "Held", [101, 201], ""),
   )
   tab = open_tab("/setup")
   choose_keeping(tab, keeping)
   finish_show(tab)
   go_to_contest(tab, "Bed Quilts")
   begin(tab, 104, "Disqualify…")
-  expect forecast(tab)[3..] == ["Best of Show Leaves No. 104, and goes back to the judge"]
+  expect forecast(tab)[3..] == ["Best of Show Leaves No. 104, and goes back to the judge{barred}"]
   tab.click("Disqualify")
   expect tab.texts(css(".progress")) == ["12 of 13 ribbons decided"]
 
@@ -53,6 +53,8 @@ test "disqualifying Best of Show reopens it, and leaves the other contests alone
   // No. 301.
   call(tab, "Next: Best of Show")
   expect tab.texts(css(".standing"))[0] == standing and on_stage(tab) == pair
+  expect tab.count(css(".stage .barred"), showing: "No. 101") == Int(not barred.is_empty())
+  expect not tab.screen().contains("Ruth")
 }
 
 test "a moved quilt gives up its place, and is compared in its new class" {

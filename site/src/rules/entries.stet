@@ -87,3 +87,12 @@ pub fn Entry.status(self) -> Text {
 }
 
 pub fn Entry.label(self) -> Text { "No. {@number}, {@title}" }
+
+// Such as "No. 2, No. 5 and No. 7".
+pub fn listed(numbers: [EntryNumber]) -> Text {
+  var tags = numbers.map(number => "No. {number}")
+  last = tags.pop() else return ""
+  if tags.is_empty() { last } else { "{tags.join(", ")} and {last}" }
+}
+
+expect listed([2]) == "No. 2" and listed([2, 5, 7]) == "No. 2, No. 5 and No. 7"

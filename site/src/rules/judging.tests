@@ -377,7 +377,11 @@ test "a disqualification leaves the judge no ribbon to pin that could have passe
         show.entries[heir],
         ribbon,
       )
-    expect show.winners.has(ribbon) or not could_pass
+    is_kept_back = ribbon == :best_of_show and show.winners.any((first, winner) => {
+      first is :place(_, 1) and not model_contenders(show, plan.judge, ribbon).has(winner)
+    })
+
+    expect show.winners.has(ribbon) or not could_pass or is_kept_back
   }
 }
 

@@ -2,7 +2,7 @@
 import ./contending { is_contender }
 import ./entries { Entry, EntryNumber }
 import ./orders { is_ahead }
-import ./queues { Queue, is_all_decided, is_best, is_decided }
+import ./queues { Queue, barred_winners, is_all_decided, is_best, is_decided }
 import ./reopening { reopens_only_what_it_affects }
 import ./ribbons { ClassId, Ribbon }
 import ./shows {
@@ -133,6 +133,9 @@ pub fn pass_on(edit show: Show, ribbon: Ribbon, not_to: EntryNumber? = none) {
 
   // A judge who withheld a place has found the class wanting, and may withhold this one too.
   if show.withheld.any(other => other.contest() == ribbon.contest()) { return }
+
+  // A barred class winner may be the better quilt, and the judge can make room for it.
+  if ribbon == :best_of_show and not barred_winners(show).is_empty() { return }
   :confirm(heir) = Queue(show).step(ribbon) else return
   if heir == not_to or not show.has_room_for(show.entries[heir], ribbon) { return }
   show.give(ribbon, heir) catch _ { panic("the queue brings up only eligible quilts") }

@@ -1,7 +1,7 @@
 // The judging queue. It's worked out from the show, so it can't fall out of step with it.
-import ./contending { has_room, is_contender, is_in_doubt }
+import ./contending { has_room, is_barred, is_contender, is_in_doubt }
 import ./entries { Entry, EntryNumber }
-import ./giving_up { cost_of, given_up_for }
+import ./giving_up { cost_of, given_up_for, limit_bars }
 import ./orders { is_ahead }
 import ./ribbons { Contest, Ribbon }
 import ./shows { Show }
@@ -223,6 +223,21 @@ pub fn contenders(show: Show, ribbon: Ribbon) -> List<EntryNumber> {
   }
 
   show.entries.keys().filter(number => show.is_eligible(show.entries[number], ribbon)).sorted()
+}
+
+// The class winners that the limit bars from Best of Show, by number.
+pub fn barred_winners(show: Show) -> List<EntryNumber> {
+  claim every number: EntryNumber {
+    result.has(number)
+      == (is_in_field(show, number, :best_of_show) and is_barred(show, number, :best_of_show))
+  }
+
+  show.entries.keys()
+    .filter(number => {
+      entry = show.entries[number]
+      show.winners.get(:place(entry.class, 1)) == number and limit_bars(show, entry, :best_of_show)
+    })
+    .sorted()
 }
 
 // The quilts that a contest is about, whether or not they're still in the running, by number.

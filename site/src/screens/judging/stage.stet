@@ -2,7 +2,7 @@
 import icons { Icon }
 import ../../desk
 import ../../pause
-import ../../rules/entries { Entry }
+import ../../rules/entries { Entry, listed }
 import ../../rules/giving_up { given_up_for }
 import ../../rules/queues
 import ../../rules/ribbons { Contest, Ribbon }
@@ -30,6 +30,7 @@ pub view Stage() {
       :wait => <Waiting contest={bench.contest}/>
       :done => <Results contest={bench.contest}/>
     }
+    if bench.contest == :best_of_show and bench.next_task is not :wait | :done { <BarredWinners/> }
   </div>
 }
 
@@ -124,6 +125,17 @@ view Confirm(ribbon: Ribbon, leader: Entry) {
     </button>
     <button on.click={bench.tap(:withhold(ribbon))}>"Withhold it"</button>
   </div>
+}
+
+view BarredWinners() {
+  barred = queues.barred_winners(desk.show)
+
+  if not barred.is_empty() {
+    <p class="alert warning barred" role="status">
+      "The limit bars {listed(barred)} from Best of Show. "
+      "Taking back a maker's other ribbon can let her quilt contend."
+    </p>
+  }
 }
 
 view Waiting(contest: Contest) {
