@@ -50,3 +50,32 @@ test "Best of Show goes back to the judge if a class winner is barred, and the p
   go_to_contest(tab, "Best Hand Quilting")
   expect tab.texts(css(".outcome")) == ["No eligible quilt"]
 }
+
+test "after a class is compared again, its winner meets the other for Best of Show" {
+  set_time_limit(120s)
+  (winner, pair) = each((3, [2, 3]), (1, [1, 2]))
+  tab = finished_show(three_quilts, "her best ribbons")
+  go_to_contest(tab, "Bed Quilts")
+  call(tab, "Compare these again")
+  prefer(tab, winner)
+  for step in ["Pin the ribbon", "Pin the ribbon", "Next: Best of Show"] { call(tab, step) }
+  expect question(tab) == "Which does the judge prefer?" and on_stage(tab) == pair
+}
+
+test "comparing the other class again leaves every ribbon elsewhere, and asks about Best of Show" {
+  set_time_limit(120s)
+  tab = finished_show(three_quilts, "her best ribbons")
+  go_to_contest(tab, "Wall Quilts")
+  for step in ["Compare these again", "Pin the ribbon"] {
+    call(tab, step)
+    tab.click("Cards")
+    expect tab.texts(css("[data-number='1'] .won b")) == ["Best of Show", "First place"]
+    expect tab.texts(css("[data-number='2'] .won b")).has("Best Hand Quilting")
+    tab.click("Judging")
+  }
+
+  expect tab.texts(css(".contest small"))[..4]
+    == ["Finished", "Finished", "Finished", "Head to head"]
+  call(tab, "Next: Best of Show")
+  expect on_stage(tab) == [1, 2] and tab.texts(css(".outcome")) == ["No. 1, Oak"]
+}
