@@ -197,6 +197,20 @@ pub fn judge_again(edit show: Show, contest: Contest) {
     }
   }
 
+  // A class's quilts are ahead of none and behind none, except in special awards.
+  claim every one: EntryNumber {
+    every other: EntryNumber {
+      every elsewhere: Contest {
+        if contest is :class(_)
+            and is_in_field(old show, one, contest)
+            and elsewhere is not :special(_) {
+          not is_ahead(show.comparisons.made, elsewhere, one, other)
+            and not is_ahead(show.comparisons.made, elsewhere, other, one)
+        }
+      }
+    }
+  }
+
   // What was said in another contest is forgotten only if it put one of these behind another.
   claim every made in (old show).comparisons.made {
     show.comparisons.made.has(made)

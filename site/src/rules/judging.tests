@@ -349,6 +349,24 @@ test "a show that's all judged again ends as the second judge would have it" (
   expect show.winners == model_winners(show, second)
 }
 
+test "judging a class again forgets just what was said in it, or of its quilts outside special awards" (
+  plan: Plan,
+  limit: Few?,
+  upsets: List<Upset>,
+  pick: Pick,
+) {
+  var show = plan.upset_by(upsets, limit)
+  plan.judge.finish(edit show)
+  class = picked(show.schedule.classes.keys(), pick) else return
+  kept = show.comparisons.made.filter(made => {
+    is_elsewhere = [made.winner, made.loser].all(number => show.entries[number].class != class)
+    made.contest is :special(_) or (is_elsewhere and made.contest != :class(class))
+  })
+
+  judge_again(edit show, :class(class))
+  expect show.comparisons.made == kept
+}
+
 test "a judge who has changed her mind can always finish" (
   plan: Plan,
   limit: Few?,
