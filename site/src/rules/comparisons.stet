@@ -47,24 +47,32 @@ pub fn Comparisons.record(edit self, comparison: Comparison) {
   }
 }
 
-// Forgets what was said in a contest. If what was said elsewhere puts one of its quilts ahead of
-// another, the last link of that chain goes too, or the judge couldn't change her mind.
+// Forgets what was said in a contest. A class's quilts lose their other wins and losses too,
+// outside the special awards. For another contest, if what was said elsewhere puts one of its
+// quilts ahead of another, the last link of that chain goes, or the judge couldn't change her mind.
 pub fn Comparisons.forget(edit self, contest: Contest, quilts: [EntryNumber]) {
   claim every one in quilts {
     every other in quilts { not is_ahead(@made, contest, one, other) }
   }
 
   claim every made: Comparison {
-    is_last_link = made.bears_on(contest)
-      and quilts.has(made.loser)
-      and (quilts.has(made.winner) or (old self).is_behind(made.winner, quilts, contest))
-    @made.has(made) == ((old @made).has(made) and made.contest != contest and not is_last_link)
+    is_outdated = made.bears_on(contest)
+      and if contest is :class(_) {
+        quilts.has(made.winner) or quilts.has(made.loser)
+      } else {
+        quilts.has(made.loser)
+          and (quilts.has(made.winner) or (old self).is_behind(made.winner, quilts, contest))
+      }
+
+    @made.has(made) == ((old @made).has(made) and made.contest != contest and not is_outdated)
   }
 
   beaten = @beaten_by(quilts, contest)
   @made.retain(made => {
-    is_last_link = quilts.has(made.loser) and (quilts.has(made.winner) or beaten.has(made.winner))
-    not (made.contest == contest or (made.bears_on(contest) and is_last_link))
+    (has_won, has_lost) = (quilts.has(made.winner), quilts.has(made.loser))
+    is_last_link = has_lost and (has_won or beaten.has(made.winner))
+    is_outdated = if contest is :class(_) { has_won or has_lost } else { is_last_link }
+    not (made.contest == contest or (made.bears_on(contest) and is_outdated))
   })
 
   proof orders.a_chain_has_a_last_link(@made, contest)

@@ -198,9 +198,9 @@ pub fn judge_again(edit show: Show, contest: Contest) {
   }
 
   // A class's quilts are ahead of none and behind none, except in special awards.
-  claim every one: EntryNumber {
-    every other: EntryNumber {
-      every elsewhere: Contest {
+  claim every elsewhere: Contest {
+    every one: EntryNumber {
+      every other: EntryNumber {
         if contest is :class(_)
             and is_in_field(old show, one, contest)
             and elsewhere is not :special(_) {
@@ -209,14 +209,22 @@ pub fn judge_again(edit show: Show, contest: Contest) {
         }
       }
     }
+  } by {
+    orders.a_chain_has_a_first_link(show.comparisons.made, elsewhere)
+    orders.a_chain_has_a_last_link(show.comparisons.made, elsewhere)
   }
 
-  // What was said in another contest is forgotten only if it put one of these behind another.
+  // What was said in another contest is forgotten only if it was said of one of a class's quilts,
+  // or put one class winner behind another.
   claim every made in (old show).comparisons.made {
     show.comparisons.made.has(made)
       or made.contest == contest
       or (made.contest is not :special(_)
-        and contest is not :special(_)
+        and contest is :class(_)
+        and (is_in_field(old show, made.winner, contest)
+          or is_in_field(old show, made.loser, contest)))
+      or (made.contest is not :special(_)
+        and contest == :best_of_show
         and is_in_field(old show, made.loser, contest)
         and any top: EntryNumber {
           is_in_field(old show, top, contest)

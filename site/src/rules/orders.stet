@@ -45,6 +45,18 @@ pub proof fn chains_join(made: [Comparison], contest: Contest) {
   if made.size > 0 { chains_join(made[..made.size - 1], contest) }
 }
 
+pub proof fn a_chain_has_a_first_link(made: [Comparison], contest: Contest) {
+  claim every top: EntryNumber {
+    every bottom: EntryNumber {
+      if is_ahead(made, contest, top, bottom) {
+        any link in made { link.bears_on(contest) and link.winner == top }
+      }
+    }
+  }
+
+  if made.size > 0 { a_chain_has_a_first_link(made[..made.size - 1], contest) }
+}
+
 pub proof fn a_chain_has_a_last_link(made: [Comparison], contest: Contest) {
   claim every top: EntryNumber {
     every bottom: EntryNumber {
