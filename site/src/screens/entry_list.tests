@@ -98,6 +98,28 @@ test "an updated sheet adds its new rows, and the preview lists the others" {
   expect tab.is_visible("Edit Miniatures") and not tab.is_visible("Edit Art Quilts")
 }
 
+test "the preview warns of a left-out row whose class or conditions differ, and gives both" {
+  set_time_limit(120s)
+  tab = open_tab("/entries")
+  sheet: List<Str> = [
+    "Number,Title,Maker,Class,Conditions",
+    "102,Monday's Wash,Dot Kowalski,Bed Quilts,Hand quilted",
+    "206,Windfall,Peggy Doyle,Miniatures,",
+    "203,First of May,Priya Raman,wall quilts,First-time maker; hand quilted",
+  ]
+  moved = "Row 3, Windfall, has Miniatures where No. 206 is in Wall Quilts."
+  preview_sheet(tab, sheet)
+  expect tab.texts(css(".differing li"))
+    == ["Row 2, Monday's Wash, has “Hand quilted” where No. 102 has no conditions.", moved]
+  expect tab.texts(css(".left-out li"))
+    == ["Row 4 is left out. It's already entered as No. 203, First of May."]
+  expect tab.is_disabled("Add them")
+
+  tab.click("Cancel")
+  preview_sheet(tab, sheet.map(line => line.cut_last(',').0))
+  expect tab.texts(css(".differing li")) == [moved] and tab.count(css(".left-out li")) == 2
+}
+
 test "the helper is warned if a sheet's numbers and conditions won't be read" {
   tab = open_tab("/entries")
   tab.click("Import")
