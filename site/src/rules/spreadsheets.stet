@@ -7,8 +7,16 @@ import ./refusals { Refusal }
 import ./schedules { Schedule }
 import ./shows { Show, only_adds }
 
-// A row that's already entered, and its entry's number.
-pub data LeftOut { key row: Int, number: EntryNumber }
+// A row that's already entered, and its entry's number. The row's class and conditions are given
+// only where they differ from that entry's, and only if it agrees with no other that it matches.
+pub data LeftOut {
+  key row: Int,
+  number: EntryNumber,
+  class: Text? = none,
+  conditions: List<Text>? = none,
+}
+
+pub fn LeftOut.differs(self) -> Bool { @class is not none or @conditions is not none }
 
 // The show with a sheet's entries added, and any classes and conditions that are new.
 pub data Import { show: Show, left_out: List<LeftOut> }

@@ -327,3 +327,61 @@ test "a row that's already entered doesn't hide one that has run into it" {
   sheet = "Title\tMaker\tClass\nQuilt 7\tMaker 7\t\"Beds\nStar 36\"\tCy\tBeds"
   expect read(sheet) fails Refusal.bad_sheet(_)
 }
+
+table ClassCell | text: Str {
+  beds          | "Beds"
+  retyped       | " bEDS"
+  walls         | "Walls"
+  unknown       | "Minis"
+}
+
+table ConditionsCell | text: Str {
+  blank              | ""
+  one                | "Hand quilted"
+  repeated           | "hand  quilted; Hand quilted;"
+  two                | "Hand quilted; First-time maker"
+  reversed           | "first\u{2010}time maker, HAND QUILTED"
+  with_comma         | "wool, hand dyed"
+  unknown            | "Hand quilted; Silk"
+}
+
+data Cells { class: ClassCell, conditions: ConditionsCell }
+type SomeCells = List<Cells> where 1 <= it.size <= 3
+
+fn oaks(rows: [Cells], title: Str, has_conditions: Bool = true) -> Text {
+  lines = rows.map(row => "{title}\tAnn\t{row.class.text}\t{row.conditions.text}")
+  "Title\tMaker\tClass\t{if has_conditions { "Conditions" } else { "Notes" }}\n{lines.join("\n")}"
+}
+
+// What a row says is found by importing it under another title.
+test "a left-out row is marked just if it says something that none of its entries does" (
+  entered: SomeCells,
+  rows: SomeCells,
+  has_conditions: Bool,
+) {
+  var show = show_of([])
+  show.set_schedule(with_comma_condition())
+  show = with_entries_from(show, oaks(entered, "Oak"))
+  Import { show: after, left_out } = import_sheet(show, oaks(rows, "Oak", has_conditions))
+  expect after == show and left_out.size == rows.size
+
+  for at, left in left_out {
+    said = with_entries_from(show, oaks([rows[at]], "Elm")).entry(show.next_number())
+    moved = show.entries.filter((_, entry) => entry.class != said.class)
+    changed = show.entries.filter(
+      (_, entry) => has_conditions and Set.of(entry.conditions) != Set.of(said.conditions)
+    )
+    is_new = show.entries.all((number, _) => moved.has(number) or changed.has(number))
+    expect left.differs() == is_new
+    expect left.class
+      == if is_new and moved.has(left.number) { some(tidy(rows[at].class.text)) } else { none }
+    expect (left.conditions is not none) == (is_new and changed.has(left.number))
+  }
+}
+
+test "of a maker's quilts with one title, a corrected row is set beside the one that's left" {
+  headings = "Title,Maker,Class\n"
+  show = with_entries_from(show_of([]), headings + "Untitled,Ann,Beds\nUntitled,Ann,Minis")
+  expect import_sheet(show, headings + "Untitled,Ann,Minis\nUntitled,Ann,Walls").left_out
+    == [LeftOut { row: 2, number: 102 }, LeftOut { row: 3, number: 101, class: "Walls" }]
+}
