@@ -1,5 +1,5 @@
 #!/usr/bin/env node
-// Imports a very large sheet into the built site, and then the same sheet with one more row.
+// Imports a very large sheet into the built site, and then again with one more row, and with new classes.
 import assert from "node:assert/strict";
 import { after, test } from "node:test";
 import { openTab, serve } from "./chromium.mjs";
@@ -11,8 +11,8 @@ after(() => Promise.all([tab.close(), site.close()]));
 // Each maker's name is near one other's.
 const makerOf = (at) => (at % 2 ? `Ortega${at >> 1}, Ines` : `Inés Ortega${at >> 1}`);
 
-async function paste(count) {
-  const rows = Array.from({ length: count }, (_, at) => `Oak ${at}\t${makerOf(at)}\tClass ${at % 20}`);
+async function paste(count, classCount = 20) {
+  const rows = Array.from({ length: count }, (_, at) => `Oak ${at}\t${makerOf(at)}\tClass ${at % classCount}`);
   await tab.click("Import");
   await tab.until(() => document.querySelector("textarea") !== null);
   await tab.run((sheet) => {
@@ -41,4 +41,10 @@ test("1,000 rows are entered once each, however often their sheet is imported", 
   await tab.click("Add them");
   await shows("1,000 quilts from 1,000 makers");
   assert.equal(await count(".near-names li"), 500);
+
+  // With twice as many classes, half of the rows name another one.
+  await paste(1000, 40);
+  await shows("Every row is already entered");
+  assert.equal(await count(".differing li"), 500);
+  assert.equal(await count(".left-out li"), 500);
 });

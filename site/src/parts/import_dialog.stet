@@ -1,6 +1,7 @@
 import uploads { FileButton }
 import widgets/dialog { AlertDialog }
 import ../desk
+import ../rules/entries { Entry }
 import ../rules/near_names { NearGroup, near_groups_since }
 import ../rules/spreadsheets { Import, LeftOut, import_sheet, unread_columns, with_entries_from }
 import ./near_warning { NearWarning }
@@ -100,6 +101,9 @@ pub view ImportDialog(on.close) {
 }
 
 view Findings(preview: Preview) {
+  differing = preview.left_out.filter(left => left.differs())
+  agreeing = preview.left_out.filter(left => not left.differs())
+
   <div class="stack tight findings">
     <p class="alert" class.success={preview.can_add} role="status">{preview.words}</p>
     if not preview.unread.is_empty() {
@@ -108,13 +112,48 @@ view Findings(preview: Preview) {
       </p>
     }
     <NearWarning groups={preview.near_names}/>
-    if not preview.left_out.is_empty() {
+    if not differing.is_empty() { <DifferingRows rows={differing}/> }
+    if not agreeing.is_empty() {
       <ul class="alert left-out" aria-label="Rows that are left out" tabindex="0">
-        for left in preview.left_out {
+        for left in agreeing {
           entry = desk.show.entries.get(left.number) else continue
           <li>"Row {left.row} is left out. It's already entered as {entry.label()}."</li>
         }
       </ul>
     }
   </div>
+}
+
+view DifferingRows(rows: [LeftOut]) {
+  <div class="alert warning differing" role="status">
+    <p>
+      "These rows are already entered, so they're left out, but they differ from their entries. "
+      "If a row is right, change its entry in Entries."
+    </p>
+    <ul aria-label="Rows that differ from their entries" tabindex="0">
+      for left in rows {
+        entry = desk.show.entries.get(left.number) else continue
+        <li>"Row {left.row}, {entry.title}, has {differences(left, entry)}."</li>
+      }
+    </ul>
+  </div>
+}
+
+fn differences(left: LeftOut, entry: Entry) -> Text {
+  var parts = List<Text>()
+  if left.class is some(class) {
+    said = if class.is_empty() { "no class" } else { class }
+    parts.push("{said} where No. {entry.number} is in {desk.schedule.class_name(entry.class)}")
+  }
+
+  if left.conditions is some(names) {
+    entered = desk.schedule.condition_names(entry.conditions)
+    parts.push("{quoted(names)} where No. {entry.number} has {quoted(entered)}")
+  }
+
+  parts.join(", and ")
+}
+
+fn quoted(conditions: [Text]) -> Text {
+  if conditions.is_empty() { "no conditions" } else { "“{conditions.join("; ")}”" }
 }

@@ -34,14 +34,16 @@ pub fn import_sheet(take show: Show, sheet: Str) -> Import {
   highest_given =
     rows.filter_map(row => EntryNumber.of(try row.cell(:number).to_int())).max() else 0
   entered = show.entries.map((number, entry) => (number, likeness(entry.title, entry.maker.name)))
+  terms = Map.of(show.entries.values(), entry => (entry.number, terms_of(entry, show.schedule)))
   var left_out = List<LeftOut>(), listed = Set<EntryNumber>()
   for row in rows {
-    // A maker may have several quilts with one title, so each row names another while it can.
-    if row.matches_in(entered).min_by(number => listed.has(number)) is some(number) {
-      left_out.push(LeftOut { row: row.number, number })
-      listed.add(number)
-    } else {
+    matches = row.matches_in(entered)
+    if matches.is_empty() {
       add_row(edit show, row, max(show.next_number(), highest_given + 1))
+    } else {
+      left = row.left_out_as(matches, listed, terms, show.schedule)
+      listed.add(left.number)
+      left_out.push(left)
     }
   }
 
@@ -174,6 +176,54 @@ fn Row.matches_in(self, entered: [(EntryNumber, Likeness)]) -> List<EntryNumber>
   entered
     .filter(((number, other)) => other == own and (typed.is_empty() or typed.to_int() == number))
     .map(((number, _)) => number)
+}
+
+// A class and conditions, in the form in which an import compares names.
+data Terms { class: Text, conditions: Set<Text> }
+
+fn Terms.new(class: Str, conditions: [Text]) -> Terms {
+  Terms {
+    class: lookalike_key(class),
+    conditions: Set.of(conditions.map(name => lookalike_key(name))),
+  }
+}
+
+fn terms_of(entry: Entry, schedule: Schedule) -> Terms {
+  Terms(schedule.class_name(entry.class), schedule.condition_names(entry.conditions))
+}
+
+fn Row.left_out_as(
+  self,
+  matches: [EntryNumber],
+  listed: Set<EntryNumber>,
+  terms: Map<EntryNumber, Terms>,
+  schedule: Schedule,
+) -> LeftOut {
+  claim matches.has(result.number)
+
+  class = @cell(:class)
+  conditions = conditions_in(self, schedule).map(name => tidy(name))
+  own = Terms(class, conditions)
+  has_conditions = Column.conditions.place_in(@headings) is not none
+  choices = matches.map(number => LeftOut {
+    row: @number,
+    number,
+    class: if own.class != terms[number].class { class } else { none },
+    conditions: if has_conditions and own.conditions != terms[number].conditions {
+      conditions
+    } else {
+      none
+    },
+  })
+
+  // A maker may have several quilts with one title, so each row names another while it can.
+  left =
+    choices.min_by(one => (listed.has(one.number), one.differs())) else panic("the row has a match")
+  if choices.all(one => one.differs()) {
+    left
+  } else {
+    LeftOut { row: @number, number: left.number }
+  }
 }
 
 fn add_row(edit show: Show, row: Row, free_number: Int) {

@@ -78,9 +78,9 @@ test "an updated sheet adds its new rows, and the preview lists the others" {
   ]
   preview_sheet(tab, sheet)
   expect tab.is_visible("This adds 1 entry.")
-  expect tab.texts(css(".left-out li")) == [
-    "Row 2 is left out. It's already entered as No. 101, Oak.",
-    "Row 3 is left out. It's already entered as No. 102, Elm.",
+  expect tab.texts(css(".differing li")) == [
+    "Row 2, Oak, has Art Quilts where No. 101 is in Bed Quilts.",
+    "Row 3, Elm, has Bed Quilts where No. 102 is in Miniatures.",
   ]
   tab.click("Add them")
   expect listed_entries(tab) == [
@@ -90,7 +90,7 @@ test "an updated sheet adds its new rows, and the preview lists the others" {
   ]
 
   preview_sheet(tab, sheet)
-  expect tab.texts(css(".left-out li"))[2..]
+  expect tab.texts(css(".left-out li"))
     == ["Row 4 is left out. It's already entered as No. 103, Oak."]
   expect tab.is_visible("Every row is already entered, so there's nothing to add.")
   expect tab.is_disabled("Add them")
@@ -118,6 +118,12 @@ test "the preview warns of a left-out row whose class or conditions differ, and 
   tab.click("Cancel")
   preview_sheet(tab, sheet.map(line => line.cut_last(',').0))
   expect tab.texts(css(".differing li")) == [moved] and tab.count(css(".left-out li")) == 2
+
+  tab.click("Cancel")
+  preview_sheet(tab, [sheet[0], ",Low Tide,Ruth Yoder,,Wool; Silk"])
+  expect tab.texts(css(".differing li")) == [
+    "Row 2, Low Tide, has no class where No. 204 is in Wall Quilts, and “Wool; Silk” where No. 204 has “Hand quilted”.",
+  ]
 }
 
 test "the helper is warned if a sheet's numbers and conditions won't be read" {
