@@ -79,3 +79,16 @@ test "comparing the other class again leaves every ribbon elsewhere, and asks ab
   call(tab, "Next: Best of Show")
   expect on_stage(tab) == [1, 2] and tab.texts(css(".outcome")) == ["No. 1, Oak"]
 }
+
+test "the forecast lists a ribbon that had no eligible quilt and would gain one" {
+  set_time_limit(120s)
+  tab = finished_show(["1,Oak,Ann,Bed Quilts,", "2,Elm,Ann,Wall Quilts,"], "her best ribbons")
+  for step in ["Entries", "Change No. 1", "Disqualify…"] { tab.click(step) }
+  expect forecast(tab) == [
+    "First place, Bed Quilts Leaves No. 1, and no other quilt is eligible",
+    "First place, Wall Quilts Gains an eligible quilt, and goes back to the judge",
+    "Best of Show Leaves No. 1, and goes back to the judge",
+  ]
+  for step in ["Disqualify", "Judging", "Next: Wall Quilts"] { call(tab, step) }
+  expect question(tab) == "First place to No. 2?"
+}
