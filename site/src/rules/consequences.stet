@@ -1,6 +1,6 @@
-// What a change does to the ribbons that have been given, in words.
+// What a change does to the ribbons, in words.
 import ./entries { listed }
-import ./queues { Queue, barred_winners }
+import ./queues { Queue, barred_winners, contenders, field }
 import ./ribbons { Ribbon }
 import ./shows { Show }
 
@@ -10,18 +10,22 @@ pub fn consequences_of(before: Show, after: Show) -> List<Consequence> {
   (queue_before, queue_after) = (Queue(before), Queue(after))
   barred = barred_winners(after)
   before.schedule.ribbons().filter_map(ribbon => {
-    holder = try before.winners.get(ribbon)
     step = queue_after.step(ribbon)
     is_challenged = step.needs_judge() and not queue_before.step(ribbon).needs_judge()
-    var words = match after.winners.get(ribbon) {
-      some(heir) if after.entries[heir].id() != before.entries[holder].id() => return Consequence {
+    var words = match (before.winner_of(ribbon), after.winner_of(ribbon)) {
+      (some(holder), some(heir)) if heir.id() != holder.id() => return Consequence {
         ribbon,
-        words: "Passes from No. {holder} to {after.entries[heir].label()}",
+        words: "Passes from No. {holder.number} to {heir.label()}",
       }
-      some(_) if is_challenged => "Stays with No. {holder} for now, but has a new contender"
-      some(_) => return none
-      none if step == :no_contenders => "Leaves No. {holder}, and no other quilt is eligible"
-      none => "Leaves No. {holder}, and goes back to the judge"
+      (some(holder), some(_)) if is_challenged =>
+        "Stays with No. {holder.number} for now, but has a new contender"
+      (some(holder), none) if step == :no_contenders =>
+        "Leaves No. {holder.number}, and no other quilt is eligible"
+      (some(holder), none) => "Leaves No. {holder.number}, and goes back to the judge"
+      (none, none)
+        if not step.is_settled() and lacks_a_quilt(before, ribbon) and has_a_quilt(after, ribbon) =>
+          "Gains an eligible quilt, and goes back to the judge"
+      else => return none
     }
 
     if ribbon == :best_of_show and not barred.is_empty() {
@@ -30,4 +34,19 @@ pub fn consequences_of(before: Show, after: Show) -> List<Consequence> {
 
     Consequence { ribbon, words }
   })
+}
+
+// That isn't known while one of its contest's quilts has yet to be seen.
+fn lacks_a_quilt(show: Show, ribbon: Ribbon) -> Bool {
+  contenders(show, ribbon).is_empty()
+    and not field(show, ribbon.contest()).any(entry => entry.needs_first_look())
+}
+
+// A lone quilt is eligible for every open place, but only the best of them will go to it.
+fn has_a_quilt(show: Show, ribbon: Ribbon) -> Bool {
+  eligible = contenders(show, ribbon)
+  if eligible.is_empty() { return false }
+  better = show.schedule.ribbons_in(ribbon.contest())
+    .filter(other => other.is_above(ribbon) and not show.withheld.has(other))
+  Set.of(eligible + better.flat_map(other => contenders(show, other))).size > better.size
 }

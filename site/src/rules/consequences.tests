@@ -11,6 +11,7 @@ test "a disqualification that frees its maker's limit brings up a quilt that was
   expect consequences_of(before, after).map(consequence => consequence.words) == [
     "Leaves No. 1, and no other quilt is eligible",
     "Stays with No. 3 for now, but has a new contender",
+    "Gains an eligible quilt, and goes back to the judge",
   ]
 }
 
