@@ -38,7 +38,7 @@ pub fn consequences_of(before: Show, after: Show) -> List<Consequence> {
 
 // That isn't known while one of its contest's quilts has yet to be seen.
 fn lacks_a_quilt(show: Show, ribbon: Ribbon) -> Bool {
-  contenders(show, ribbon).is_empty()
+  not show.entries.any((_, entry) => show.is_eligible(entry, ribbon))
     and not field(show, ribbon.contest()).any(entry => entry.needs_first_look())
 }
 
