@@ -55,6 +55,14 @@ after(() => Promise.all([tab.close(), site.close()]));
 const texts = (selector) =>
   tab.run((selector) => [...document.querySelectorAll(selector)].map((one) => one.textContent), selector);
 
+// The keys prefer the lower number, pin, or go on. They need a shorter pause than taps do.
+async function nextKey() {
+  if ((await texts(".stage .choice")).length > 0) return { key: "ArrowLeft" };
+  const ctrl = 2;
+  const isOffered = (await texts(".stage .primary")).includes("Pin the ribbon");
+  return isOffered ? { key: "F8" } : { key: "Enter", modifiers: ctrl };
+}
+
 test("among 1,000 quilts, each maker ends with her best ribbons", async () => {
   await tab.call("Page.navigate", { url: site.origin });
   await tab.openBackup(show);
@@ -62,11 +70,11 @@ test("among 1,000 quilts, each maker ends with her best ribbons", async () => {
   await tab.until(() => document.querySelector(".stage") !== null);
 
   let givenUp = 0;
-  for (let taps = 0; !(await texts(".stage a")).includes("See the awards"); taps++) {
-    assert.ok(taps < 300, "the judging doesn't come to an end");
+  for (let keys = 0; !(await texts(".stage a")).includes("See the awards"); keys++) {
+    assert.ok(keys < 300, "the judging doesn't come to an end");
     givenUp += (await texts(".stage .alert")).length;
-    await tab.run(() => document.querySelector(".stage .choice, .stage .primary").click());
-    await sleep(720); // A quicker tap would be taken for a double one.
+    await tab.call("Input.dispatchKeyEvent", { type: "keyDown", ...(await nextKey()) });
+    await sleep(320); // A quicker key would be taken for a double press.
   }
 
   assert.ok(givenUp > 0);
