@@ -1,5 +1,8 @@
 # Reviews
 
+Since these were written, the first review's case 8 and the second's cases 1, 3, 4 and 5 have been
+fixed. README.md lists the others under "Known limits".
+
 ## 2027-01-08, at 7f04be8
 
 **No bug was found that counts as one.** The cases below are for the owner to decide.
