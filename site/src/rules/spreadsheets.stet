@@ -42,6 +42,7 @@ pub fn import_sheet(take show: Show, sheet: Str) -> Import {
       add_row(edit show, row, max(show.next_number(), highest_given + 1))
     } else {
       left = row.left_out_as(matches, listed, terms, show.schedule)
+      prove (old show).entries.has(left.number)
       listed.add(left.number)
       left_out.push(left)
     }
