@@ -89,6 +89,7 @@ pub fn type_on(tab: BrowserTab, sentence: Str, gap: Duration = 200ms) {
       '\n' => "enter"
       else => "{char}"
     })
+
     wait(gap)
   }
 }
