@@ -1,5 +1,5 @@
 import test_tabs { css, open_tab }
-import ./helpers { call, go_to_contest, on_stage, prefer, question }
+import ./helpers { call, follow, go_to_contest, on_stage, prefer, question }
 
 with test_tabs
 
@@ -63,7 +63,7 @@ test "Undo in a tab that's behind doesn't erase the verdicts given in another" {
 
 test "a verdict from a tab that's behind doesn't get into next year's show" {
   (tab, other) = (open_tab("/"), open_tab("/", browser: "other"))
-  for step in ["Start your own", "Replace", "Entries", "Import"] { other.click(step) }
+  follow(other, "Start your own; Replace; Entries; Import")
   other.type(
     "Paste rows from a spreadsheet",
     "Number,Title,Maker,Class\n201,Oak,Ann,Bed Quilts\n203,Elm,Bea,Bed Quilts",
@@ -80,19 +80,9 @@ test "a withheld ribbon stays withheld through Setup, an import and a reload" {
   set_time_limit(120s)
   tab = open_tab("/")
   call(tab, "Withhold this ribbon")
-  for step in [
-    "Setup",
-    "Change the limit",
-    "Best of Show counts toward it",
-    "Save",
-    "Entries",
-    "Import",
-  ] {
-    tab.click(step)
-  }
-
+  follow(tab, "Setup; Change the limit; Best of Show counts toward it; Save; Entries; Import")
   tab.type("Paste rows from a spreadsheet", "Title,Maker,Class\nOak,Ann Lee,Wall Quilts")
-  for step in ["Add them", "Awards"] { tab.click(step) }
+  follow(tab, "Add them; Awards")
   tab.reload()
   expect tab.texts(css(".outcome"))[3..5] == ["Withheld by the judge", "Not yet decided"]
 }

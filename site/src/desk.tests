@@ -4,16 +4,16 @@ import ./helpers { call, on_stage, prefer }
 with test_tabs
 
 // Each way of changing the show, as the controls that it takes.
-const changes: List<List<Text>> = [
-  ["Undo"],
-  ["Redo"],
-  ["Prefer No. 204, Low Tide"],
-  ["Withhold this ribbon"],
-  ["Compare these again"],
-  ["Change No. 202", "Hold after all…", "Hold"],
-  ["Start your own", "Replace"],
-  ["Setup", "Change the limit", "Best of Show counts toward it", "Save"],
-  ["Cards", "Edit card 301", "Color: Good"],
+const changes: List<Text> = [
+  "Undo",
+  "Redo",
+  "Prefer No. 204, Low Tide",
+  "Withhold this ribbon",
+  "Compare these again",
+  "Change No. 202; Hold after all…; Hold",
+  "Start your own; Replace",
+  "Setup; Change the limit; Best of Show counts toward it; Save",
+  "Cards; Edit card 301; Color: Good",
 ]
 
 test "a tab changes only the show that it's showing, and catches up if it's behind" {
@@ -28,7 +28,7 @@ test "a tab changes only the show that it's showing, and catches up if it's behi
   newer = each(seen.replace(`"unseen"`, `"held"`), seen.replace("{beds},{walls}", "{walls},{beds}"))
   expect newer != seen
   tab.store(:unsent, "show", newer, is_heard: false)
-  for control in changes[each(0..changes.size)] { call(tab, control) }
+  call(tab, changes[each(0..changes.size)])
   expect tab.stored(:unsent, "show") == newer
   expect tab.is_visible("Another tab had changed the show, so that wasn't saved. Look again.")
   expect tab.is_disabled("Undo") and tab.is_disabled("Redo")

@@ -1,17 +1,8 @@
 // Every form that changes what's already there, left open while another tab works on the show.
 import test_tabs { BrowserTab, css, open_tab }
+import ./helpers { follow }
 
 with test_tabs
-
-// Steps are divided by semicolons. Each is a control to click, or "Field=text" to type.
-fn follow(tab: BrowserTab, steps: Str) {
-  for step in steps.split_text("; ") {
-    match step.cut('=') {
-      (field, some(text)) => tab.type(field, text)
-      (control, none) => tab.click(control)
-    }
-  }
-}
 
 // `rivals` change what the form edits, and `bystander` changes something close by.
 data Form { opening: Text, button: Text, rivals: List<Text>, bystander: Text }

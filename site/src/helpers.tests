@@ -1,15 +1,32 @@
 // Steps that the page tests share.
 import test_tabs { BrowserTab, css, open_tab, role, wait }
 
-// Leaves the pause that a person would between two verdicts.
-pub fn call(tab: BrowserTab, label: Str) {
-  tab.click(label)
-  wait(1s)
+// Steps are divided by semicolons. Each is a control to click, or "Field=text" to type.
+pub fn follow(tab: BrowserTab, steps: Str) {
+  for step in steps.split_text("; ") {
+    match step.cut('=') {
+      (field, some(text)) => tab.type(field, text)
+      (control, none) => tab.click(control)
+    }
+  }
+}
+
+// Clicks each control, and leaves the pause that a person would between two verdicts. These are
+// divided by semicolons too.
+pub fn call(tab: BrowserTab, controls: Str) {
+  for control in controls.split_text("; ") {
+    tab.click(control)
+    wait(1s)
+  }
+}
+
+// Picks an item from an entry's menu.
+pub fn open_form(tab: BrowserTab, number: Int, item: Str) {
+  follow(tab, "Change No. {number}; {item}")
 }
 
 pub fn prefer(tab: BrowserTab, number: Int) {
-  tab.click(css("[aria-label^='Prefer No. {number},']"))
-  wait(1s)
+  call(tab, css("[aria-label^='Prefer No. {number},']"))
 }
 
 pub fn go_to_contest(tab: BrowserTab, name: Str) { tab.click(css(".contest .name", text: name)) }
@@ -38,17 +55,14 @@ pub fn finish_contest(tab: BrowserTab) {
 pub fn finish_show(tab: BrowserTab) {
   finish_contest(tab)
   while not tab.is_visible("See the awards") {
-    tab.click(css(".calls button"))
-    wait(1s)
+    call(tab, css(".calls button"))
     finish_contest(tab)
   }
 }
 
 // Goes from Setup back to the judging, by way of the limit's form.
 pub fn choose_keeping(tab: BrowserTab, choice: Str) {
-  tab.click("Change the limit")
-  tab.type("At the limit, a maker keeps", choice)
-  for step in ["Save", "Judging"] { tab.click(step) }
+  follow(tab, "Change the limit; At the limit, a maker keeps={choice}; Save; Judging")
 }
 
 // Gives the page its print styles, at the width of A4 within its margins. Letter is a little wider.
@@ -60,7 +74,7 @@ pub fn lay_out_for_paper(tab: BrowserTab) {
 // Opens Entries, in a show that has none.
 pub fn open_own_show() -> BrowserTab {
   tab = open_tab("/")
-  for step in ["Start your own", "Replace", "Entries"] { tab.click(step) }
+  follow(tab, "Start your own; Replace; Entries")
   tab
 }
 

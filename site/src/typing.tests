@@ -123,8 +123,7 @@ test "a sentence in an open comment card changes no mark, and goes to that card"
   set_time_limit(120s)
   tab = open_tab("/")
   go_to_contest(tab, "Miniatures")
-  opening: List<Text> = each(["Cards", "Edit card 305"], ["Change No. 305", "Comment card…"])
-  for target in opening { call(tab, target) }
+  call(tab, each("Cards; Edit card 305", "Change No. 305; Comment card…"))
   if each(false, true) { tab.click(css("dialog [aria-label='Color: Good']")) }
   expect_only_a_comment(tab, 305)
 }

@@ -1,20 +1,15 @@
-import test_tabs { BrowserTab, css, open_tab }
+import test_tabs { css, open_tab }
 import ../helpers {
   add_sheet, call, choose_keeping, finish_contest, finish_show, forecast, go_to_contest,
-  listed_entries, on_stage, open_own_show, prefer,
+  listed_entries, on_stage, open_form, open_own_show, prefer,
 }
 
 with test_tabs
 
-fn begin(tab: BrowserTab, number: Int, item: Str) {
-  tab.click("Change No. {number}")
-  tab.click(item)
-}
-
 test "a disqualification does what it forecast, and can be reversed" {
   tab = open_tab("/")
   go_to_contest(tab, "Bed Quilts")
-  begin(tab, 101, "Disqualify…")
+  open_form(tab, 101, "Disqualify…")
   tab.type("Reason, for the maker's card", "Shown here last year.")
   expect forecast(tab) == [
     "Second place, Bed Quilts Passes from No. 101 to No. 106, Tracks in the Snow",
@@ -29,7 +24,7 @@ test "a disqualification does what it forecast, and can be reversed" {
   expect tab.count(css(".comment-card")) == 18 and tab.count(css("[data-number='101'] .won")) == 0
 
   tab.click("Judging")
-  begin(tab, 101, "Reinstate…")
+  open_form(tab, 101, "Reinstate…")
   tab.click("Reinstate")
   call(tab, "Pin the ribbon")
   expect on_stage(tab) == [104, 101, 106]
@@ -44,7 +39,7 @@ test "disqualifying Best of Show reopens it, and leaves the other contests alone
   choose_keeping(tab, keeping)
   finish_show(tab)
   go_to_contest(tab, "Bed Quilts")
-  begin(tab, 104, "Disqualify…")
+  open_form(tab, 104, "Disqualify…")
   expect forecast(tab)[3..] == ["Best of Show Leaves No. 104, and goes back to the judge{barred}"]
   tab.click("Disqualify")
   expect tab.texts(css(".progress")) == ["12 of 13 ribbons decided"]
@@ -61,7 +56,7 @@ test "a moved quilt gives up its place, and is compared in its new class" {
   tab = open_tab("/")
   finish_contest(tab)
   tab.click("Entries")
-  begin(tab, 106, "Move to another class…")
+  open_form(tab, 106, "Move to another class…")
   tab.type(css("dialog select"), "Miniatures")
   expect forecast(tab).size == 1
   tab.type(css("dialog select"), "Wall Quilts")
@@ -78,7 +73,7 @@ test "a moved quilt gives up its place, and is compared in its new class" {
 
 test "a dialog that's canceled changes nothing, and its keys don't reach the stage" {
   tab = open_tab("/")
-  begin(tab, 201, "Release after all…")
+  open_form(tab, 201, "Release after all…")
   tab.press("f9")
   tab.click("Cancel")
   expect on_stage(tab) == [201, 203] and tab.is_disabled("Undo")
@@ -86,9 +81,9 @@ test "a dialog that's canceled changes nothing, and its keys don't reach the sta
 
 test "the judge can change a first verdict" {
   tab = open_tab("/")
-  begin(tab, 201, "Release after all…")
+  open_form(tab, 201, "Release after all…")
   tab.click("Release")
-  begin(tab, 202, "Hold after all…")
+  open_form(tab, 202, "Hold after all…")
   tab.click("Hold")
   expect on_stage(tab) == [202, 203]
 }
@@ -97,7 +92,7 @@ test "a corrected name is refused if it would put its maker over the limit" {
   set_time_limit(120s)
   tab = open_tab("/")
   finish_contest(tab)
-  begin(tab, 201, "Edit details…")
+  open_form(tab, 201, "Edit details…")
   tab.type("Maker", "RUTH  YODER")
   expect tab.has_text(css("dialog .alert"), "over the award limit") and tab.is_disabled("Update")
   tab.type("Maker", "Keiko Mori-Lund")
@@ -108,7 +103,7 @@ test "a corrected name is refused if it would put its maker over the limit" {
 
 test "only an entry that hasn't competed can be removed" {
   tab = open_tab("/entries")
-  begin(tab, 305, "Remove…")
+  open_form(tab, 305, "Remove…")
   tab.click("Remove")
   expect tab.texts(css("hgroup p")) == ["17 quilts from 11 makers"]
   tab.click("Undo")
@@ -121,7 +116,7 @@ test "details that were opened before another tab's correction don't undo it" {
   set_time_limit(120s)
   (first, second) = (open_own_show(), open_tab("/entries"))
   add_sheet(first, ["Number,Title,Maker,Class", "1,Oak,Ann Lee,Bed Quilts"])
-  for tab in [first, second] { begin(tab, 1, "Edit details…") }
+  for tab in [first, second] { open_form(tab, 1, "Edit details…") }
   first.type("Maker", "Bo Ray")
   first.press_in("Title", "enter")
   second.type("Title", "Oak Leaves")
@@ -130,7 +125,7 @@ test "details that were opened before another tab's correction don't undo it" {
   expect second.has_text(css("dialog .danger"), "changed since") and second.is_disabled("Update")
 
   second.click("Cancel")
-  begin(second, 1, "Edit details…")
+  open_form(second, 1, "Edit details…")
   second.type("Title", "Oak Leaves")
   second.click("Update")
   expect listed_entries(first) == ["1 | Oak Leaves | Bo Ray | Bed Quilts | Not yet seen"]
@@ -140,8 +135,8 @@ test "details are saved although another tab has held the quilt, which stays hel
   set_time_limit(120s)
   (first, second) = (open_own_show(), open_tab("/entries"))
   add_sheet(first, ["Number,Title,Maker,Class", "1,Oak,Ann Lee,Bed Quilts"])
-  begin(second, 1, "Edit details…")
-  for step in ["Judging", "Hold"] { call(first, step) }
+  open_form(second, 1, "Edit details…")
+  call(first, "Judging; Hold")
   second.type("Title", "Oak Leaves")
   second.click("Update")
   expect listed_entries(second) == ["1 | Oak Leaves | Ann Lee | Bed Quilts | Held"]

@@ -1,6 +1,8 @@
 // Correcting an entry's number, in "Edit details…".
 import test_tabs { BrowserTab, becomes_true, css, open_tab }
-import ../helpers { add_sheet, finish_show, listed_entries, on_stage, open_own_show, preview_sheet }
+import ../helpers {
+  add_sheet, finish_show, follow, listed_entries, on_stage, open_form, open_own_show, preview_sheet,
+}
 
 with test_tabs
 
@@ -20,20 +22,15 @@ fn open_three() -> BrowserTab {
   tab
 }
 
-fn begin(tab: BrowserTab, number: Int, item: Str = "Edit details…") {
-  tab.click("Change No. {number}")
-  tab.click(item)
-}
-
 fn renumber(tab: BrowserTab, from: Int, to: Int) {
-  begin(tab, from)
+  open_form(tab, from, "Edit details…")
   tab.type("Number", "{to}")
   tab.click("Update")
 }
 
 // The block and the fabrics that the form has for an entry.
 fn picture_of(tab: BrowserTab, number: Int) -> List<Text?> {
-  begin(tab, number)
+  open_form(tab, number, "Edit details…")
   expect tab.value("Number") == "{number}"
   picture = ["Block", "Fabrics"].map(group => {
     tab.attribute(css("[aria-label={group}] [aria-pressed=true]"), "aria-label")
@@ -49,7 +46,7 @@ fn expect_elm_at_41(tab: BrowserTab) {
   expect picture_of(tab, 41) == [some("Log cabin"), some("Autumn")]
   tab.click("Add entries")
   expect tab.value("Number") == "42"
-  for step in ["Close", "Cards"] { tab.click(step) }
+  follow(tab, "Close; Cards")
   expect tab.texts(css("[data-number='41'] .names > *")) == ["No. 41 · Bed Quilts", "Elm", "Bo"]
   expect tab.count(css(".comment-card")) == 3
 }
@@ -64,7 +61,7 @@ test "a corrected number is on every screen, and in a reload and a backup" {
   tab.reload()
   expect_elm_at_41(tab)
 
-  for step in ["Setup", "Save a backup"] { tab.click(step) }
+  follow(tab, "Setup; Save a backup")
   tablet = open_tab("/setup", browser: "tablet")
   tablet.add_file("show.json", "application/json", tab.downloads()[0].body)
   tablet.type(css("input[type=file]"), "show.json")
@@ -76,10 +73,10 @@ test "a corrected number is on every screen, and in a reload and a backup" {
 test "a number and a title are one change to undo" {
   set_time_limit(120s)
   tab = open_three()
-  begin(tab, 14)
+  open_form(tab, 14, "Edit details…")
   tab.type("Number", "41")
   tab.type("Title", "Elm Leaves")
-  for step in ["Update", "Undo"] { tab.click(step) }
+  follow(tab, "Update; Undo")
   expect listed_entries(tab) == [oak, elm, ash]
   tab.click("Redo")
   expect listed_entries(tab) == [oak, ash, "41 | Elm Leaves | Bo | Bed Quilts | Not yet seen"]
@@ -89,12 +86,12 @@ test "a number that's taken stops the whole form, even if its quilt is disqualif
   set_time_limit(120s)
   tab = open_three()
   if each(false, true) {
-    begin(tab, 3, "Disqualify…")
+    open_form(tab, 3, "Disqualify…")
     tab.click("Disqualify")
   }
 
   before = tab.stored(:unsent, "show")
-  begin(tab, 14)
+  open_form(tab, 14, "Edit details…")
   tab.type("Number", "3")
   tab.type("Title", "Elm Leaves")
   tab.press_in("Title", "enter")
@@ -107,7 +104,7 @@ test "a number that's taken stops the whole form, even if its quilt is disqualif
 test "only a whole number from 1 to 999999 can be saved" {
   set_time_limit(120s)
   tab = open_three()
-  begin(tab, 14)
+  open_form(tab, 14, "Edit details…")
   tab.type("Title", "Elm Leaves")
   for typed in ["0", "1000000", "A-12", "", "-4", "4.5"] {
     tab.type("Number", typed)
@@ -157,10 +154,10 @@ test "Best of Show's number is corrected after the judging, and no ribbon moves"
   tab.click("Awards")
   awards = tab.texts(css("main hgroup, .best-words, .ribbon-line"))
   tab.click("Entries")
-  begin(tab, 104)
+  open_form(tab, 104, "Edit details…")
   tab.type("Number", "401")
   expect tab.texts(css(".consequences p")) == ["No ribbon changes hands."]
-  for step in ["Update", "Awards"] { tab.click(step) }
+  follow(tab, "Update; Awards")
   expect tab.texts(css("main hgroup, .best-words, .ribbon-line"))
     == awards.map(line => line.replace("No. 104", "No. 401"))
   expect tab.has_text(css(".best-words"), "No. 401") and tab.count(css("main .alert")) == 0
@@ -191,7 +188,7 @@ test "a form that's left open stays with its quilt, and not with the number" {
     ),
   )
   tab = open_three()
-  begin(tab, 14, item)
+  open_form(tab, 14, item)
   pass_on_elms_number()
   expect tab.texts(css("dialog h2")) == ["{button} No. 41, Elm"]
   tab.click(button)
@@ -202,14 +199,11 @@ test "a form that's left open stays with its quilt, and not with the number" {
 test "a comment card that's left open stays with its quilt" {
   set_time_limit(120s)
   tab = open_three()
-  for step in each(["Cards", "Edit card 14"], ["Change No. 14", "Comment card…"]) {
-    tab.click(step)
-  }
-
+  follow(tab, each("Cards; Edit card 14", "Change No. 14; Comment card…"))
   pass_on_elms_number()
   expect tab.texts(css("dialog h2")) == ["No. 41, Elm"]
   tab.type("Judge's comments", "Lovely.")
-  for step in ["Done", "Cards"] { tab.click(step) }
+  follow(tab, "Done; Cards")
   expect tab.texts(css("[data-number='41'] .comment")) == ["Lovely."]
   expect tab.texts(css("hgroup p")) == ["3 cards for 3 makers · 2 without a comment"]
 }
@@ -219,7 +213,7 @@ test "two tabs can't give one number to two quilts, even if one hasn't heard of 
   tab = open_three()
   other = open_tab("/entries", browser: "other")
   other.store(:unsent, "show", tab.stored(:unsent, "show"))
-  begin(tab, 14)
+  open_form(tab, 14, "Edit details…")
   tab.type("Number", "41")
   renumber(other, 3, 41)
   tab.store(:unsent, "show", other.stored(:unsent, "show"), is_heard: each(true, false))

@@ -1,5 +1,5 @@
 import test_tabs { css }
-import ../helpers { add_sheet, lay_out_for_paper, open_own_show, preview_sheet }
+import ../helpers { add_sheet, lay_out_for_paper, open_form, open_own_show, preview_sheet }
 
 with test_tabs
 
@@ -26,7 +26,7 @@ test "near names are warned of in the preview and in Entries, until they're corr
   expect tab.texts(css("hgroup p")) == ["6 quilts from 5 makers"]
 
   for (number, left) in [(2, "Inés Ortega (Nos. 1, 2) · Ortega, Inés (No. 3)"), (3, "")] {
-    for step in ["Change No. {number}", "Edit details…"] { tab.click(step) }
+    open_form(tab, number, "Edit details…")
     tab.type("Maker", "Inés Ortega")
     tab.press_in("Title", "enter")
     expect tab.texts(css(".near-names li")).join("") == left

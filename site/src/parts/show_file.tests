@@ -1,6 +1,7 @@
 import test_tabs { becomes_true, css, open_tab }
 import ../helpers {
-  add_sheet, finish_show, listed_entries, on_stage, open_own_show, prefer, question,
+  add_sheet, finish_show, follow, listed_entries, on_stage, open_form, open_own_show, prefer,
+  question,
 }
 
 with test_tabs
@@ -65,17 +66,17 @@ test "a backup carries the judging to another device, and a damaged one is refus
 test "a backup whose last id is the largest there is can still take a new class" {
   set_time_limit(120s)
   tab = open_own_show()
-  for step in ["Setup", "Save a backup"] { tab.click(step) }
+  follow(tab, "Setup; Save a backup")
   backup = tab.downloads()[0].text()
   edited = backup.replace(`"last_id":9`, `"last_id":9223372036854775807`)
   expect edited != backup
   tab.add_file("show.json", "application/json", edited.bytes)
   tab.type(css("input[type=file]"), "show.json")
   expect becomes_true(10s, () => tab.count(css("dialog")) == 1)
-  for step in ["Replace", "Entries"] { tab.click(step) }
+  follow(tab, "Replace; Entries")
   add_sheet(tab, ["Title,Maker,Class", "Oak,Ann Lee,Art Quilts", "Elm,Bo Ray,Crib Quilts"])
   tab.reload()
-  for step in ["Change No. 102", "Move to another class…"] { tab.click(step) }
+  open_form(tab, 102, "Move to another class…")
   tab.type(css("dialog select"), "Art Quilts")
   tab.click("Move")
   expect listed_entries(tab) == [

@@ -1,5 +1,5 @@
 import test_tabs { css, open_tab }
-import ../helpers { finish_show, go_to_contest, lay_out_for_paper }
+import ../helpers { finish_show, follow, go_to_contest, lay_out_for_paper }
 
 with test_tabs
 
@@ -29,7 +29,7 @@ test "each winner is drawn with its own rosette and its own fabrics" {
 test "an award is marked while it has a new contender" {
   tab = open_tab("/")
   go_to_contest(tab, "Bed Quilts")
-  for step in ["Change No. 103", "Hold after all…", "Hold", "Awards"] { tab.click(step) }
+  follow(tab, "Change No. 103; Hold after all…; Hold; Awards")
   expect tab.texts(css(".ribbon-line:first-child .badge")) == ["Has a new contender"]
   expect tab.count(css(".badge")) == 1
 }
@@ -38,10 +38,7 @@ test "the printed awards have every ribbon as it ended, and none of the controls
   set_time_limit(180s)
   tab = open_tab("/")
   go_to_contest(tab, "Bed Quilts")
-  for step in ["Change No. 101", "Disqualify…", "Disqualify", "Change Third place", "Withhold"] {
-    tab.click(step)
-  }
-
+  follow(tab, "Change No. 101; Disqualify…; Disqualify; Change Third place; Withhold")
   finish_show(tab)
   tab.click("Awards")
   tab.click("Print the awards")

@@ -1,5 +1,5 @@
 import test_tabs { BrowserTab, css, open_tab }
-import ../helpers { call, finish_show, go_to_contest, lay_out_for_paper }
+import ../helpers { call, finish_show, follow, go_to_contest, lay_out_for_paper }
 
 with test_tabs
 
@@ -53,18 +53,9 @@ test "a moved or disqualified quilt's card is printed with all that the judge sa
   set_time_limit(120s)
   tab = open_tab("/")
   go_to_contest(tab, "Bed Quilts")
-  for step in [
-    "Change No. 104",
-    "Move to another class…",
-    "Move",
-    "Change No. 101",
-    "Disqualify…",
-  ] {
-    tab.click(step)
-  }
-
+  follow(tab, "Change No. 104; Move to another class…; Move; Change No. 101; Disqualify…")
   tab.type("Reason, for the maker's card", "A kit.")
-  for step in ["Disqualify", "Cards", "Print the cards"] { tab.click(step) }
+  follow(tab, "Disqualify; Cards; Print the cards")
   expect tab.screen().contains("Disqualified No. 101")
   lay_out_for_paper(tab)
   expect printed_on(tab, 104) == [

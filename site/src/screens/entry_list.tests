@@ -1,5 +1,5 @@
 import test_tabs { css, open_tab, role }
-import ../helpers { add_sheet, listed_entries, open_own_show, preview_sheet }
+import ../helpers { add_sheet, follow, listed_entries, open_form, open_own_show, preview_sheet }
 import ../rules/schedules { Schedule }
 import ../rules/shows { Show }
 import ../rules/spreadsheets { with_entries_from }
@@ -66,7 +66,7 @@ test "an updated sheet adds its new rows, and the preview lists the others" {
   set_time_limit(120s)
   tab = open_own_show()
   add_sheet(tab, ["Title,Maker,Class", "Oak,Ann Lee,Bed Quilts", "Elm,Bo Ray,Bed Quilts"])
-  for step in ["Change No. 102", "Move to another class…"] { tab.click(step) }
+  open_form(tab, 102, "Move to another class…")
   tab.type(css("dialog select"), "Miniatures")
   tab.click("Move")
 
@@ -94,7 +94,7 @@ test "an updated sheet adds its new rows, and the preview lists the others" {
     == ["Row 4 is left out. It's already entered as No. 103, Oak."]
   expect tab.is_visible("Every row is already entered, so there's nothing to add.")
   expect tab.is_disabled("Add them")
-  for step in ["Cancel", "Setup"] { tab.click(step) }
+  follow(tab, "Cancel; Setup")
   expect tab.is_visible("Edit Miniatures") and not tab.is_visible("Edit Art Quilts")
 }
 
@@ -176,12 +176,7 @@ test "a CSV file from Excel is read" {
 
 test "a quilt keeps the picture that's picked for it" {
   tab = open_tab("/entries")
-  for step in [
-    "Change No. 101", "Edit details…", "Tulip", "Plum", "Update", "Change No. 101", "Edit details…",
-  ] {
-    tab.click(step)
-  }
-
+  follow(tab, "Change No. 101; Edit details…; Tulip; Plum; Update; Change No. 101; Edit details…")
   expect tab.attribute("Tulip", "aria-pressed") == "true"
     and tab.attribute("Plum", "aria-pressed") == "true"
 }

@@ -1,7 +1,7 @@
 // What the page says and does when a maker keeps her best ribbons.
 import test_tabs { BrowserTab, becomes_true, css, open_tab, wait }
 import ../../helpers {
-  add_sheet, call, choose_keeping, finish_contest, finish_show, go_to_contest, on_stage,
+  add_sheet, call, choose_keeping, finish_contest, finish_show, follow, go_to_contest, on_stage,
   open_own_show, prefer, question,
 }
 
@@ -73,7 +73,7 @@ test "the stage asks about equal places, says why, and says what each pin gives 
   call(tab, "Pin the ribbon")
   expect question(tab) == "Second place to No. 7?" and warnings(tab).is_empty()
 
-  for step in ["Pin the ribbon", "Next: Best of Show"] { call(tab, step) }
+  call(tab, "Pin the ribbon; Next: Best of Show")
   for _ in 0..2 { prefer(tab, on_stage(tab)[0]) }
   expect tab.has_text(css(".stage .alert"), "gives up Second place, Bed Quilts, on No. 4, Quilt 4.")
   before = tab.stored(:unsent, "show")
@@ -167,7 +167,7 @@ test "the forecast says that a ribbon that would cost another goes back to the j
     "1,Bo,Bed Quilts", "2,Ann,Wall Quilts", "3,Ann,Wall Quilts", "4,Cy,Wall Quilts",
   ])
   finish_show(tab)
-  for step in ["Entries", "Change No. 1", "Disqualify…"] { tab.click(step) }
+  follow(tab, "Entries; Change No. 1; Disqualify…")
   expect tab.texts(css(".consequence p > *"))[2..]
     == ["Best of Show", "Leaves No. 1, and goes back to the judge"]
   tab.click("Disqualify")

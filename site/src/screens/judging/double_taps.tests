@@ -1,6 +1,6 @@
 // However a verdict is given, the stage takes no tap for half a second, and does after a second.
 import test_tabs { BrowserTab, css, open_tab, wait }
-import ../../helpers { add_sheet, go_to_contest, open_own_show }
+import ../../helpers { add_sheet, follow, go_to_contest, open_own_show }
 
 with test_tabs
 
@@ -23,7 +23,7 @@ test "every control on the stage pauses after each answer, from a first look to 
   set_time_limit(120s)
   tab = open_own_show()
   add_sheet(tab, ["Title,Maker,Class", "Oak,Ann,Bed Quilts", "Elm,Bo,Bed Quilts"])
-  for step in ["Judging", "Hold"] { tab.click(step) }
+  follow(tab, "Judging; Hold")
   targets: List<Str> = each(
     [
       "Hold", "Prefer No. 101, Oak", "Pin the ribbon", "Pin the ribbon", "Next: Best of Show",
@@ -38,14 +38,13 @@ test "every control on the stage pauses after each answer, from a first look to 
 test "the stage pauses after a verdict from a key, a menu or a form" {
   set_time_limit(120s)
   tab = open_tab("/")
-  steps: List<Str> = each(
-    [],
-    ["Change Third place", "Withhold"],
-    ["Change No. 202", "Hold after all…", "Hold"],
-    ["Change No. 205", "Release after all…", "Release"],
+  steps = each(
+    "",
+    "Change Third place; Withhold",
+    "Change No. 202; Hold after all…; Hold",
+    "Change No. 205; Release after all…; Release",
   )
-  for step in steps { tab.click(step) }
-  if steps.is_empty() { tab.press("right") }
+  if steps.is_empty() { tab.press("right") } else { follow(tab, steps) }
   expect_a_pause(tab, "Withhold this ribbon")
 }
 

@@ -1,8 +1,8 @@
 // What the judge is asked, and what the helper is told, when a finished show is changed.
 import test_tabs { BrowserTab, css }
 import ../../helpers {
-  add_sheet, call, choose_keeping, finish_show, forecast, go_to_contest, on_stage, open_own_show,
-  prefer, question,
+  add_sheet, call, choose_keeping, finish_show, follow, forecast, go_to_contest, on_stage,
+  open_form, open_own_show, prefer, question,
 }
 
 with test_tabs
@@ -26,7 +26,7 @@ test "Best of Show goes back to the judge if a class winner is barred, and the p
   set_time_limit(120s)
   tab = finished_show(three_quilts, "the first she wins")
   go_to_contest(tab, "Bed Quilts")
-  for step in ["Change No. 1", "Disqualify…"] { tab.click(step) }
+  open_form(tab, 1, "Disqualify…")
   expect forecast(tab) == [
     "First place, Bed Quilts Passes from No. 1 to No. 3, Ash",
     "Second place, Bed Quilts Leaves No. 3, and no other quilt is eligible",
@@ -40,10 +40,7 @@ test "Best of Show goes back to the judge if a class winner is barred, and the p
   ]
 
   go_to_contest(tab, "Best Hand Quilting")
-  for step in ["Change Best Hand Quilting", "Take it back", "Next: Best of Show"] {
-    call(tab, step)
-  }
-
+  call(tab, "Change Best Hand Quilting; Take it back; Next: Best of Show")
   expect on_stage(tab) == [2, 3] and tab.count(css(".stage .barred")) == 0
   prefer(tab, 2)
   call(tab, "Pin the ribbon")
@@ -58,7 +55,7 @@ test "after a class is compared again, its winner meets the other for Best of Sh
   go_to_contest(tab, "Bed Quilts")
   call(tab, "Compare these again")
   prefer(tab, winner)
-  for step in ["Pin the ribbon", "Pin the ribbon", "Next: Best of Show"] { call(tab, step) }
+  call(tab, "Pin the ribbon; Pin the ribbon; Next: Best of Show")
   expect question(tab) == "Which does the judge prefer?" and on_stage(tab) == pair
 }
 
@@ -83,12 +80,12 @@ test "comparing the other class again leaves every ribbon elsewhere, and asks ab
 test "the forecast lists a ribbon that had no eligible quilt and would gain one" {
   set_time_limit(120s)
   tab = finished_show(["1,Oak,Ann,Bed Quilts,", "2,Elm,Ann,Wall Quilts,"], "her best ribbons")
-  for step in ["Entries", "Change No. 1", "Disqualify…"] { tab.click(step) }
+  follow(tab, "Entries; Change No. 1; Disqualify…")
   expect forecast(tab) == [
     "First place, Bed Quilts Leaves No. 1, and no other quilt is eligible",
     "First place, Wall Quilts Gains an eligible quilt, and goes back to the judge",
     "Best of Show Leaves No. 1, and goes back to the judge",
   ]
-  for step in ["Disqualify", "Judging", "Next: Wall Quilts"] { call(tab, step) }
+  call(tab, "Disqualify; Judging; Next: Wall Quilts")
   expect question(tab) == "First place to No. 2?"
 }

@@ -1,5 +1,5 @@
 import test_tabs { css, open_tab, role }
-import ../../helpers { finish_contest, go_to_contest }
+import ../../helpers { finish_contest, follow, go_to_contest }
 
 with test_tabs
 
@@ -46,7 +46,7 @@ test "the choice of which ribbons a maker keeps is saved, and goes on to a new s
   for choice in ["the first she wins", "her best ribbons"] {
     tab.click("Change the limit")
     tab.type("At the limit, a maker keeps", choice)
-    for step in ["Save", "Start a new show", "Replace"] { tab.click(step) }
+    follow(tab, "Save; Start a new show; Replace")
     tab.reload()
     expect tab.is_visible("At the limit, a maker keeps {choice}.")
   }
@@ -113,7 +113,7 @@ test "an award can't be saved with a term that another tab has just removed" {
   tab.type("Name", "Thimble")
   tab.type(field, "Youth")
   if add == "Add a condition" { tab.click(role(:option, "Youth")) }
-  for step in ["Remove Youth", "Remove"] { other.click(step) }
+  follow(other, "Remove Youth; Remove")
   expect tab.is_disabled("Save")
   expect tab.is_visible("This asks for a class or a condition that's no longer in Setup.")
 }
