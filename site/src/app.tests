@@ -1,5 +1,8 @@
 import test_tabs { css, open_tab }
-import ./helpers { call, follow, go_to_contest, on_stage, prefer, question }
+import ./helpers {
+  add_sheet, call, fall_behind, follow, go_to_contest, on_stage, open_tabs_apart, prefer, question,
+  saved_text,
+}
 
 with test_tabs
 
@@ -29,47 +32,43 @@ test "two tabs share the show, and neither can undo the other's verdict" {
 }
 
 test "a verdict from a tab that's behind can't contradict one that it hasn't heard of" {
-  (tab, other) = (open_tab("/"), open_tab("/", browser: "other"))
+  (tab, other) = open_tabs_apart("/")
   prefer(other, 203)
-  tab.store(:unsent, "show", other.stored(:unsent, "show"), is_heard: false)
+  fall_behind(tab, saved_text(other))
   prefer(tab, 201)
   expect tab.is_visible("That contradicts an earlier verdict.")
   expect on_stage(tab) == [204, 205]
 }
 
 test "a tab that's behind can't pin a ribbon that was withheld in another" {
-  (tab, other) = (open_tab("/"), open_tab("/", browser: "other"))
+  (tab, other) = open_tabs_apart("/")
   for winner in [203, 205, 203] {
     prefer(tab, winner)
     prefer(other, winner)
   }
 
   call(other, "Withhold it")
-  tab.store(:unsent, "show", other.stored(:unsent, "show"), is_heard: false)
+  fall_behind(tab, saved_text(other))
   call(tab, "Pin the ribbon")
   expect tab.texts(css(".outcome"))[0] == "Withheld by the judge"
   expect tab.is_visible("The judge has withheld that ribbon.")
 }
 
 test "Undo in a tab that's behind doesn't erase the verdicts given in another" {
-  (tab, other) = (open_tab("/"), open_tab("/", browser: "other"))
+  (tab, other) = open_tabs_apart("/")
   prefer(tab, 203)
   for winner in [203, 205, 205] { prefer(other, winner) }
-  tab.store(:unsent, "show", other.stored(:unsent, "show"), is_heard: false)
+  fall_behind(tab, saved_text(other))
   tab.click("Undo")
   tab.reload()
   expect question(tab) == "First place to No. 205?"
 }
 
 test "a verdict from a tab that's behind doesn't get into next year's show" {
-  (tab, other) = (open_tab("/"), open_tab("/", browser: "other"))
-  follow(other, "Start your own; Replace; Entries; Import")
-  other.type(
-    "Paste rows from a spreadsheet",
-    "Number,Title,Maker,Class\n201,Oak,Ann,Bed Quilts\n203,Elm,Bea,Bed Quilts",
-  )
-  other.click("Add them")
-  tab.store(:unsent, "show", other.stored(:unsent, "show"), is_heard: false)
+  (tab, other) = open_tabs_apart("/")
+  follow(other, "Start your own; Replace; Entries")
+  add_sheet(other, ["Number,Title,Maker,Class", "201,Oak,Ann,Bed Quilts", "203,Elm,Bea,Bed Quilts"])
+  fall_behind(tab, saved_text(other))
   prefer(tab, 203)
   go_to_contest(tab, "Bed Quilts")
   for _ in 0..2 { call(tab, "Hold") }
@@ -80,9 +79,9 @@ test "a withheld ribbon stays withheld through Setup, an import and a reload" {
   set_time_limit(120s)
   tab = open_tab("/")
   call(tab, "Withhold this ribbon")
-  follow(tab, "Setup; Change the limit; Best of Show counts toward it; Save; Entries; Import")
-  tab.type("Paste rows from a spreadsheet", "Title,Maker,Class\nOak,Ann Lee,Wall Quilts")
-  follow(tab, "Add them; Awards")
+  follow(tab, "Setup; Change the limit; Best of Show counts toward it; Save; Entries")
+  add_sheet(tab, ["Title,Maker,Class", "Oak,Ann Lee,Wall Quilts"])
+  tab.click("Awards")
   tab.reload()
   expect tab.texts(css(".outcome"))[3..5] == ["Withheld by the judge", "Not yet decided"]
 }

@@ -1,5 +1,5 @@
 import test_tabs { css, open_tab }
-import ./helpers { call, on_stage, prefer }
+import ./helpers { call, fall_behind, on_stage, open_tabs_apart, prefer, saved_text }
 
 with test_tabs
 
@@ -21,24 +21,24 @@ test "a tab changes only the show that it's showing, and catches up if it's behi
   tab = open_tab("/")
   for winner in [203, 205] { prefer(tab, winner) }
   tab.click("Undo")
-  seen = tab.stored(:unsent, "show") else panic("nothing was saved")
+  seen = saved_text(tab) else panic("nothing was saved")
 
   // Another tab has given a verdict, or has only put the classes in a new order.
   (beds, walls) = (`[7,{"name":"Bed Quilts","places":3}]`, `[8,{"name":"Wall Quilts","places":3}]`)
   newer = each(seen.replace(`"unseen"`, `"held"`), seen.replace("{beds},{walls}", "{walls},{beds}"))
   expect newer != seen
-  tab.store(:unsent, "show", newer, is_heard: false)
+  fall_behind(tab, newer)
   call(tab, changes[each(0..changes.size)])
-  expect tab.stored(:unsent, "show") == newer
+  expect saved_text(tab) == newer
   expect tab.is_visible("Another tab had changed the show, so that wasn't saved. Look again.")
   expect tab.is_disabled("Undo") and tab.is_disabled("Redo")
 }
 
 test "a tab that has caught up can go on" {
-  (tab, other) = (open_tab("/"), open_tab("/", browser: "other"))
+  (tab, other) = open_tabs_apart("/")
   other.click("Setup")
   other.type("Name of the judge", "Pat Amos")
-  tab.store(:unsent, "show", other.stored(:unsent, "show"), is_heard: false)
+  fall_behind(tab, saved_text(other))
   prefer(tab, 203)
   expect on_stage(tab) == [201, 203]
   prefer(tab, 203)

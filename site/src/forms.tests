@@ -1,6 +1,6 @@
 // Every form that changes what's already there, left open while another tab works on the show.
 import test_tabs { BrowserTab, css, open_tab }
-import ./helpers { follow }
+import ./helpers { fall_behind, follow, open_tabs_apart, saved_text }
 
 with test_tabs
 
@@ -96,16 +96,16 @@ const forms: List<Form> = [
 fn interrupted(opening: Str, change: Str) -> BrowserTab {
   (tab, other) = (open_tab("/setup"), open_tab("/setup"))
   follow(tab, opening)
-  before = tab.stored(:unsent, "show")
+  before = saved_text(tab)
   follow(other, change)
-  expect tab.stored(:unsent, "show") != before
+  expect saved_text(tab) != before
   tab
 }
 
 fn expect_refusal(tab: BrowserTab, button: Str) {
-  newer = tab.stored(:unsent, "show")
+  newer = saved_text(tab)
   if tab.is_enabled(button) { tab.click(button) }
-  expect tab.stored(:unsent, "show") == newer
+  expect saved_text(tab) == newer
   expect tab.has_text(css("dialog .danger"), "changed since")
 }
 
@@ -119,13 +119,13 @@ test "a change to anything else stops no form" {
   set_time_limit(300s)
   form = forms[each(0..forms.size)]
   tab = interrupted(form.opening, form.bystander)
-  newer = tab.stored(:unsent, "show")
+  newer = saved_text(tab)
   tab.click(form.button)
-  expect tab.count(css("dialog")) == 0 and tab.stored(:unsent, "show") != newer
+  expect tab.count(css("dialog")) == 0 and saved_text(tab) != newer
 
   // The form's own change was made on top of the other's.
   tab.click("Undo")
-  expect tab.stored(:unsent, "show") == newer
+  expect saved_text(tab) == newer
 }
 
 test "a show that has been changed since the helper was asked isn't replaced" {
@@ -135,13 +135,13 @@ test "a show that has been changed since the helper was asked isn't replaced" {
 
 test "a tab that catches up doesn't undo the change at its second try" {
   set_time_limit(120s)
-  (tab, other) = (open_tab("/setup"), open_tab("/setup", browser: "other"))
+  (tab, other) = open_tabs_apart("/setup")
   follow(tab, "Edit Miniatures; Name=Minis")
   follow(other, "Edit Miniatures; Places=First only; Save")
-  tab.store(:unsent, "show", other.stored(:unsent, "show"), is_heard: false)
+  fall_behind(tab, saved_text(other))
   tab.click("Save")
   expect_refusal(tab, "Save")
-  expect tab.stored(:unsent, "show") == other.stored(:unsent, "show")
+  expect saved_text(tab) == saved_text(other)
 }
 
 test "a field that saves as it's typed in shows what another tab has typed" {

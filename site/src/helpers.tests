@@ -1,5 +1,5 @@
 // Steps that the page tests share.
-import test_tabs { BrowserTab, css, open_tab, role, wait }
+import test_tabs { BrowserTab, becomes_true, css, open_tab, role, wait }
 
 // Steps are divided by semicolons. Each is a control to click, or "Field=text" to type.
 pub fn follow(tab: BrowserTab, steps: Str) {
@@ -60,9 +60,9 @@ pub fn finish_show(tab: BrowserTab) {
   }
 }
 
-// Goes from Setup back to the judging, by way of the limit's form.
+// Goes to Judging, by way of the limit's form in Setup.
 pub fn choose_keeping(tab: BrowserTab, choice: Str) {
-  follow(tab, "Change the limit; At the limit, a maker keeps={choice}; Save; Judging")
+  follow(tab, "Setup; Change the limit; At the limit, a maker keeps={choice}; Save; Judging")
 }
 
 // Gives the page its print styles, at the width of A4 within its margins. Letter is a little wider.
@@ -78,6 +78,22 @@ pub fn open_own_show() -> BrowserTab {
   tab
 }
 
+// Opens Entries, in a new show. Each row has a number, a title, a maker, a class and any
+// conditions.
+pub fn open_show_of(rows: [Str]) -> BrowserTab {
+  tab = open_own_show()
+  add_sheet(tab, ["Number,Title,Maker,Class,Conditions", rows.join("\n")])
+  tab
+}
+
+// Opens Judging, once those rows have been judged to the end.
+pub fn open_finished_show(rows: [Str], keeping: Str? = none) -> BrowserTab {
+  tab = open_show_of(rows)
+  if keeping is some(choice) { choose_keeping(tab, choice) } else { tab.click("Judging") }
+  finish_show(tab)
+  tab
+}
+
 pub fn preview_sheet(tab: BrowserTab, lines: [Str]) {
   tab.click("Import")
   tab.type("Paste rows from a spreadsheet", lines.join("\n"))
@@ -86,6 +102,30 @@ pub fn preview_sheet(tab: BrowserTab, lines: [Str]) {
 pub fn add_sheet(tab: BrowserTab, lines: [Str]) {
   preview_sheet(tab, lines)
   tab.click("Add them")
+}
+
+pub fn choose_file(tab: BrowserTab, name: Str, contents: [u8]) {
+  tab.add_file(name, if name.ends_with(".csv") { "text/csv" } else { "application/json" }, contents)
+  tab.type(css("input[type=file]"), name)
+}
+
+// The tab has to be in Setup.
+pub fn open_backup(tab: BrowserTab, backup: [u8]) {
+  choose_file(tab, "show.json", backup)
+  expect becomes_true(10s, () => tab.count(css("dialog")) == 1)
+  tab.click("Replace")
+}
+
+pub fn saved_text(tab: BrowserTab) -> Text? { tab.stored(:unsent, "show") }
+
+// Two tabs that hear nothing of each other, since each is in a browser of its own.
+pub fn open_tabs_apart(address: Str) -> (BrowserTab, BrowserTab) {
+  (open_tab(address), open_tab(address, browser: "other"))
+}
+
+// Puts the tab behind, as if another had saved this text while it was frozen.
+pub fn fall_behind(tab: BrowserTab, newer: Str?) {
+  tab.store(:unsent, "show", newer, is_heard: false)
 }
 
 pub fn forecast(tab: BrowserTab) -> List<Text> { tab.texts(css(".consequence p")) }

@@ -1,7 +1,7 @@
 // What becomes of a sentence that's typed without tapping a box first.
 import json
 import test_tabs { BrowserTab, css, open_tab, wait }
-import ./helpers { call, go_to_contest, on_stage, prefer, question, type_on }
+import ./helpers { call, go_to_contest, on_stage, prefer, question, saved_text, type_on }
 import ./rules/critiques { Critique }
 import ./rules/judging { set_critique }
 import ./rules/shows { Show }
@@ -52,7 +52,7 @@ test "a sentence does nothing at a pair, at an offer or once a contest has finis
 const any_sentence = "  w h r p n a b c d e f g i j k l m o q s t u v x y z\nWHRPN 1-9, é®? "
 
 fn saved_show(tab: BrowserTab) -> Show {
-  json.decode<Show>(tab.stored(:unsent, "show") else return sample_show())
+  json.decode<Show>(saved_text(tab) else return sample_show())
 }
 
 // All that the sentence may change is the comment of the quilt whose card is up, if there's one.

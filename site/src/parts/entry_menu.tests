@@ -1,7 +1,7 @@
 import test_tabs { css, open_tab }
 import ../helpers {
-  add_sheet, call, choose_keeping, finish_contest, finish_show, forecast, go_to_contest,
-  listed_entries, on_stage, open_form, open_own_show, prefer,
+  call, choose_keeping, finish_contest, finish_show, forecast, go_to_contest, listed_entries,
+  on_stage, open_form, open_show_of, prefer,
 }
 
 with test_tabs
@@ -35,7 +35,7 @@ test "disqualifying Best of Show reopens it, and leaves the other contests alone
     ("the first she wins", "Maker at the limit", [201, 301], ". The limit bars No. 101 from it."),
     ("her best ribbons", "Held", [101, 201], ""),
   )
-  tab = open_tab("/setup")
+  tab = open_tab("/")
   choose_keeping(tab, keeping)
   finish_show(tab)
   go_to_contest(tab, "Bed Quilts")
@@ -114,8 +114,7 @@ test "only an entry that hasn't competed can be removed" {
 
 test "details that were opened before another tab's correction don't undo it" {
   set_time_limit(120s)
-  (first, second) = (open_own_show(), open_tab("/entries"))
-  add_sheet(first, ["Number,Title,Maker,Class", "1,Oak,Ann Lee,Bed Quilts"])
+  (first, second) = (open_show_of(["1,Oak,Ann Lee,Bed Quilts"]), open_tab("/entries"))
   for tab in [first, second] { open_form(tab, 1, "Edit details…") }
   first.type("Maker", "Bo Ray")
   first.press_in("Title", "enter")
@@ -133,8 +132,7 @@ test "details that were opened before another tab's correction don't undo it" {
 
 test "details are saved although another tab has held the quilt, which stays held" {
   set_time_limit(120s)
-  (first, second) = (open_own_show(), open_tab("/entries"))
-  add_sheet(first, ["Number,Title,Maker,Class", "1,Oak,Ann Lee,Bed Quilts"])
+  (first, second) = (open_show_of(["1,Oak,Ann Lee,Bed Quilts"]), open_tab("/entries"))
   open_form(second, 1, "Edit details…")
   call(first, "Judging; Hold")
   second.type("Title", "Oak Leaves")

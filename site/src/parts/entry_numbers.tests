@@ -1,26 +1,22 @@
 // Correcting an entry's number, in "Edit details…".
-import test_tabs { BrowserTab, becomes_true, css, open_tab }
+import test_tabs { BrowserTab, css, open_tab }
 import ../helpers {
-  add_sheet, finish_show, follow, listed_entries, on_stage, open_form, open_own_show, preview_sheet,
+  finish_show, follow, listed_entries, on_stage, open_backup, open_form, open_show_of,
+  preview_sheet, saved_text,
 }
 
 with test_tabs
+
+const three_quilts: List<Str> = [
+  "3,Oak,Ann,Bed Quilts",
+  "14,Elm,Bo,Bed Quilts",
+  "20,Ash,Cy,Bed Quilts",
+]
 
 const oak = "3 | Oak | Ann | Bed Quilts | Not yet seen"
 const elm = "14 | Elm | Bo | Bed Quilts | Not yet seen"
 const ash = "20 | Ash | Cy | Bed Quilts | Not yet seen"
 const corrected_elm = "41 | Elm | Bo | Bed Quilts | Not yet seen"
-
-fn open_three() -> BrowserTab {
-  tab = open_own_show()
-  add_sheet(tab, [
-    "Number,Title,Maker,Class",
-    "3,Oak,Ann,Bed Quilts",
-    "14,Elm,Bo,Bed Quilts",
-    "20,Ash,Cy,Bed Quilts",
-  ])
-  tab
-}
 
 fn renumber(tab: BrowserTab, from: Int, to: Int) {
   open_form(tab, from, "Edit details…")
@@ -53,7 +49,7 @@ fn expect_elm_at_41(tab: BrowserTab) {
 
 test "a corrected number is on every screen, and in a reload and a backup" {
   set_time_limit(180s)
-  tab = open_three()
+  tab = open_show_of(three_quilts)
   expect picture_of(tab, 14) == [some("Log cabin"), some("Autumn")]
   renumber(tab, 14, 41)
   expect tab.is_visible("Updated No. 41")
@@ -63,16 +59,13 @@ test "a corrected number is on every screen, and in a reload and a backup" {
 
   follow(tab, "Setup; Save a backup")
   tablet = open_tab("/setup", browser: "tablet")
-  tablet.add_file("show.json", "application/json", tab.downloads()[0].body)
-  tablet.type(css("input[type=file]"), "show.json")
-  expect becomes_true(10s, () => tablet.count(css("dialog")) == 1)
-  tablet.click("Replace")
+  open_backup(tablet, tab.downloads()[0].body)
   expect_elm_at_41(tablet)
 }
 
 test "a number and a title are one change to undo" {
   set_time_limit(120s)
-  tab = open_three()
+  tab = open_show_of(three_quilts)
   open_form(tab, 14, "Edit details…")
   tab.type("Number", "41")
   tab.type("Title", "Elm Leaves")
@@ -84,13 +77,13 @@ test "a number and a title are one change to undo" {
 
 test "a number that's taken stops the whole form, even if its quilt is disqualified" {
   set_time_limit(120s)
-  tab = open_three()
+  tab = open_show_of(three_quilts)
   if each(false, true) {
     open_form(tab, 3, "Disqualify…")
     tab.click("Disqualify")
   }
 
-  before = tab.stored(:unsent, "show")
+  before = saved_text(tab)
   open_form(tab, 14, "Edit details…")
   tab.type("Number", "3")
   tab.type("Title", "Elm Leaves")
@@ -98,12 +91,12 @@ test "a number that's taken stops the whole form, even if its quilt is disqualif
   expect tab.texts(css("dialog .danger")) == ["There's already an entry No. 3."]
   expect tab.is_disabled("Update")
   tab.click("Cancel")
-  expect listed_entries(tab)[1] == elm and tab.stored(:unsent, "show") == before
+  expect listed_entries(tab)[1] == elm and saved_text(tab) == before
 }
 
 test "only a whole number from 1 to 999999 can be saved" {
   set_time_limit(120s)
-  tab = open_three()
+  tab = open_show_of(three_quilts)
   open_form(tab, 14, "Edit details…")
   tab.type("Title", "Elm Leaves")
   for typed in ["0", "1000000", "A-12", "", "-4", "4.5"] {
@@ -119,7 +112,7 @@ test "only a whole number from 1 to 999999 can be saved" {
 
 test "two numbers are swapped by way of a spare one" {
   set_time_limit(120s)
-  tab = open_three()
+  tab = open_show_of(three_quilts)
   for (from, to) in [(3, 99), (20, 3), (99, 20)] { renumber(tab, from, to) }
   expect listed_entries(tab) == [
     "3 | Ash | Cy | Bed Quilts | Not yet seen",
@@ -132,7 +125,7 @@ test "two numbers are swapped by way of a spare one" {
 
 test "an import goes by the numbers as they now are" {
   set_time_limit(120s)
-  tab = open_three()
+  tab = open_show_of(three_quilts)
   renumber(tab, 14, 41)
   (title, maker) = each(("Yew", "Di"), ("Elm", "Bo"))
   preview_sheet(tab, [
@@ -187,7 +180,7 @@ test "a form that's left open stays with its quilt, and not with the number" {
       "41 | Elm | Bo | Wall Quilts | Not yet seen",
     ),
   )
-  tab = open_three()
+  tab = open_show_of(three_quilts)
   open_form(tab, 14, item)
   pass_on_elms_number()
   expect tab.texts(css("dialog h2")) == ["{button} No. 41, Elm"]
@@ -198,7 +191,7 @@ test "a form that's left open stays with its quilt, and not with the number" {
 
 test "a comment card that's left open stays with its quilt" {
   set_time_limit(120s)
-  tab = open_three()
+  tab = open_show_of(three_quilts)
   follow(tab, each("Cards; Edit card 14", "Change No. 14; Comment card…"))
   pass_on_elms_number()
   expect tab.texts(css("dialog h2")) == ["No. 41, Elm"]
@@ -210,14 +203,14 @@ test "a comment card that's left open stays with its quilt" {
 
 test "two tabs can't give one number to two quilts, even if one hasn't heard of the other" {
   set_time_limit(120s)
-  tab = open_three()
+  tab = open_show_of(three_quilts)
   other = open_tab("/entries", browser: "other")
-  other.store(:unsent, "show", tab.stored(:unsent, "show"))
+  other.store(:unsent, "show", saved_text(tab))
   open_form(tab, 14, "Edit details…")
   tab.type("Number", "41")
   renumber(other, 3, 41)
-  tab.store(:unsent, "show", other.stored(:unsent, "show"), is_heard: each(true, false))
+  tab.store(:unsent, "show", saved_text(other), is_heard: each(true, false))
   if tab.is_enabled("Update") { tab.click("Update") }
   expect tab.texts(css("dialog .danger")) == ["There's already an entry No. 41."]
-  expect tab.stored(:unsent, "show") == other.stored(:unsent, "show")
+  expect saved_text(tab) == saved_text(other)
 }

@@ -1,7 +1,7 @@
 import test_tabs { becomes_true, css, open_tab }
 import ../helpers {
-  add_sheet, finish_show, follow, listed_entries, on_stage, open_form, open_own_show, prefer,
-  question,
+  add_sheet, choose_file, finish_show, follow, listed_entries, on_stage, open_backup, open_form,
+  open_own_show, prefer, question,
 }
 
 with test_tabs
@@ -19,9 +19,7 @@ test "a guild starts its own show, and takes one quilt from entry to Best of Sho
   expect tab.is_visible("No quilts have been entered yet") and not tab.is_visible("Start your own")
 
   tab.click("Enter the quilts")
-  tab.click("Import")
-  tab.type("Paste rows from a spreadsheet", "Title,Maker,Class\nOak,Ann Lee,Miniatures")
-  tab.click("Add them")
+  add_sheet(tab, ["Title,Maker,Class", "Oak,Ann Lee,Miniatures"])
   tab.click("Judging")
   expect question(tab) == "Hold it, or release it?"
   finish_show(tab)
@@ -49,16 +47,12 @@ test "a backup carries the judging to another device, and a damaged one is refus
   backup = laptop.downloads()[0].body
 
   tablet = open_tab("/setup", browser: "tablet")
-  tablet.add_file("cut.json", "application/json", backup[..500])
-  tablet.type(css("input[type=file]"), "cut.json")
+  choose_file(tablet, "cut.json", backup[..500])
   expect becomes_true(
     10s,
     () => tablet.is_visible("That file isn't a show's backup, or it's damaged."),
   )
-  tablet.add_file("show.json", "application/json", backup)
-  tablet.type(css("input[type=file]"), "show.json")
-  expect becomes_true(10s, () => tablet.count(css("dialog")) == 1)
-  tablet.click("Replace")
+  open_backup(tablet, backup)
   tablet.click("Judging")
   expect on_stage(tablet) == [204, 205]
 }
@@ -70,10 +64,8 @@ test "a backup whose last id is the largest there is can still take a new class"
   backup = tab.downloads()[0].text()
   edited = backup.replace(`"last_id":9`, `"last_id":9223372036854775807`)
   expect edited != backup
-  tab.add_file("show.json", "application/json", edited.bytes)
-  tab.type(css("input[type=file]"), "show.json")
-  expect becomes_true(10s, () => tab.count(css("dialog")) == 1)
-  follow(tab, "Replace; Entries")
+  open_backup(tab, edited.bytes)
+  tab.click("Entries")
   add_sheet(tab, ["Title,Maker,Class", "Oak,Ann Lee,Art Quilts", "Elm,Bo Ray,Crib Quilts"])
   tab.reload()
   open_form(tab, 102, "Move to another class…")

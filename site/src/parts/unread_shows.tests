@@ -1,11 +1,12 @@
 import test_tabs { BrowserTab, css, open_tab }
+import ../helpers { fall_behind, open_tabs_apart, saved_text }
 
 with test_tabs
 
 // Cuts the end off the saved show, reloads, and returns what was left.
 fn damage(tab: BrowserTab, judge: Str) -> Text {
   tab.type("Name of the judge", judge)
-  saved = tab.stored(:unsent, "show") else panic("nothing was saved")
+  saved = saved_text(tab) else panic("nothing was saved")
   cut = Text(saved.first_bytes(saved.size - 20))
   tab.store(:unsent, "show", cut)
   tab.reload()
@@ -91,11 +92,11 @@ test "every tab offers it, and discarding it keeps the show that's open" {
 
 test "discarding it in a tab that's behind doesn't erase what another has saved since" {
   set_time_limit(120s)
-  (tab, other) = (open_tab("/setup"), open_tab("/setup", browser: "other"))
+  (tab, other) = open_tabs_apart("/setup")
   cut = damage(tab, "Ann")
   other.type("Name of the judge", "Pat Amos")
   tab.store(:unsent, "show.unread", cut, is_heard: false)
-  tab.store(:unsent, "show", other.stored(:unsent, "show"), is_heard: false)
+  fall_behind(tab, saved_text(other))
   discard_first(tab)
   expect tab.count(css(".trouble, .unread-shows")) == 0
   tab.reload()
@@ -135,7 +136,7 @@ test "a tab that's behind offers a text that it finds as it saves" {
   set_time_limit(120s)
   tab = open_tab("/setup")
   tab.type("Name of the judge", "Ann")
-  tab.store(:unsent, "show", "not a show", is_heard: false)
+  fall_behind(tab, "not a show")
   tab.type("Name of the judge", "Bo")
   expect offered(tab) == ["not a show"]
 }

@@ -1,5 +1,7 @@
 import test_tabs { css, open_tab, role }
-import ../helpers { add_sheet, follow, listed_entries, open_form, open_own_show, preview_sheet }
+import ../helpers {
+  add_sheet, choose_file, follow, listed_entries, open_form, open_own_show, preview_sheet,
+}
 import ../rules/schedules { Schedule }
 import ../rules/shows { Show }
 import ../rules/spreadsheets { with_entries_from }
@@ -165,12 +167,7 @@ test "every column with something in it is either read or named in the warning" 
 test "a CSV file from Excel is read" {
   tab = open_tab("/entries")
   tab.click("Import")
-  tab.add_file(
-    "entries.csv",
-    "text/csv",
-    "\u{feff}Title,Maker,Class\r\nOak,\"Lee, Ann\",Miniatures\r\n".bytes,
-  )
-  tab.type(css("input[type=file]"), "entries.csv")
+  choose_file(tab, "entries.csv", "\u{feff}Title,Maker,Class\r\nOak,\"Lee, Ann\",Miniatures\r\n")
   expect tab.is_visible("This adds 1 entry.")
 }
 

@@ -1,8 +1,8 @@
 // What the page says and does when a maker keeps her best ribbons.
-import test_tabs { BrowserTab, becomes_true, css, open_tab, wait }
+import test_tabs { BrowserTab, css, open_tab, wait }
 import ../../helpers {
-  add_sheet, call, choose_keeping, finish_contest, finish_show, follow, go_to_contest, on_stage,
-  open_own_show, prefer, question,
+  call, choose_keeping, fall_behind, finish_contest, finish_show, follow, go_to_contest, on_stage,
+  open_backup, open_finished_show, open_show_of, prefer, question, saved_text,
 }
 
 with test_tabs
@@ -10,33 +10,28 @@ with test_tabs
 // The backup of `two_early_seconds`, judged to the end by the last build that had no choice.
 const old_backup: [u8] = embed "before_the_choice.json"
 
-const two_early_seconds: List<Text> = [
-  "2,Bo,Bed Quilts",
-  "4,Ann,Bed Quilts",
-  "6,Di,Bed Quilts",
-  "3,Cy,Wall Quilts",
-  "5,Ann,Wall Quilts",
-  "1,Ann,Miniatures",
-  "7,Ed,Miniatures",
+const two_early_seconds: List<Str> = [
+  "2,Quilt 2,Bo,Bed Quilts",
+  "4,Quilt 4,Ann,Bed Quilts",
+  "6,Quilt 6,Di,Bed Quilts",
+  "3,Quilt 3,Cy,Wall Quilts",
+  "5,Quilt 5,Ann,Wall Quilts",
+  "1,Quilt 1,Ann,Miniatures",
+  "7,Quilt 7,Ed,Miniatures",
 ]
 
-// Each row has a number, a maker and a class.
-fn open_show_of(rows: [Text]) -> BrowserTab {
-  tab = open_own_show()
-  sheet = rows.map(row => "Quilt {row.cut(',').0},{row}").join("\n")
-  add_sheet(tab, ["Title,Number,Maker,Class", sheet])
+fn judge_up_to_miniatures(tab: BrowserTab) {
   tab.click("Judging")
-  tab
+  for next in ["Next: Wall Quilts", "Next: Miniatures"] {
+    finish_contest(tab)
+    call(tab, next)
+  }
 }
 
 // Ann has two second places, and her No. 1 leads Miniatures.
 fn open_at_equal_places() -> BrowserTab {
   tab = open_show_of(two_early_seconds)
-  for next in ["Next: Wall Quilts", "Next: Miniatures"] {
-    finish_contest(tab)
-    call(tab, next)
-  }
-
+  judge_up_to_miniatures(tab)
   for _ in 0..2 { call(tab, "Hold") }
   expect standings(tab) == ["Held", "Held"]
   prefer(tab, 1)
@@ -76,20 +71,20 @@ test "the stage asks about equal places, says why, and says what each pin gives 
   call(tab, "Pin the ribbon; Next: Best of Show")
   for _ in 0..2 { prefer(tab, on_stage(tab)[0]) }
   expect tab.has_text(css(".stage .alert"), "gives up Second place, Bed Quilts, on No. 4, Quilt 4.")
-  before = tab.stored(:unsent, "show")
+  before = saved_text(tab)
   call(tab, "Pin the ribbon")
   expect awards(tab) == "2 6 - | 3 - - | 1 7 - | Quilt 1"
   go_to_contest(tab, "Bed Quilts")
   expect standings(tab) == ["First place", "Maker at the limit", "Second place"]
 
   tab.click("Undo")
-  expect awards(tab) == "2 4 6 | 3 - - | 1 7 - | " and tab.stored(:unsent, "show") == before
+  expect awards(tab) == "2 4 6 | 3 - - | 1 7 - | " and saved_text(tab) == before
 }
 
 test "a quilt that has given up its ribbon keeps its card and its comments" {
   set_time_limit(120s)
   tab = open_show_of(two_early_seconds)
-  call(tab, "Hold")
+  call(tab, "Judging; Hold")
   tab.type("Judge's comments", "Every point meets.")
   finish_show(tab)
   tab.click("Cards")
@@ -112,25 +107,22 @@ test "a tab that's behind gives up no ribbon but the one that its stage names" {
   set_time_limit(120s)
   tab = open_at_equal_places()
   prefer(tab, 5)
-  newer = tab.stored(:unsent, "show")
+  newer = saved_text(tab)
   tab.click("Undo")
   prefer(tab, 4)
-  tab.store(:unsent, "show", newer, is_heard: false)
+  fall_behind(tab, newer)
   call(tab, "Pin the ribbon")
-  expect tab.stored(:unsent, "show") == newer
+  expect saved_text(tab) == newer
   expect tab.has_text(css(".stage .alert"), "on No. 4, Quilt 4.")
 }
 
 test "a quilt is marked only once it's barred from the ribbon that's up" {
   set_time_limit(120s)
   tab = open_show_of(
-    two_early_seconds[..5] + ["1,Ed,Miniatures", "7,Flo,Miniatures", "8,Ann,Miniatures"]
+    two_early_seconds[..5]
+      + ["1,Quilt 1,Ed,Miniatures", "7,Quilt 7,Flo,Miniatures", "8,Quilt 8,Ann,Miniatures"]
   )
-  for next in ["Next: Wall Quilts", "Next: Miniatures"] {
-    finish_contest(tab)
-    call(tab, next)
-  }
-
+  judge_up_to_miniatures(tab)
   while question(tab) != "Second place to No. 7?" {
     expect not standings(tab).has("Maker at the limit")
     if tab.count(css(".choice")) == 2 {
@@ -147,14 +139,10 @@ test "a quilt is marked only once it's barred from the ribbon that's up" {
 test "a backup from before the choice opens as it ended, and can go on under the new one" {
   set_time_limit(120s)
   tab = open_tab("/setup")
-  tab.add_file("show.json", "application/json", old_backup)
-  tab.type(css("input[type=file]"), "show.json")
-  expect becomes_true(10s, () => tab.count(css("dialog")) == 1)
-  tab.click("Replace")
+  open_backup(tab, old_backup)
   expect tab.is_visible("At the limit, a maker keeps the first she wins.")
   expect awards(tab) == "2 4 6 | 3 5 - | 7 - - | Quilt 2" and tab.is_visible("See the awards")
 
-  tab.click("Setup")
   choose_keeping(tab, "her best ribbons")
   expect awards(tab) == "2 4 6 | 3 5 - | 7 - - | Quilt 2" and on_stage(tab) == [1, 7]
   finish_show(tab)
@@ -163,10 +151,12 @@ test "a backup from before the choice opens as it ended, and can go on under the
 
 test "the forecast says that a ribbon that would cost another goes back to the judge" {
   set_time_limit(120s)
-  tab = open_show_of([
-    "1,Bo,Bed Quilts", "2,Ann,Wall Quilts", "3,Ann,Wall Quilts", "4,Cy,Wall Quilts",
+  tab = open_finished_show([
+    "1,Quilt 1,Bo,Bed Quilts",
+    "2,Quilt 2,Ann,Wall Quilts",
+    "3,Quilt 3,Ann,Wall Quilts",
+    "4,Quilt 4,Cy,Wall Quilts",
   ])
-  finish_show(tab)
   follow(tab, "Entries; Change No. 1; Disqualify…")
   expect tab.texts(css(".consequence p > *"))[2..]
     == ["Best of Show", "Leaves No. 1, and goes back to the judge"]

@@ -1,28 +1,27 @@
 // However a verdict is given, the stage takes no tap for half a second, and does after a second.
 import test_tabs { BrowserTab, css, open_tab, wait }
-import ../../helpers { add_sheet, follow, go_to_contest, open_own_show }
+import ../../helpers { follow, go_to_contest, open_show_of, saved_text }
 
 with test_tabs
 
 fn expect_a_pause(tab: BrowserTab, target: Str) {
-  state = (tab.address(), tab.stored(:unsent, "show"), tab.texts(css(".stage")))
+  state = (tab.address(), saved_text(tab), tab.texts(css(".stage")))
 
   // A tap that's ignored doesn't make the pause longer.
   for gap in [0ms, 250ms, 250ms] {
     wait(gap)
     tab.click(target)
-    expect (tab.address(), tab.stored(:unsent, "show"), tab.texts(css(".stage"))) == state
+    expect (tab.address(), saved_text(tab), tab.texts(css(".stage"))) == state
   }
 
   wait(500ms)
   tab.click(target)
-  expect (tab.address(), tab.stored(:unsent, "show"), tab.texts(css(".stage"))) != state
+  expect (tab.address(), saved_text(tab), tab.texts(css(".stage"))) != state
 }
 
 test "every control on the stage pauses after each answer, from a first look to the awards" {
   set_time_limit(120s)
-  tab = open_own_show()
-  add_sheet(tab, ["Title,Maker,Class", "Oak,Ann,Bed Quilts", "Elm,Bo,Bed Quilts"])
+  tab = open_show_of(["101,Oak,Ann,Bed Quilts", "102,Elm,Bo,Bed Quilts"])
   follow(tab, "Judging; Hold")
   targets: List<Str> = each(
     [

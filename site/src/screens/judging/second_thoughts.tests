@@ -1,30 +1,20 @@
 // What the judge is asked, and what the helper is told, when a finished show is changed.
-import test_tabs { BrowserTab, css }
+import test_tabs { css }
 import ../../helpers {
-  add_sheet, call, choose_keeping, finish_show, follow, forecast, go_to_contest, on_stage,
-  open_form, open_own_show, prefer, question,
+  call, follow, forecast, go_to_contest, on_stage, open_finished_show, open_form, prefer, question,
 }
 
 with test_tabs
 
 const three_quilts: List<Str> = [
-  "1,Oak,Ann,Bed Quilts,",
+  "1,Oak,Ann,Bed Quilts",
   "2,Elm,Bo,Wall Quilts,Hand quilted",
-  "3,Ash,Cy,Bed Quilts,",
+  "3,Ash,Cy,Bed Quilts",
 ]
-
-fn finished_show(rows: [Str], keeping: Str) -> BrowserTab {
-  tab = open_own_show()
-  add_sheet(tab, ["Number,Title,Maker,Class,Conditions", rows.join("\n")])
-  tab.click("Setup")
-  choose_keeping(tab, keeping)
-  finish_show(tab)
-  tab
-}
 
 test "Best of Show goes back to the judge if a class winner is barred, and the page names it" {
   set_time_limit(120s)
-  tab = finished_show(three_quilts, "the first she wins")
+  tab = open_finished_show(three_quilts, "the first she wins")
   go_to_contest(tab, "Bed Quilts")
   open_form(tab, 1, "Disqualify…")
   expect forecast(tab) == [
@@ -51,7 +41,7 @@ test "Best of Show goes back to the judge if a class winner is barred, and the p
 test "after a class is compared again, its winner meets the other for Best of Show" {
   set_time_limit(120s)
   (winner, pair) = each((3, [2, 3]), (1, [1, 2]))
-  tab = finished_show(three_quilts, "her best ribbons")
+  tab = open_finished_show(three_quilts)
   go_to_contest(tab, "Bed Quilts")
   call(tab, "Compare these again")
   prefer(tab, winner)
@@ -61,7 +51,7 @@ test "after a class is compared again, its winner meets the other for Best of Sh
 
 test "comparing the other class again leaves every ribbon elsewhere, and asks about Best of Show" {
   set_time_limit(120s)
-  tab = finished_show(three_quilts, "her best ribbons")
+  tab = open_finished_show(three_quilts)
   go_to_contest(tab, "Wall Quilts")
   for step in ["Compare these again", "Pin the ribbon"] {
     call(tab, step)
@@ -79,7 +69,7 @@ test "comparing the other class again leaves every ribbon elsewhere, and asks ab
 
 test "the forecast lists a ribbon that had no eligible quilt and would gain one" {
   set_time_limit(120s)
-  tab = finished_show(["1,Oak,Ann,Bed Quilts,", "2,Elm,Ann,Wall Quilts,"], "her best ribbons")
+  tab = open_finished_show(["1,Oak,Ann,Bed Quilts", "2,Elm,Ann,Wall Quilts"])
   follow(tab, "Entries; Change No. 1; Disqualify…")
   expect forecast(tab) == [
     "First place, Bed Quilts Leaves No. 1, and no other quilt is eligible",

@@ -66,7 +66,7 @@ test "verdicts outlast a reload" {
 // Best Hand Quilting. Nor can 104, which has its class and Best of Show. That brings Priya Raman's
 // 203 to two, so Best First Entry goes on to 205.
 test "with the first she wins, the whole sample ends with the awards that were worked out by hand" {
-  tab = open_tab("/setup")
+  tab = open_tab("/")
   choose_keeping(tab, "the first she wins")
   finish_show(tab)
   tab.click("See the awards")
