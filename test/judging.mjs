@@ -79,7 +79,7 @@ test("among 1,000 quilts, each maker ends with her best ribbons", async () => {
 
   assert.ok(givenUp > 0);
   await tab.click("Awards");
-  await tab.until(() => document.querySelector(".best") !== null);
+  await tab.until(() => document.querySelector(".best-words") !== null);
   assert.deepEqual(await texts(".best-words p:last-child"), ["No. 1 · Class 5"]);
   assert.deepEqual(await texts(".outcome"), expectedPlaces());
 });

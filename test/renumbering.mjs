@@ -48,7 +48,7 @@ test("among 1,000 quilts, a winner's number is corrected, and nothing else chang
   await tab.click("Update");
 
   await tab.click("Awards");
-  await appears(".best");
+  await appears(".best-words");
   assert.deepEqual(await texts("hgroup p"), ["16 ribbons awarded"]);
   assert.deepEqual(await texts(".best-words p:last-child"), ["No. 999999 · Class 1"]);
   assert.deepEqual(
