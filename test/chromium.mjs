@@ -75,6 +75,20 @@ export async function openTab() {
     throw new Error(`This never came true of [${values}]: ${inPage}`);
   }
 
+  const appears = (selector) => until((selector) => document.querySelector(selector) !== null, selector);
+
+  const texts = (selector) =>
+    run((selector) => [...document.querySelectorAll(selector)].map((one) => one.textContent), selector);
+
+  async function type(selector, text) {
+    await appears(selector);
+    await run((selector, text) => {
+      const field = document.querySelector(selector);
+      field.value = text;
+      field.dispatchEvent(new Event("input", { bubbles: true }));
+    }, selector, text);
+  }
+
   const click = (label) =>
     until((label) => {
       const controls = [...document.querySelectorAll("a, button")];
@@ -85,7 +99,7 @@ export async function openTab() {
 
   async function openBackup(show) {
     await click("Setup");
-    await until(() => document.querySelector("input[type=file]") !== null);
+    await appears("input[type=file]");
     await run((backup) => {
       const chosen = new DataTransfer();
       chosen.items.add(new File([backup], "show.json", { type: "application/json" }));
@@ -101,5 +115,5 @@ export async function openTab() {
     rmSync(profile, { recursive: true, force: true, maxRetries: 10 });
   }
 
-  return { call, run, until, click, openBackup, close };
+  return { call, run, until, appears, texts, type, click, openBackup, close };
 }

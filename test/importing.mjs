@@ -1,12 +1,10 @@
 #!/usr/bin/env node
 // Imports a very large sheet into the built site, and then again with one more row, and with new classes.
 import assert from "node:assert/strict";
-import { after, test } from "node:test";
-import { openTab, serve } from "./chromium.mjs";
+import { test } from "node:test";
+import { openSite } from "./helpers.mjs";
 
-const site = await serve(process.env.SITE);
-const tab = await openTab();
-after(() => Promise.all([tab.close(), site.close()]));
+const { tab } = await openSite();
 
 // Each maker's name is near one other's.
 const makerOf = (at) => (at % 2 ? `Ortega${at >> 1}, Ines` : `Inés Ortega${at >> 1}`);
@@ -14,19 +12,13 @@ const makerOf = (at) => (at % 2 ? `Ortega${at >> 1}, Ines` : `Inés Ortega${at >
 async function paste(count, classCount = 20) {
   const rows = Array.from({ length: count }, (_, at) => `Oak ${at}\t${makerOf(at)}\tClass ${at % classCount}`);
   await tab.click("Import");
-  await tab.until(() => document.querySelector("textarea") !== null);
-  await tab.run((sheet) => {
-    const field = document.querySelector("textarea");
-    field.value = sheet;
-    field.dispatchEvent(new Event("input", { bubbles: true }));
-  }, ["Title\tMaker\tClass", ...rows].join("\n"));
+  await tab.type("textarea", ["Title\tMaker\tClass", ...rows].join("\n"));
 }
 
 const shows = (words) => tab.until((words) => document.body.textContent.includes(words), words);
-const count = (selector) => tab.run((selector) => document.querySelectorAll(selector).length, selector);
+const count = async (selector) => (await tab.texts(selector)).length;
 
 test("1,000 rows are entered once each, however often their sheet is imported", async () => {
-  await tab.call("Page.navigate", { url: site.origin });
   for (const label of ["Start your own", "Replace", "Entries"]) await tab.click(label);
   await paste(999);
   await shows("This adds 999 entries.");

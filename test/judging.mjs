@@ -1,11 +1,10 @@
 #!/usr/bin/env node
 // Judges a very large show in the built site, where so few makers enter that most reach the limit.
 import assert from "node:assert/strict";
-import { after, test } from "node:test";
+import { test } from "node:test";
 import { setTimeout as sleep } from "node:timers/promises";
-import { openTab, serve } from "./chromium.mjs";
+import { openSite, upTo } from "./helpers.mjs";
 
-const upTo = (count) => Array.from({ length: count }, (_, index) => index + 1);
 const [numbers, classCount] = [upTo(1000), 5];
 
 // The judge prefers the lower number, so the best quilts are in the last class.
@@ -48,38 +47,32 @@ function expectedPlaces() {
   )));
 }
 
-const site = await serve(process.env.SITE);
-const tab = await openTab();
-after(() => Promise.all([tab.close(), site.close()]));
-
-const texts = (selector) =>
-  tab.run((selector) => [...document.querySelectorAll(selector)].map((one) => one.textContent), selector);
+const { tab } = await openSite();
 
 // The keys prefer the lower number, pin, or go on. They need a shorter pause than taps do.
 async function nextKey() {
-  if ((await texts(".stage .choice")).length > 0) return { key: "ArrowLeft" };
+  if ((await tab.texts(".stage .choice")).length > 0) return { key: "ArrowLeft" };
   const ctrl = 2;
-  const isOffered = (await texts(".stage .primary")).includes("Pin the ribbon");
+  const isOffered = (await tab.texts(".stage .primary")).includes("Pin the ribbon");
   return isOffered ? { key: "F8" } : { key: "Enter", modifiers: ctrl };
 }
 
 test("among 1,000 quilts, each maker ends with her best ribbons", async () => {
-  await tab.call("Page.navigate", { url: site.origin });
   await tab.openBackup(show);
   await tab.click("Judging");
-  await tab.until(() => document.querySelector(".stage") !== null);
+  await tab.appears(".stage");
 
   let givenUp = 0;
-  for (let keys = 0; !(await texts(".stage a")).includes("See the awards"); keys++) {
+  for (let keys = 0; !(await tab.texts(".stage a")).includes("See the awards"); keys++) {
     assert.ok(keys < 300, "the judging doesn't come to an end");
-    givenUp += (await texts(".stage .alert")).length;
+    givenUp += (await tab.texts(".stage .alert")).length;
     await tab.call("Input.dispatchKeyEvent", { type: "keyDown", ...(await nextKey()) });
     await sleep(320); // A quicker key would be taken for a double press.
   }
 
   assert.ok(givenUp > 0);
   await tab.click("Awards");
-  await tab.until(() => document.querySelector(".best-words") !== null);
-  assert.deepEqual(await texts(".best-words p:last-child"), ["No. 1 · Class 5"]);
-  assert.deepEqual(await texts(".outcome"), expectedPlaces());
+  await tab.appears(".best-words");
+  assert.deepEqual(await tab.texts(".best-words p:last-child"), ["No. 1 · Class 5"]);
+  assert.deepEqual(await tab.texts(".outcome"), expectedPlaces());
 });

@@ -1,12 +1,10 @@
 #!/usr/bin/env node
 // Visits the built site once, stops its server, and judges on. A page test has no service worker.
 import assert from "node:assert/strict";
-import { after, test } from "node:test";
-import { openTab, serve } from "./chromium.mjs";
+import { test } from "node:test";
+import { openSite } from "./helpers.mjs";
 
-const site = await serve(process.env.SITE);
-const tab = await openTab();
-after(() => Promise.all([tab.close(), site.close()]));
+const { site, tab } = await openSite();
 
 async function open(address, heading) {
   await tab.run(() => (window.isOldPage = true));
@@ -17,10 +15,8 @@ async function open(address, heading) {
   );
 }
 
-const onStage = () => [...document.querySelectorAll(".stage .tag")].map((tag) => tag.textContent);
-
 test("after one visit, every screen opens and verdicts are kept with no server", async () => {
-  await open("/", "Wall Quilts");
+  await tab.until(() => document.querySelector("h1")?.textContent === "Wall Quilts");
   await tab.until(() => navigator.serviceWorker.controller?.state === "activated");
   site.close();
   await assert.rejects(fetch(site.origin));
@@ -31,9 +27,9 @@ test("after one visit, every screen opens and verdicts are kept with no server",
   await open("/awards", "Cedar Valley Quilt Show");
   await open("/cards", "Comment cards");
   await open("/", "Wall Quilts");
-  assert.deepEqual(await tab.run(onStage), ["No. 201", "No. 203"]);
+  assert.deepEqual(await tab.texts(".stage .tag"), ["No. 201", "No. 203"]);
   await tab.run(() => document.querySelector(".choice").click());
   await tab.until(() => document.querySelector(".last-change").textContent !== "");
   await open("/", "Wall Quilts");
-  assert.deepEqual(await tab.run(onStage), ["No. 204", "No. 205"]);
+  assert.deepEqual(await tab.texts(".stage .tag"), ["No. 204", "No. 205"]);
 });

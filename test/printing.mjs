@@ -2,8 +2,8 @@
 // Prints a large show from the built site, and reads each sheet back. A page test has the print
 // styles too, but doesn't split the page into sheets.
 import assert from "node:assert/strict";
-import { after, test } from "node:test";
-import { openTab, serve } from "./chromium.mjs";
+import { test } from "node:test";
+import { openSite, upTo } from "./helpers.mjs";
 import { sheetsOf } from "./pdf.mjs";
 
 const papers = {
@@ -11,7 +11,6 @@ const papers = {
   A4: { paperWidth: 8.27, paperHeight: 11.69 },
 };
 
-const upTo = (count) => Array.from({ length: count }, (_, index) => index + 1);
 const titleOf = (number) => `Stars ${number} over Cedar Lake`;
 const makerOf = (number) => `Maker ${number} Yoder`;
 const commentOn = (number) => `Quilt ${number} has strong light and dark halves, and very even hand stitches.`;
@@ -50,10 +49,7 @@ function finishedShow(classSize = 4) {
   };
 }
 
-const site = await serve(process.env.SITE);
-const tab = await openTab();
-after(() => Promise.all([tab.close(), site.close()]));
-await tab.call("Page.navigate", { url: site.origin });
+const { tab } = await openSite();
 
 // Opens the show as a backup, and presses the button that prints one of its screens.
 async function askToPrint(show, screen, button) {
