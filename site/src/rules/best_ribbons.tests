@@ -1,18 +1,24 @@
 // Whole shows in which a maker keeps her best ribbons.
+import random
+import ./big_shows { crowded_show }
 import ./consequences { consequences_of }
-import ./entries { Entry, EntryNumber }
+import ./entries { Entry }
+import ./fair_questions { answer_fairly }
 import ./fixtures {
   answer, beds, best_hand, board, by_hand, judge_all, next_task, quilt, show_of, walls,
 }
 import ./giving_up { given_up_for }
-import ./judging { judge_again, pin }
+import ./judges { Judge }
+import ./judging { judge_again, pin, set_verdict }
+import ./model { best_first, model_best_ribbons }
 import ./passing { disqualify }
 import ./queues { Queue, Task, contenders }
 import ./refusals { Refusal }
 import ./revisions { Revision }
-import ./ribbons { ClassId, Ribbon }
-import ./schedules { Class, Keeping }
+import ./ribbons { ClassId }
+import ./schedules { Class, Keeping, Schedule }
 import ./shows { Show }
+import ./upsets { picked }
 
 const minis = ClassId(7)
 
@@ -179,4 +185,46 @@ test "equal places count as compared in the contest that's up, and nothing is pi
   answer(edit show, :compare_places(:place(minis, 1), 1, 4, 5))
   judge_again(edit show, :class(minis))
   expect story_of(edit show)[0] == "1 leads: 4 or 5"
+}
+
+test "if makers keep their best, the awards are the same however the judge goes between classes" (
+  judge: Judge,
+) {
+  set_time_limit(120s)
+  var rng = random.new(Int(judge.seed))
+  entered = crowded_show(edit rng, 18, 5)
+  for _ in 0..2 {
+    var show = copy entered
+    while picked(judge.open_tasks(show), rng.below(24)) is some(task) {
+      answer_fairly(edit show, judge, task)
+    }
+
+    expect show.winners == model_best_ribbons(entered, judge)
+  }
+}
+
+test "if makers keep their best, late entries leave each pin fair, and the judging comes to an end" (
+  judge: Judge,
+) {
+  set_time_limit(120s)
+  var rng = random.new(Int(judge.seed))
+  var show = crowded_show(edit rng, 18, 5)
+  for number in 11..=18 { set_verdict(edit show, number, :released) }
+  for number in 11..=18 {
+    set_verdict(edit show, number, :held)
+    while picked(judge.open_tasks(show), rng.below(24)) is some(task) {
+      answer_fairly(edit show, judge, task)
+    }
+  }
+}
+
+test "in 30 shows of 120 quilts, the judge's best quilt never misses Best of Show" {
+  set_time_limit(120s)
+  judge = Judge { seed: u16(each(0..30)) }
+  var rng = random.new(Int(judge.seed))
+  var show = crowded_show(edit rng, 120, 12)
+  show.set_schedule(Schedule { ..show.schedule, limit: 2, limit_counts_best_of_show: true })
+  judge.finish(edit show)
+  expect show.winners.get(:best_of_show) == best_first(show, judge, :best_of_show)[0].number
+  expect show.winners == model_best_ribbons(show, judge)
 }

@@ -97,3 +97,16 @@ pub fn judged(entries: [Entry], limit: Limit? = none) -> Show {
   judge_all(edit show)
   show
 }
+
+// Its board is "1 3 5 | 2 4 | 1 | 3 | -".
+pub fn seven_judged() -> Show {
+  judged([
+    quilt(1, beds),
+    quilt(3, beds, conditions: [by_hand]),
+    quilt(5, beds),
+    quilt(6, beds),
+    quilt(7, beds),
+    quilt(2, walls),
+    quilt(4, walls, conditions: [by_hand]),
+  ])
+}

@@ -1,18 +1,12 @@
-import ./fixtures { beds, board, by_hand, judge_all, judged, quilt, show_of, walls }
+import random
+import ./big_shows { crowded_show }
+import ./corrections { Correction }
+import ./fixtures { beds, board, by_hand, judge_all, judged, quilt, seven_judged, walls }
+import ./judges { Judge }
 import ./judging
-
-// Its board is "1 3 5 | 2 4 | 1 | 3 | -".
-fn seven_judged() -> Show {
-  judged([
-    quilt(1, beds),
-    quilt(3, beds, conditions: [by_hand]),
-    quilt(5, beds),
-    quilt(6, beds),
-    quilt(7, beds),
-    quilt(2, walls),
-    quilt(4, walls, conditions: [by_hand]),
-  ])
-}
+import ./model { model_contenders, model_is_ahead, model_is_over, model_kept, model_winners }
+import ./schedules { Keeping, Schedule }
+import ./upsets { Few, Pick, Plan, Upset, picked }
 
 test "the places below a disqualified quilt move up, and its special award passes on" {
   var show = seven_judged()
@@ -118,34 +112,71 @@ test "a reinstated winner takes back its ribbons, and the others step down" {
   expect board(show) == board(seven_judged())
 }
 
-test "judging a class again asks about it afresh, and leaves the others alone" {
-  var show = seven_judged()
-  judging.judge_again(edit show, :class(walls))
-  expect board(show) == "1 3 5 | - - | 1 | 3 | -"
-  expect Queue(show).step(:place(walls, 1)) == :compare(2, 4)
+test "with no limit, a ribbon that passes down by itself reaches its final winner" (
+  plan: Plan,
+  pick: Pick,
+) {
+  var show = plan.judged()
+  Upset.disqualify(pick).apply(edit show, plan.judge)
+  expected = model_winners(show, plan.judge)
+  for ribbon, number in show.winners { expect expected.get(ribbon) == number }
 }
 
-test "judging a class again asks about two quilts that Best of Show had put in order" {
-  var show = show_of([quilt(1, beds), quilt(2, beds), quilt(3, walls)])
+test "a disqualification leaves the judge no ribbon to pin that could have passed down" (
+  plan: Plan,
+  limit: Few?,
+  pick: Pick,
+) {
+  before = plan.judged(limit)
+  var show = copy before
+  disqualify(edit show, picked(show.entries.keys(), pick) else return, "")
+  for ribbon, _ in before.winners {
+    could_pass = Queue(show).step(ribbon) is :confirm(heir)
+      and not model_is_over(
+        show,
+        model_kept(show, show.entries[heir], ribbon),
+        show.entries[heir],
+        ribbon,
+      )
+    is_kept_back = ribbon == :best_of_show and show.winners.any((first, winner) => {
+      first is :place(_, 1) and not model_contenders(show, plan.judge, ribbon).has(winner)
+    })
 
-  // No. 2 wins its class and loses Best of Show to No. 3. On second thoughts, No. 1 wins both.
-  judging.prefer(edit show, :place(beds, 1), 2, 1)
-  judging.prefer(edit show, :best_of_show, 3, 2)
-  judging.judge_again(edit show, :class(beds))
-  judge_all(edit show)
-  expect board(show) == "1 2 - | 3 - | 1 | - | -"
-
-  judging.judge_again(edit show, :class(beds))
-  expect Queue(show).step(:place(beds, 1)) == :compare(1, 2)
+    expect show.winners.has(ribbon) or not could_pass or is_kept_back
+  }
 }
 
-test "judging Best of Show again asks about two winners that a moved quilt had put in order" {
-  var show = judged([quilt(1, beds), quilt(2, beds), quilt(3, walls)])
-  move(edit show, 2, walls)
-  judge_all(edit show)
-  disqualify(edit show, 2, "A kit")
-  expect board(show) == "1 - - | 3 - | 1 | - | -"
+fn expect_no_winner_passed_over(before: Show, after: Show) {
+  heir = after.winners.get(:best_of_show) else return
+  if before.winners.get(:best_of_show) == heir { return }
+  for ribbon, winner in after.winners {
+    if ribbon is :place(_, 1) { expect winner == heir or model_is_ahead(after, heir, winner) }
+  }
+}
 
-  judging.judge_again(edit show, :best_of_show)
-  expect Queue(show).step(:best_of_show) == :compare(1, 3)
+test "Best of Show passes by itself only to a quilt that's ahead of every class winner" (
+  judge: Judge,
+  keeping: Keeping,
+) {
+  set_time_limit(120s)
+  var rng = random.new(Int(judge.seed))
+  var before = crowded_show(edit rng, 12, 8)
+  before.set_schedule(Schedule { ..before.schedule, keeping })
+  judge.finish(edit before)
+  best = before.winners.get(:best_of_show) else return
+  class = before.schedule.classes.keys()[rng.below(5)]
+  for correction in [Correction.disqualify(""), :release, :move(class)] {
+    var show = copy before
+    correction.apply(edit show, best)
+    expect_no_winner_passed_over(before, show)
+
+    // Once it's back, it takes first place from a quilt that may now have Best of Show.
+    judge.finish(edit show)
+    amend(edit show, before.entries[best])
+    while judge.open_tasks(show).first() is some(task) {
+      earlier = copy show
+      judge.answer(edit show, task)
+      if task is not :confirm(:best_of_show, _) { expect_no_winner_passed_over(earlier, show) }
+    }
+  }
 }

@@ -1,5 +1,6 @@
 import ./comparisons { Comparison }
-import ./fixtures { beds, best_hand, by_hand, quilt, show_of, walls }
+import ./fixtures { beds, best_hand, board, by_hand, judge_all, judged, quilt, show_of, walls }
+import ./passing { move }
 
 test "a class goes from first looks to comparisons to its ribbons" {
   unseen = Entry { ..quilt(2, beds), verdict: :unseen }
@@ -49,4 +50,20 @@ test "a late entry meets the holder, who keeps the ribbon meanwhile" {
   show.put_entry(quilt(2, beds))
   expect Queue(show).step(:place(beds, 1)) == :compare(1, 2)
   expect show.winners.get(:place(beds, 1)) == 1
+}
+
+test "a standing ribbon keeps a maker out of Best of Show until it's taken back" {
+  var show = judged([quilt(1, beds), quilt(2, beds, conditions: [by_hand])], limit: 2)
+  show.withhold(:place(beds, 1))
+  move(edit show, 2, walls)
+  judge_all(edit show)
+  expect board(show) == "w 1 - | 2 - | - | 2 | -"
+  show.reopen(best_hand)
+  judge_all(edit show)
+  expect board(show) == "w 1 - | 2 - | 2 | - | -"
+}
+
+test "three places among sixteen quilts take at most 22 comparisons" {
+  var show = show_of(List.filled_by(16, index => quilt(index + 1, beds)))
+  expect judge_all(edit show) <= 22
 }
