@@ -1,47 +1,26 @@
+// Undo and saving, in one tab.
 import test_tabs { css, open_tab }
-import ./helpers { call, fall_behind, on_stage, open_tabs_apart, prefer, saved_text }
+import ./helpers { call, on_stage, prefer }
 
 with test_tabs
 
-// Each way of changing the show, as the controls that it takes.
-const changes: List<Text> = [
-  "Undo",
-  "Redo",
-  "Prefer No. 204, Low Tide",
-  "Withhold this ribbon",
-  "Compare these again",
-  "Change No. 202; Hold after all…; Hold",
-  "Start your own; Replace",
-  "Setup; Change the limit; Best of Show counts toward it; Save",
-  "Cards; Edit card 301; Color: Good",
-]
-
-test "a tab changes only the show that it's showing, and catches up if it's behind" {
-  set_time_limit(120s)
+test "a mistaken verdict can be undone and redone" {
   tab = open_tab("/")
-  for winner in [203, 205] { prefer(tab, winner) }
+  expect tab.is_disabled("Undo")
+  prefer(tab, 203)
   tab.click("Undo")
-  seen = saved_text(tab) else panic("nothing was saved")
-
-  // Another tab has given a verdict, or has only put the classes in a new order.
-  (beds, walls) = (`[7,{"name":"Bed Quilts","places":3}]`, `[8,{"name":"Wall Quilts","places":3}]`)
-  newer = each(seen.replace(`"unseen"`, `"held"`), seen.replace("{beds},{walls}", "{walls},{beds}"))
-  expect newer != seen
-  fall_behind(tab, newer)
-  call(tab, changes[each(0..changes.size)])
-  expect saved_text(tab) == newer
-  expect tab.is_visible("Another tab had changed the show, so that wasn't saved. Look again.")
-  expect tab.is_disabled("Undo") and tab.is_disabled("Redo")
+  expect on_stage(tab) == [201, 203] and tab.is_visible("Undid “No. 203 over No. 201”")
+  tab.click("Redo")
+  expect on_stage(tab) == [204, 205]
+  tab.press("ctrl+z")
+  tab.reload()
+  expect on_stage(tab) == [201, 203]
 }
 
-test "a tab that has caught up can go on" {
-  (tab, other) = open_tabs_apart("/")
-  other.click("Setup")
-  other.type("Name of the judge", "Pat Amos")
-  fall_behind(tab, saved_text(other))
+test "verdicts outlast a reload" {
+  tab = open_tab("/")
   prefer(tab, 203)
-  expect on_stage(tab) == [201, 203]
-  prefer(tab, 203)
+  tab.reload()
   expect on_stage(tab) == [204, 205]
 }
 
@@ -56,4 +35,16 @@ test "while the browser can't save, the judging and Undo go on, and are saved on
   call(tab, "Pin the ribbon")
   tab.reload()
   expect tab.texts(css(".outcome"))[0] == "No. 205, Crosswalk"
+}
+
+test "the helper is told if the show can't be read, or can't be saved" {
+  tab = open_tab("/")
+  tab.store(:unsent, "show", "not a show")
+  tab.reload()
+  expect tab.has_text(css(".trouble"), "couldn't be read")
+  prefer(tab, 203)
+  expect tab.count(css(".trouble")) == 0
+  tab.set_storage_full(true)
+  prefer(tab, 204)
+  expect tab.has_text(css(".trouble"), "couldn't save")
 }

@@ -1,8 +1,5 @@
 import test_tabs { css, open_tab }
-import ../helpers {
-  call, choose_keeping, finish_contest, finish_show, forecast, go_to_contest, listed_entries,
-  on_stage, open_form, open_show_of, prefer,
-}
+import ../helpers { call, choose_keeping, finish_contest, finish_show, forecast, go_to_contest, listed_entries, on_stage, open_form, open_show_of, prefer }
 
 with test_tabs
 

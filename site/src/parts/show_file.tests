@@ -76,15 +76,3 @@ test "a backup whose last id is the largest there is can still take a new class"
     "102 | Elm | Bo Ray | Art Quilts | Not yet seen",
   ]
 }
-
-test "the helper is told if the show can't be read, or can't be saved" {
-  tab = open_tab("/")
-  tab.store(:unsent, "show", "not a show")
-  tab.reload()
-  expect tab.has_text(css(".trouble"), "couldn't be read")
-  prefer(tab, 203)
-  expect tab.count(css(".trouble")) == 0
-  tab.set_storage_full(true)
-  prefer(tab, 204)
-  expect tab.has_text(css(".trouble"), "couldn't save")
-}

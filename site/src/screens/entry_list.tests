@@ -1,7 +1,5 @@
 import test_tabs { css, open_tab, role }
-import ../helpers {
-  add_sheet, choose_file, follow, listed_entries, open_form, open_own_show, preview_sheet,
-}
+import ../helpers { add_sheet, choose_file, follow, listed_entries, open_form, open_own_show, preview_sheet }
 import ../rules/schedules { Schedule }
 import ../rules/shows { Show }
 import ../rules/spreadsheets { with_entries_from }

@@ -1,8 +1,31 @@
 // However a verdict is given, the stage takes no tap for half a second, and does after a second.
 import test_tabs { BrowserTab, css, open_tab, wait }
-import ../../helpers { follow, go_to_contest, open_show_of, saved_text }
+import ../../helpers {
+  call, finish_contest, follow, go_to_contest, on_stage, open_show_of, saved_text,
+}
 
 with test_tabs
+
+test "a double tap gives one verdict, and a released quilt doesn't come back" {
+  tab = open_tab("/")
+  finish_contest(tab)
+  call(tab, "Next: Miniatures")
+  expect tab.is_visible("If it's held, it also contends for Best Hand Quilting.")
+  tab.click("Release")
+  call(tab, "Release")
+  expect on_stage(tab) == [302] and tab.texts(css(".stage hgroup p")) == ["First look · 4 to see"]
+  for verdict in ["Release", "Hold", "Release", "Hold"] { call(tab, verdict) }
+  expect on_stage(tab) == [303, 305]
+}
+
+test "a slow double click gives one verdict, and a click a second later gives another" {
+  (gap, recorded) = each((450ms, "No. 203 over No. 201"), (1s, "No. 205 over No. 204"))
+  tab = open_tab("/")
+  tab.click("Prefer No. 203, First of May")
+  wait(gap)
+  tab.click("Prefer No. 205, Crosswalk")
+  expect tab.texts(css(".last-change")) == ["Recorded “{recorded}”"]
+}
 
 fn expect_a_pause(tab: BrowserTab, target: Str) {
   state = (tab.address(), saved_text(tab), tab.texts(css(".stage")))

@@ -1,6 +1,6 @@
-import test_tabs { css, open_tab, wait }
+import test_tabs { css, open_tab }
 import ../../helpers {
-  call, choose_keeping, finish_contest, finish_show, on_stage, prefer, question,
+  add_sheet, call, choose_keeping, finish_show, follow, on_stage, prefer, question,
 }
 
 with test_tabs
@@ -34,32 +34,15 @@ test "when first place is withheld, the best quilt is offered second" {
     == ["3 ribbons awarded · 1 withheld · 9 to decide · Judged by Marian Holloway"]
 }
 
-test "a double tap gives one verdict, and a released quilt doesn't come back" {
+test "a withheld ribbon stays withheld through Setup, an import and a reload" {
+  set_time_limit(120s)
   tab = open_tab("/")
-  finish_contest(tab)
-  call(tab, "Next: Miniatures")
-  expect tab.is_visible("If it's held, it also contends for Best Hand Quilting.")
-  tab.click("Release")
-  call(tab, "Release")
-  expect on_stage(tab) == [302] and tab.texts(css(".stage hgroup p")) == ["First look · 4 to see"]
-  for verdict in ["Release", "Hold", "Release", "Hold"] { call(tab, verdict) }
-  expect on_stage(tab) == [303, 305]
-}
-
-test "a slow double click gives one verdict, and a click a second later gives another" {
-  (gap, recorded) = each((450ms, "No. 203 over No. 201"), (1s, "No. 205 over No. 204"))
-  tab = open_tab("/")
-  tab.click("Prefer No. 203, First of May")
-  wait(gap)
-  tab.click("Prefer No. 205, Crosswalk")
-  expect tab.texts(css(".last-change")) == ["Recorded “{recorded}”"]
-}
-
-test "verdicts outlast a reload" {
-  tab = open_tab("/")
-  prefer(tab, 203)
+  call(tab, "Withhold this ribbon")
+  follow(tab, "Setup; Change the limit; Best of Show counts toward it; Save; Entries")
+  add_sheet(tab, ["Title,Maker,Class", "Oak,Ann Lee,Wall Quilts"])
+  tab.click("Awards")
   tab.reload()
-  expect on_stage(tab) == [204, 205]
+  expect tab.texts(css(".outcome"))[3..5] == ["Withheld by the judge", "Not yet decided"]
 }
 
 // The limit is two. Ruth Yoder reaches it with 101 and 204, so 302 isn't placed and 101 can't have
