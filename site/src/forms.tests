@@ -1,6 +1,8 @@
 // Every form that changes what's already there, left open while another tab works on the show.
-import test_tabs { BrowserTab, css, open_tab }
-import ./helpers { fall_behind, follow, open_tabs_apart, saved_text }
+import test_tabs { BrowserTab, css, open_tab, role }
+import ./helpers {
+  call, fall_behind, follow, listed_entries, open_form, open_show_of, open_tabs_apart, saved_text,
+}
 
 with test_tabs
 
@@ -153,4 +155,48 @@ test "a field that saves as it's typed in shows what another tab has typed" {
   )
   tab = interrupted("{opening}; {field}=First", "{opening}; {field}=Second")
   expect tab.value(field) == "Second"
+}
+
+test "details that were opened before another tab's correction don't undo it" {
+  set_time_limit(120s)
+  (first, second) = (open_show_of(["1,Oak,Ann Lee,Bed Quilts"]), open_tab("/entries"))
+  for tab in [first, second] { open_form(tab, 1, "Edit details…") }
+  first.type("Maker", "Bo Ray")
+  first.press_in("Title", "enter")
+  second.type("Title", "Oak Leaves")
+  second.press_in("Title", "enter")
+  expect listed_entries(first) == ["1 | Oak | Bo Ray | Bed Quilts | Not yet seen"]
+  expect second.has_text(css("dialog .danger"), "changed since") and second.is_disabled("Update")
+
+  second.click("Cancel")
+  open_form(second, 1, "Edit details…")
+  second.type("Title", "Oak Leaves")
+  second.click("Update")
+  expect listed_entries(first) == ["1 | Oak Leaves | Bo Ray | Bed Quilts | Not yet seen"]
+}
+
+test "details are saved although another tab has held the quilt, which stays held" {
+  set_time_limit(120s)
+  (first, second) = (open_show_of(["1,Oak,Ann Lee,Bed Quilts"]), open_tab("/entries"))
+  open_form(second, 1, "Edit details…")
+  call(first, "Judging; Hold")
+  second.type("Title", "Oak Leaves")
+  second.click("Update")
+  expect listed_entries(second) == ["1 | Oak Leaves | Ann Lee | Bed Quilts | Held"]
+}
+
+test "an award can't be saved with a term that another tab has just removed" {
+  set_time_limit(120s)
+  (tab, other) = (open_tab("/setup"), open_tab("/setup"))
+  (add, field) = each(("Add a condition", "A quilt must meet all of"), ("Add a class", "Open to"))
+  other.click(add)
+  other.type("Name", "Youth")
+  other.click("Save")
+  tab.click("Add an award")
+  tab.type("Name", "Thimble")
+  tab.type(field, "Youth")
+  if add == "Add a condition" { tab.click(role(:option, "Youth")) }
+  follow(other, "Remove Youth; Remove")
+  expect tab.is_disabled("Save")
+  expect tab.is_visible("This asks for a class or a condition that's no longer in Setup.")
 }

@@ -1,5 +1,8 @@
 import test_tabs { css, open_tab }
-import ../helpers { call, choose_keeping, finish_contest, finish_show, forecast, go_to_contest, listed_entries, on_stage, open_form, open_show_of, prefer }
+import ../helpers {
+  call, choose_keeping, finish_contest, finish_show, forecast, go_to_contest, on_stage, open_form,
+  prefer,
+}
 
 with test_tabs
 
@@ -107,32 +110,4 @@ test "only an entry that hasn't competed can be removed" {
   expect tab.count(css("dialog")) == 0
   tab.click("Change No. 102")
   expect not tab.is_visible("Remove…")
-}
-
-test "details that were opened before another tab's correction don't undo it" {
-  set_time_limit(120s)
-  (first, second) = (open_show_of(["1,Oak,Ann Lee,Bed Quilts"]), open_tab("/entries"))
-  for tab in [first, second] { open_form(tab, 1, "Edit details…") }
-  first.type("Maker", "Bo Ray")
-  first.press_in("Title", "enter")
-  second.type("Title", "Oak Leaves")
-  second.press_in("Title", "enter")
-  expect listed_entries(first) == ["1 | Oak | Bo Ray | Bed Quilts | Not yet seen"]
-  expect second.has_text(css("dialog .danger"), "changed since") and second.is_disabled("Update")
-
-  second.click("Cancel")
-  open_form(second, 1, "Edit details…")
-  second.type("Title", "Oak Leaves")
-  second.click("Update")
-  expect listed_entries(first) == ["1 | Oak Leaves | Bo Ray | Bed Quilts | Not yet seen"]
-}
-
-test "details are saved although another tab has held the quilt, which stays held" {
-  set_time_limit(120s)
-  (first, second) = (open_show_of(["1,Oak,Ann Lee,Bed Quilts"]), open_tab("/entries"))
-  open_form(second, 1, "Edit details…")
-  call(first, "Judging; Hold")
-  second.type("Title", "Oak Leaves")
-  second.click("Update")
-  expect listed_entries(second) == ["1 | Oak Leaves | Ann Lee | Bed Quilts | Held"]
 }

@@ -101,19 +101,3 @@ test "an award isn't saved without a condition that was typed and not picked" {
   tab.click("Save")
   expect tab.is_disabled("Undo") and tab.count(css("dialog")) == 1
 }
-
-test "an award can't be saved with a term that another tab has just removed" {
-  set_time_limit(120s)
-  (tab, other) = (open_tab("/setup"), open_tab("/setup"))
-  (add, field) = each(("Add a condition", "A quilt must meet all of"), ("Add a class", "Open to"))
-  other.click(add)
-  other.type("Name", "Youth")
-  other.click("Save")
-  tab.click("Add an award")
-  tab.type("Name", "Thimble")
-  tab.type(field, "Youth")
-  if add == "Add a condition" { tab.click(role(:option, "Youth")) }
-  follow(other, "Remove Youth; Remove")
-  expect tab.is_disabled("Save")
-  expect tab.is_visible("This asks for a class or a condition that's no longer in Setup.")
-}
