@@ -37,6 +37,9 @@ pub fn on_stage(tab: BrowserTab) -> List<Int> {
   tab.texts(css(".stage .tag")).filter_map(tag => tag[4..].to_int())
 }
 
+// What each quilt in the contest that's up is marked, by number.
+pub fn standings(tab: BrowserTab) -> List<Text> { tab.texts(css(".standing")) }
+
 // Judges the contest that's up, holding every quilt and preferring the lower number.
 pub fn finish_contest(tab: BrowserTab) {
   loop {

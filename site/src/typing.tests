@@ -1,7 +1,7 @@
 // What becomes of a sentence that's typed without tapping a box first.
 import json
 import test_tabs { BrowserTab, css, open_tab, wait }
-import ./helpers { call, go_to_contest, on_stage, prefer, question, saved_text, type_on }
+import ./helpers { call, go_to_contest, on_stage, prefer, question, saved_text, standings, type_on }
 import ./rules/critiques { Critique }
 import ./rules/judging { set_critique }
 import ./rules/shows { Show }
@@ -15,13 +15,13 @@ test "at a first look, a sentence is that quilt's comment, after a mark or a ver
   go_to_contest(tab, "Miniatures")
   tab.click("Design: Good")
   type_on(tab, "Rich color, with very sharp points throughout.")
-  expect tab.texts(css(".standing")) == List.filled(5, Text("Not yet seen"))
+  expect standings(tab) == List.filled(5, Text("Not yet seen"))
   expect tab.value("Judge's comments") == "Rich color, with very sharp points throughout."
   expect tab.attribute("Design: Good", "aria-pressed") == "true"
 
   tab.click("Hold")
   type_on(tab, "Needs a wider border.")
-  expect tab.texts(css(".standing")) == ["Held"] + List.filled(4, Text("Not yet seen"))
+  expect standings(tab) == ["Held"] + List.filled(4, Text("Not yet seen"))
   tab.click("Cards")
   expect tab.texts(css("[data-number='301'] .comment"))
     == ["Rich color, with very sharp points throughout."]
@@ -186,7 +186,7 @@ test "comments and verdicts can take turns, from the keyboard alone" {
     tab.press(key)
   }
 
-  expect tab.texts(css(".standing"))[..4] == ["Held", "Released", "Held", "Not yet seen"]
+  expect standings(tab)[..4] == ["Held", "Released", "Held", "Not yet seen"]
   entries = saved_show(tab).entries
   expect [301, 302, 303].map(number => entries[number].critique.comment)
     == ["Neat.", "Wavy.", "Bold."]

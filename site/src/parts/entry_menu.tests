@@ -1,7 +1,7 @@
 import test_tabs { css, open_tab }
 import ../helpers {
   call, choose_keeping, finish_contest, finish_show, forecast, go_to_contest, on_stage, open_form,
-  prefer,
+  prefer, standings,
 }
 
 with test_tabs
@@ -47,7 +47,7 @@ test "disqualifying Best of Show reopens it, and leaves the other contests alone
   // No. 101 now leads its class, but its maker has two ribbons, and No. 201 has yet to meet
   // No. 301.
   call(tab, "Next: Best of Show")
-  expect tab.texts(css(".standing"))[0] == standing and on_stage(tab) == pair
+  expect standings(tab)[0] == standing and on_stage(tab) == pair
   expect tab.count(css(".stage .barred"), showing: "No. 101") == Int(not barred.is_empty())
   expect not tab.screen().contains("Ruth")
 }

@@ -126,3 +126,26 @@ test "a CSV file from Excel is read" {
   choose_file(tab, "entries.csv", "\u{feff}Title,Maker,Class\r\nOak,\"Lee, Ann\",Miniatures\r\n")
   expect tab.is_visible("This adds 1 entry.")
 }
+
+test "a sheet with no rows, no Class column or an unclosed quotation mark can't be added" {
+  (sheet, problem) = each(
+    ("Title,Maker,Class", "There are no entries below the headings."),
+    ("Title,Maker\nOak,Ann", "The first row has to name the columns Title, Maker and Class."),
+    (
+      "Title,Maker,Class\nOak,Ann,Miniatures\n\"Elm,Bo,Miniatures",
+      "The quotation marks on line 3 don't match up.",
+    ),
+  )
+  tab = open_tab("/entries")
+  preview_sheet(tab, sheet.lines())
+  expect tab.texts(css("dialog .danger")) == [problem] and tab.is_disabled("Add them")
+}
+
+test "a CSV file that isn't UTF-8 can't be added" {
+  tab = open_tab("/entries")
+  tab.click("Import")
+  choose_file(tab, "entries.csv", concat(["Title,Maker,Class\nOak,In", [233], "s,Miniatures"]))
+  expect tab.texts(css("dialog .danger"))
+    == ["That file can't be read. Save it as “CSV UTF-8”, or paste its rows."]
+  expect tab.is_disabled("Add them")
+}

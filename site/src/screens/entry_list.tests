@@ -1,5 +1,5 @@
 import test_tabs { css, open_tab, role }
-import ../helpers { follow }
+import ../helpers { add_sheet, follow, listed_entries, open_own_show }
 
 with test_tabs
 
@@ -52,4 +52,20 @@ test "a quilt keeps the picture that's picked for it" {
   follow(tab, "Change No. 101; Edit details…; Tulip; Plum; Update; Change No. 101; Edit details…")
   expect tab.attribute("Tulip", "aria-pressed") == "true"
     and tab.attribute("Plum", "aria-pressed") == "true"
+}
+
+test "with no classes, entries can't be typed in until an import names one" {
+  set_time_limit(120s)
+  advice = "Add a class under Setup first, or import a sheet that names the classes."
+  tab = open_own_show()
+  tab.click("Setup")
+  for class in ["Bed Quilts", "Wall Quilts", "Miniatures"] { follow(tab, "Remove {class}; Remove") }
+  tab.click("Entries")
+  expect tab.is_visible(advice) and tab.is_disabled("Add entries")
+
+  add_sheet(tab, ["Title,Maker,Class", "Oak,Ann,Crib Quilts"])
+  expect listed_entries(tab) == ["101 | Oak | Ann | Crib Quilts | Not yet seen"]
+  expect not tab.is_visible(advice) and tab.is_enabled("Add entries")
+  tab.click("Awards")
+  expect tab.texts(css("h1")) == ["Our Quilt Show"]
 }

@@ -1,6 +1,9 @@
 // What the page says and does when a maker keeps her best ribbons.
 import test_tabs { BrowserTab, css, open_tab, wait }
-import ../../helpers { call, choose_keeping, fall_behind, finish_contest, finish_show, follow, go_to_contest, on_stage, open_backup, open_finished_show, open_show_of, prefer, question, saved_text }
+import ../../helpers {
+  call, choose_keeping, fall_behind, finish_contest, finish_show, follow, go_to_contest, on_stage,
+  open_backup, open_finished_show, open_show_of, prefer, question, saved_text, standings,
+}
 
 with test_tabs
 
@@ -34,8 +37,6 @@ fn open_at_equal_places() -> BrowserTab {
   prefer(tab, 1)
   tab
 }
-
-fn standings(tab: BrowserTab) -> List<Text> { tab.texts(css(".standing")) }
 
 fn warnings(tab: BrowserTab) -> List<Text> { tab.texts(css(".stage .alert")) }
 

@@ -1,5 +1,5 @@
 import test_tabs { css, open_tab }
-import ../../helpers { call, finish_contest, go_to_contest, on_stage, question }
+import ../../helpers { call, finish_contest, go_to_contest, on_stage, question, standings }
 
 with test_tabs
 
@@ -9,7 +9,7 @@ test "the running order, the ribbons and the field show where the judging stands
   expect tab.texts(css(".contest small"))[..4]
     == ["Finished", "Head to head", "Hold or release", "Waiting"]
   go_to_contest(tab, "Bed Quilts")
-  expect tab.texts(css(".standing"))
+  expect standings(tab)
     == ["Second place", "Held", "Released", "First place", "Released", "Third place", "Released"]
   expect tab.screen().contains("Stars over Cedar Lake")
     and not tab.screen().contains("Alma Whitfield")
@@ -22,8 +22,7 @@ test "a special award lists only the quilts that meet its conditions" {
   expect question(tab) == "This one waits its turn"
   expect tab.texts(css(".terms")) == ["Any class · Hand quilted"]
   expect tab.texts(css(".tile b")).join(" ") == "No. 101 No. 104 No. 203 No. 204 No. 301 No. 302"
-  expect tab.texts(css(".standing"))[..4]
-    == ["Maker at the limit", "Held", "Held", "Maker at the limit"]
+  expect standings(tab)[..4] == ["Maker at the limit", "Held", "Held", "Maker at the limit"]
 }
 
 test "a ribbon that's been pinned can be withheld, and then offered again" {

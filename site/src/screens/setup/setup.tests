@@ -1,5 +1,5 @@
 import test_tabs { css, open_tab, role }
-import ../../helpers { finish_contest, follow, go_to_contest }
+import ../../helpers { call, finish_contest, follow, go_to_contest }
 
 with test_tabs
 
@@ -67,6 +67,31 @@ test "a change says which ribbons it will take back" {
   tab.click("Save")
   expect tab.texts(css(".item small"))[..2]
     == ["7 quilts · First and second", "6 quilts · First to third"]
+}
+
+test "an honorable mention is judged, goes on its card, and is taken back with its place" {
+  set_time_limit(120s)
+  tab = open_tab("/setup")
+  follow(tab, "Edit Bed Quilts; Places=First to third, and honorable mention; Save; Judging")
+  expect tab.texts(css(".progress")) == ["3 of 14 ribbons decided"]
+  expect tab.texts(css(".stage hgroup > *"))
+    == ["The only contender", "Honorable mention to No. 102?"]
+  call(tab, "Pin the ribbon; Cards")
+  expect tab.texts(css("[data-number='102'] .won b")) == ["Honorable mention"]
+  follow(tab, "Setup; Edit Bed Quilts; Places=First and second")
+  expect tab.texts(css("dialog .alert"))
+    == ["This takes back Third place from No. 106 and Honorable mention from No. 102."]
+}
+
+test "a class that has entries can't be removed, and no class can take another's name" {
+  set_time_limit(120s)
+  (steps, button, refusal) = each(
+    ("Remove Miniatures", "Remove", "This class has entries. Move them to another class first."),
+    ("Add a class; Name=wall  quilts", "Save", "There's already one with that name."),
+  )
+  tab = open_tab("/setup")
+  follow(tab, steps)
+  expect tab.texts(css("dialog .danger")) == [refusal] and tab.is_disabled(button)
 }
 
 test "a condition can be added and removed, unless an award needs it" {
