@@ -1,6 +1,8 @@
 // Every form that changes what's already there, left open while another tab works on the show.
 import test_tabs { BrowserTab, css, open_tab, role }
-import ./helpers { call, fall_behind, follow, listed_entries, open_form, open_show_of, open_tabs_apart, saved_text }
+import ./helpers {
+  call, fall_behind, follow, listed_entries, open_form, open_show_of, open_tabs_apart, saved_text,
+}
 
 with test_tabs
 

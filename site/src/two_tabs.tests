@@ -1,7 +1,10 @@
 // Two tabs on one show. A tab is behind if it hasn't heard of the other's change. A form that's
 // left open meanwhile is tried in forms.tests.
 import test_tabs { css, open_tab }
-import ./helpers { add_sheet, call, fall_behind, follow, go_to_contest, on_stage, open_tabs_apart, prefer, question, saved_text }
+import ./helpers {
+  add_sheet, call, fall_behind, follow, go_to_contest, on_stage, open_tabs_apart, prefer, question,
+  saved_text,
+}
 
 with test_tabs
 

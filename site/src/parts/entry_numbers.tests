@@ -1,6 +1,9 @@
 // Correcting an entry's number, in "Edit details…".
 import test_tabs { BrowserTab, css, open_tab }
-import ../helpers { finish_show, follow, listed_entries, on_stage, open_backup, open_form, open_show_of, preview_sheet, saved_text }
+import ../helpers {
+  finish_show, follow, listed_entries, on_stage, open_backup, open_form, open_show_of,
+  preview_sheet, saved_text,
+}
 
 with test_tabs
 

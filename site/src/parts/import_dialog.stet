@@ -1,9 +1,11 @@
 import uploads { FileButton }
 import widgets/dialog { AlertDialog }
 import ../desk
+import ../rules/already_entered { LeftOut }
 import ../rules/entries { Entry }
+import ../rules/importing { Import, import_sheet, with_entries_from }
 import ../rules/near_names { NearGroup, near_groups_since }
-import ../rules/spreadsheets { Import, LeftOut, import_sheet, unread_columns, with_entries_from }
+import ../rules/spreadsheets { unread_columns }
 import ./near_warning { NearWarning }
 
 const example =

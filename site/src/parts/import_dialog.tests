@@ -2,9 +2,9 @@ import test_tabs { css, open_tab }
 import ../helpers {
   add_sheet, choose_file, follow, listed_entries, open_form, open_own_show, preview_sheet,
 }
+import ../rules/importing { with_entries_from }
 import ../rules/schedules { Schedule }
 import ../rules/shows { Show }
-import ../rules/spreadsheets { with_entries_from }
 
 with test_tabs
 

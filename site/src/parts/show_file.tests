@@ -1,5 +1,8 @@
 import test_tabs { becomes_true, css, open_tab }
-import ../helpers { add_sheet, choose_file, finish_show, follow, listed_entries, on_stage, open_backup, open_form, open_own_show, prefer, question }
+import ../helpers {
+  add_sheet, choose_file, finish_show, follow, listed_entries, on_stage, open_backup, open_form,
+  open_own_show, prefer, question,
+}
 
 with test_tabs
 

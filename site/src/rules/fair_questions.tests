@@ -3,7 +3,10 @@ import ./entries { EntryNumber }
 import ./giving_up { given_up_for }
 import ./judges { Judge }
 import ./judging { pin }
-import ./model { model_contenders, model_grade, model_is_ahead, model_is_over, model_kept, model_order, model_spare }
+import ./model {
+  model_contenders, model_grade, model_is_ahead, model_is_over, model_kept, model_order,
+  model_spare,
+}
 import ./queues { Task }
 import ./ribbons { Ribbon }
 import ./shows { Show }

@@ -1,5 +1,6 @@
 // A small guild's schedule, which the tests of the rules share.
 import ./entries { Entry, EntryNumber }
+import ./importing { with_entries_from }
 import ./judging
 import ./makers { Maker }
 import ./queues { Queue, Task }
@@ -30,6 +31,12 @@ pub fn small_schedule() -> Schedule {
   schedule
 }
 
+pub fn with_comma_condition() -> Schedule {
+  var schedule = small_schedule()
+  schedule.condition_named("Wool, hand dyed")
+  schedule
+}
+
 // A held quilt. Unless it's given a maker, it has one to itself.
 pub fn quilt(
   number: EntryNumber,
@@ -52,6 +59,9 @@ pub fn show_of(entries: [Entry], limit: Limit? = none) -> Show {
   for entry in entries { show.put_entry(entry) }
   show
 }
+
+// Imports a sheet into a show whose one entry is No. 7.
+pub fn imported(sheet: Str) -> Show { with_entries_from(show_of([quilt(7, beds)]), sheet) }
 
 // Who has each ribbon, as "1 2 - | 4 w | 1 | - | -". That's Beds, Walls, Best of Show and the two
 // special awards, with "-" for an open ribbon and "w" for one that's withheld.

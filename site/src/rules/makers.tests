@@ -1,8 +1,8 @@
 import random
 import ./corrections { Correction }
 import ./fixtures { beds, quilt, show_of }
+import ./importing { with_entries_from }
 import ./shows { Show }
-import ./spreadsheets { with_entries_from }
 
 // A name as a person reads it, which has many spellings that look alike.
 type Sign = a | b | accented_e | space | apostrophe | quote | hyphen

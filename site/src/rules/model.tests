@@ -49,7 +49,12 @@ pub fn model_grade(show: Show, ribbon: Ribbon) -> Int {
 }
 
 // The same, with equal places in the judge's own order, whether or not she has been asked.
-pub fn model_order(show: Show, judge: Judge, ribbon: Ribbon, number: EntryNumber) -> (Int, (Int, Int)) {
+pub fn model_order(
+  show: Show,
+  judge: Judge,
+  ribbon: Ribbon,
+  number: EntryNumber,
+) -> (Int, (Int, Int)) {
   (model_grade(show, ribbon), judge.rank(number, ribbon.contest()))
 }
 

@@ -2,13 +2,13 @@
 import ./corrections { Correction }
 import ./entries { Entry, EntryNumber }
 import ./fixtures { beds, by_hand, first_time, quilt, walls }
+import ./importing { with_entries_from }
 import ./judges { Judge }
 import ./judging
 import ./revisions { Revision }
 import ./ribbons { ConditionId }
 import ./schedules { Class, Keeping, Schedule, Special }
 import ./shows { Show }
-import ./spreadsheets { with_entries_from }
 
 pub type Few = Int where 1 <= it <= 4
 pub type Pick = Int where 0 <= it <= 23

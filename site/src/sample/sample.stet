@@ -2,11 +2,11 @@
 // head to head, and its miniatures haven't been seen.
 import ../rules/critiques { Aspect, Critique, Mark }
 import ../rules/entries { Entry }
+import ../rules/importing { with_entries_from }
 import ../rules/judging
 import ../rules/ribbons { Ribbon, SpecialId }
 import ../rules/schedules { Schedule, Special }
 import ../rules/shows { Show }
-import ../rules/spreadsheets
 
 const sheet: [u8] = embed "entries.csv"
 const held = [101, 102, 104, 106, 201, 203, 204, 205]
@@ -33,7 +33,7 @@ pub fn sample_show() -> Show {
 }
 
 fn build() -> Show {
-  var show = spreadsheets.with_entries_from(Show(schedule()), sheet.utf8_lossy())
+  var show = with_entries_from(Show(schedule()), sheet.utf8_lossy())
   show.title = "Cedar Valley Quilt Show"
   show.judge = "Marian Holloway"
   show.is_sample = true

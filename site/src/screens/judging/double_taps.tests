@@ -1,6 +1,8 @@
 // However a verdict is given, the stage takes no tap for half a second, and does after a second.
 import test_tabs { BrowserTab, css, open_tab, wait }
-import ../../helpers { call, finish_contest, follow, go_to_contest, on_stage, open_show_of, saved_text }
+import ../../helpers {
+  call, finish_contest, follow, go_to_contest, on_stage, open_show_of, saved_text,
+}
 
 with test_tabs
 

@@ -1,6 +1,8 @@
 // What the judge is asked, and what the helper is told, when a finished show is changed.
 import test_tabs { css }
-import ../../helpers { call, follow, forecast, go_to_contest, on_stage, open_finished_show, open_form, prefer, question }
+import ../../helpers {
+  call, follow, forecast, go_to_contest, on_stage, open_finished_show, open_form, prefer, question,
+}
 
 with test_tabs
 

@@ -1,5 +1,7 @@
 import test_tabs { css, open_tab }
-import ../../helpers { add_sheet, call, choose_keeping, finish_show, follow, on_stage, prefer, question }
+import ../../helpers {
+  add_sheet, call, choose_keeping, finish_show, follow, on_stage, prefer, question,
+}
 
 with test_tabs
 
