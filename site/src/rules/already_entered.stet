@@ -15,65 +15,70 @@ pub data LeftOut {
 
 pub fn LeftOut.differs(self) -> Bool { @class is not none or @conditions is not none }
 
-// What a row and an entry have in common if they're the same quilt.
-pub data Likeness { title: Text, maker: Text }
-
-pub fn likeness(title: Str, maker: Str) -> Likeness {
-  Likeness { title: lookalike_key(title), maker: lookalike_key(maker) }
+// An entry, with its names in the form in which an import compares them.
+pub type Entered {
+  pub readonly number: EntryNumber,
+  title: Text,
+  maker: Text,
+  class: Text,
+  conditions: Set<Text>,
 }
+
+pub fn Entered.new(entry: Entry, schedule: Schedule) -> Entered {
+  Entered {
+    number: entry.number,
+    title: lookalike_key(entry.title),
+    maker: lookalike_key(entry.maker.name),
+    class: lookalike_key(schedule.class_name(entry.class)),
+    conditions: keys_of(schedule.condition_names(entry.conditions)),
+  }
+}
+
+fn keys_of(names: [Text]) -> Set<Text> { Set.of(names.map(name => lookalike_key(name))) }
 
 // The entries that have the row's title and maker, and its number if it gives one.
-pub fn matches_in(row: Row, entered: [(EntryNumber, Likeness)]) -> List<EntryNumber> {
-  (own, typed) = (likeness(row.cell(:title), row.cell(:maker)), row.cell(:number))
-  entered
-    .filter(((number, other)) => other == own and (typed.is_empty() or typed.to_int() == number))
-    .map(((number, _)) => number)
+pub fn matches_in(row: Row, entered: [Entered]) -> List<Entered> {
+  (title, maker) = (lookalike_key(row.cell(:title)), lookalike_key(row.cell(:maker)))
+  typed = row.cell(:number)
+  entered.filter(one => {
+    one.title == title and one.maker == maker and (typed.is_empty() or typed.to_int() == one.number)
+  })
 }
 
-// A class and conditions, in the form in which an import compares names.
-pub data Terms { class: Text, conditions: Set<Text> }
-
-fn Terms.new(class: Str, conditions: [Text]) -> Terms {
-  Terms {
-    class: lookalike_key(class),
-    conditions: Set.of(conditions.map(name => lookalike_key(name))),
-  }
-}
-
-pub fn terms_of(entry: Entry, schedule: Schedule) -> Terms {
-  Terms(schedule.class_name(entry.class), schedule.condition_names(entry.conditions))
-}
-
+// `listed` has the numbers under which earlier rows were left out.
 pub fn left_out_as(
   row: Row,
-  matches: [EntryNumber],
+  matches: [Entered],
   listed: Set<EntryNumber>,
-  terms: Map<EntryNumber, Terms>,
   schedule: Schedule,
 ) -> LeftOut {
-  claim matches.has(result.number)
+  claim any one in matches { one.number == result.number }
 
-  class = row.cell(:class)
-  conditions = row.conditions(schedule).map(name => tidy(name))
-  own = Terms(class, conditions)
-  has_conditions = row.has(:conditions)
-  choices = matches.map(number => LeftOut {
-    row: row.number,
-    number,
-    class: if own.class != terms[number].class { class } else { none },
-    conditions: if has_conditions and own.conditions != terms[number].conditions {
-      conditions
-    } else {
-      none
-    },
-  })
+  (class, conditions) = (row.cell(:class), row.conditions(schedule).map(name => tidy(name)))
+  class_key = lookalike_key(class)
+  condition_keys = if row.has(:conditions) { some(keys_of(conditions)) } else { none }
+  agreeing = matches.filter(one => one.class == class_key and one.agrees_with(condition_keys))
 
   // A maker may have several quilts with one title, so each row names another while it can.
-  left =
-    choices.min_by(one => (listed.has(one.number), one.differs())) else panic("the row has a match")
-  if choices.all(one => one.differs()) {
-    left
-  } else {
-    LeftOut { row: row.number, number: left.number }
+  named = first_unlisted(agreeing, listed)
+    else first_unlisted(matches, listed)
+    else agreeing.first()
+    else matches[0]
+  if not agreeing.is_empty() { return LeftOut { row: row.number, number: named.number } }
+
+  LeftOut {
+    row: row.number,
+    number: named.number,
+    class: if named.class == class_key { none } else { class },
+    conditions: if named.agrees_with(condition_keys) { none } else { conditions },
   }
+}
+
+// A sheet with no Conditions column says nothing of them, so it agrees with any.
+fn Entered.agrees_with(self, conditions: Set<Text>?) -> Bool {
+  conditions is none or conditions == @conditions
+}
+
+fn first_unlisted(entered: [Entered], listed: Set<EntryNumber>) -> Entered? {
+  entered.first_where(one => not listed.has(one.number))
 }

@@ -1,6 +1,6 @@
 // Adds a sheet's rows to a show as entries, apart from those that are already entered.
 import ../art/looks { Block, Fabrics, Look, look_for }
-import ./already_entered { LeftOut, left_out_as, likeness, matches_in, terms_of }
+import ./already_entered { Entered, LeftOut, left_out_as, matches_in }
 import ./entries { Entry, EntryNumber }
 import ./makers { Maker, lookalike_key }
 import ./shows { Show, only_adds }
@@ -21,15 +21,16 @@ pub fn import_sheet(take show: Show, sheet: Str) -> Import {
   rows = rows_in(sheet)
   highest_given =
     rows.filter_map(row => EntryNumber.of(try row.cell(:number).to_int())).max() else 0
-  entered = show.entries.map((number, entry) => (number, likeness(entry.title, entry.maker.name)))
-  terms = Map.of(show.entries.values(), entry => (entry.number, terms_of(entry, show.schedule)))
+
+  // Rows are matched only with what was in the show before, and not with each other.
+  entered = show.entries.map((_, entry) => Entered(entry, show.schedule))
   var left_out = List<LeftOut>(), listed = Set<EntryNumber>()
   for row in rows {
     matches = matches_in(row, entered)
     if matches.is_empty() {
       add_row(edit show, row, max(show.next_number(), highest_given + 1))
     } else {
-      left = left_out_as(row, matches, listed, terms, show.schedule)
+      left = left_out_as(row, matches, listed, show.schedule)
       prove (old show).entries.has(left.number)
       listed.add(left.number)
       left_out.push(left)
