@@ -5,7 +5,7 @@ import ../rules/already_entered { LeftOut }
 import ../rules/entries { Entry }
 import ../rules/importing { Import, import_sheet, with_entries_from }
 import ../rules/near_names { NearGroup, near_groups_since }
-import ../rules/spreadsheets { unread_columns }
+import ../rules/schedules { Schedule }
 import ./near_warning { NearWarning }
 
 const example =
@@ -21,29 +21,31 @@ data Preview {
 
 type Reading = blank | good(Preview) | bad(Text)
 
-// New classes and conditions are named, since one may be a misspelling of another.
 fn try_reading(sheet: Str) -> Reading {
   if sheet.is_blank() { return :blank }
-  (outcome, unread) = (import_sheet(desk.show, sheet), unread_columns(sheet)) catch refusal {
-    return :bad(refusal.sentence())
-  }
-
-  Import { show: trial, left_out } = outcome
+  outcome = import_sheet(desk.show, sheet) catch refusal { return :bad(refusal.sentence()) }
+  Import { show: trial, left_out, unread_columns: unread } = outcome
   count = trial.entries.size - desk.show.entries.size
   if count == 0 and left_out.is_empty() { return :bad("There are no entries below the headings.") }
 
-  classes = trial.schedule.classes.values()[desk.schedule.classes.size..].map(class => class.name)
-  conditions = trial.schedule.conditions.values()[desk.schedule.conditions.size..].join(", ")
-  var words = if count == 0 {
-    "Every row is already entered, so there's nothing to add."
-  } else {
-    "This adds {count.with_noun("entry", "entries")}."
+  near_names = near_groups_since(desk.show, trial)
+  words = summary(count, desk.schedule, trial.schedule)
+  :good(Preview { words, can_add: count > 0, unread, left_out, near_names })
+}
+
+// New classes and conditions are named, since one may be a misspelling of another.
+fn summary(count: Int, before: Schedule, after: Schedule) -> Text {
+  if count == 0 {
+    return "Every row is already entered, so there's nothing to add."
   }
 
+  classes =
+    after.classes.filter((id, _) => not before.classes.has(id)).map((_, class) => class.name)
+  conditions = after.conditions.filter((id, _) => not before.conditions.has(id)).values()
+  var words = "This adds {count.with_noun("entry", "entries")}."
   if not classes.is_empty() { words += " New classes: {classes.join(", ")}." }
-  if not conditions.is_empty() { words += " New conditions: {conditions}." }
-  near_names = near_groups_since(desk.show, trial)
-  :good(Preview { words, can_add: count > 0, unread, left_out, near_names })
+  if not conditions.is_empty() { words += " New conditions: {conditions.join(", ")}." }
+  words
 }
 
 pub view ImportDialog(on.close) {

@@ -52,7 +52,7 @@ test "week after week, a row is entered just if it wasn't in the show already" (
       continue
     }
 
-    Import { show: after, left_out } = import_sheet(show, sheet)
+    Import { show: after, left_out, .. } = import_sheet(show, sheet)
     expect after.entries.size == entered.size + fresh.size
     expect with_entries_from(after, sheet) == after
     for at, listing in listings {
@@ -141,7 +141,7 @@ test "a left-out row is marked just if it says something that none of its entrie
   var show = show_of([])
   show.set_schedule(with_comma_condition())
   show = with_entries_from(show, oaks(entered, "Oak"))
-  Import { show: after, left_out } = import_sheet(show, oaks(rows, "Oak", has_conditions))
+  Import { show: after, left_out, .. } = import_sheet(show, oaks(rows, "Oak", has_conditions))
   expect after == show and left_out.size == rows.size
 
   for at, left in left_out {

@@ -4,10 +4,10 @@ import ./already_entered { Entered, LeftOut, left_out_as, matches_in }
 import ./entries { Entry, EntryNumber }
 import ./makers { Maker, lookalike_key }
 import ./shows { Show, only_adds }
-import ./spreadsheets { Row, rows_in }
+import ./spreadsheets { Row, rows_in, unread_columns }
 
-// The show with a sheet's entries added, and any classes and conditions that are new.
-pub data Import { show: Show, left_out: List<LeftOut> }
+// `show` has the sheet's entries added, and any classes and conditions that are new.
+pub data Import { show: Show, left_out: List<LeftOut>, unread_columns: List<Text> }
 
 pub fn import_sheet(take show: Show, sheet: Str) -> Import {
   claim if succeeds { only_adds(old show, result.show) }
@@ -37,7 +37,7 @@ pub fn import_sheet(take show: Show, sheet: Str) -> Import {
     }
   }
 
-  Import { show, left_out }
+  Import { show, left_out, unread_columns: unread_columns(rows) }
 }
 
 pub fn with_entries_from(take show: Show, sheet: Str) -> Show {

@@ -50,8 +50,7 @@ pub fn rows_in(sheet: Str) -> List<Row> {
 }
 
 // The headings of the columns that have something in them, but that an import would pass over.
-pub fn unread_columns(sheet: Str) -> List<Text> {
-  rows = rows_in(sheet)
+pub fn unread_columns(rows: [Row]) -> List<Text> {
   headings = rows.first()?.headings else return []
   read = Column.all.filter_map(column => column.place_in(headings))
   var unread = List<Text>()
