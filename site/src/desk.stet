@@ -1,5 +1,5 @@
-// The show that's open. It's kept in the browser, and is the same in every tab.
-import json
+// The show that's open, and its history. The show is kept in the browser, and is the same in every
+// tab.
 import storage
 import extra/undo { History }
 import widgets/toasts
@@ -19,52 +19,17 @@ live saved = storage.slot(
 
 pub live show = @saved.value
 pub live has_save_failed = @saved.has_failed
+pub live is_unreadable = @saved.is_unreadable
 pub live schedule = @show.schedule
 pub live queue = Queue(@show)
 pub live open_count = @queue.steps.count((_, step) => not step.is_settled())
 pub live is_finished = @queue.next_contest() is none
 
-// At the first save over a text that it can't read, the slot copies that to "show.unread", or to
-// "show.unread.2" and so on if that's taken.
-fn read_texts() -> Map<Text, Text> {
-  var found = Map<Text, Text>()
-  for key in Storage.keys(:unsent).filter(key => key == "show" or key.starts_with("show.unread")) {
-    if Storage.get(:unsent, key) is some(text) { found[key] = text }
-  }
+// A tab hears nothing from the browser of its own saves, so other modules follow them by this.
+pub var save_attempts = 0
 
-  found
-}
-
-var texts = read_texts()
-live other_tabs = storage.watch("show", on.outside_change: @texts = read_texts())
-
-// What's saved in place of the show, if that can't be read. The slot's answer alone may be out of
-// date, while it's behind or can't save.
-pub live unreadable_text = if @saved.is_unreadable
-    and @texts.get("show") is some(text)
-    and json.try_decode<Show>(text) is none {
-  some(copy text)
-} else {
-  none
-}
-
-// Every saved show that couldn't be read and hasn't been discarded, now or on an earlier visit.
-pub live unread_texts =
-  Set.of(@texts.filter((key, text) => key != "show" or text == @unreadable_text).values())
-
-pub fn discard(unread: Str) {
-  open_show = copy @show
-  for key, text in read_texts() {
-    if text != unread { continue }
-    if not Storage.set(:unsent, key, none) {
-      toasts.show("This browser couldn't discard it.", kind: :error)
-    } else if key == "show" {
-      @saved.set(open_show)  // It may not be the sample, which an empty slot would go back to.
-    }
-  }
-
-  @texts = read_texts()
-}
+// Writes the show as it is. That's no change, so it's never refused and can't be undone.
+pub fn save_again() { @saved.set(copy @show) }
 
 // A show, and the change that led to it.
 data Version { show: Show, label: Text }
@@ -82,22 +47,17 @@ pub data Unsaved { reason: Text }
 // Every change is saved here, and this returns the show as it was. The helper chose the change by
 // what's on the screen, so it's refused if another tab has saved something else meanwhile.
 fn save(make_change: pure fn(edit Show) fails Refusal) -> ignorable Show {
-  seen = json.encode(@show)  // Comparing with == would miss a new order of classes.
-  before = @saved.change(show => {
+  @save_attempts += 1
+  seen = @show.snapshot()
+  @saved.change(show => {
     earlier = copy show
     make_change(edit show) catch refusal { fail Unsaved { reason: refusal.sentence() } }
-    if json.encode(earlier) != seen {
+    if earlier.snapshot() != seen {
       fail Unsaved { reason: "Another tab had changed the show, so that wasn't saved. Look again." }
     }
 
     earlier
-  }) catch unsaved {
-    @texts = read_texts()  // The slot has caught up, and may have found a text that it can't read.
-    fail unsaved
-  }
-
-  @texts = read_texts()
-  before
+  })
 }
 
 // Makes a change and saves it. With `merges`, a run of changes with one label is undone together,

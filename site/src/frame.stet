@@ -7,6 +7,7 @@ import ./desk
 import ./parts/unread_shows { DownloadButton }
 import ./screens/judging/keys
 import ./typing
+import ./unread_saves
 
 type Travel = back | forward
 
@@ -73,7 +74,7 @@ view Trouble() {
     <p class="alert danger trouble screen-only" role="alert">
       "This browser couldn't save the last change. Save a backup under Setup before you close the page."
     </p>
-  } else if desk.unreadable_text is some(text) {
+  } else if unread_saves.in_place_of_show is some(text) {
     <div class="alert danger row trouble screen-only" role="alert">
       <span>
         "The saved show couldn't be read, so this is the sample. You can open a backup under Setup."

@@ -74,8 +74,8 @@ pub view NewShowButton(children: view(), ...button) {
 }
 
 view ReplaceDialog(question: Str, on.accept, on.close) {
-  var opened_on = json.encode(desk.show)  // Comparing with == would miss a new order of classes.
-  live has_changed = json.encode(desk.show) != @opened_on
+  var opened_on = desk.show.snapshot()
+  live has_changed = desk.show.snapshot() != @opened_on
 
   <AlertDialog aria-label={question} on.close={on.close()}>
     <h2>{question}</h2>

@@ -1,18 +1,19 @@
-// Saved shows that couldn't be read. Someone may be able to mend one, and open it as a backup.
+// Offers the saved shows that couldn't be read. Someone may be able to mend one, and open it as a
+// backup.
 import browser
 import unicode
 import widgets/dialog
-import ../desk
+import ../unread_saves
 
 pub view UnreadShows() {
-  if desk.unread_texts.is_empty() { return }
+  if unread_saves.all.is_empty() { return }
 
   <div class="panel stack unread-shows">
     <h2>"Saved shows that couldn't be read"</h2>
     <p class="muted">
       "Each is kept exactly as it was found, until you discard it. If it can be mended, open it as a backup."
     </p>
-    for text in desk.unread_texts key text {
+    for text in unread_saves.all key text {
       <div class="row">
         <p>
           <code>{unicode.truncate(text, 36)}</code>
@@ -39,5 +40,5 @@ fn ask_to_discard(take text: Text) {
     accept: "Discard",
     is_destructive: true,
   )
-  if is_sure { desk.discard(text) }
+  if is_sure { unread_saves.discard(text) }
 }

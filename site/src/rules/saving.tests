@@ -47,6 +47,6 @@ test "after any upsets, a show reads back as it was saved" (
   saved = json.encode(show)
   expect json.try_decode<Show>(saved) == show
 
-  // The desk tells by this text whether another tab has changed the show.
-  expect json.try_decode<Show>(saved).map(again => json.encode(again)) == saved
+  // The desk tells by the snapshot whether another tab has changed the show.
+  expect json.try_decode<Show>(saved).map(again => again.snapshot()) == show.snapshot()
 }

@@ -81,6 +81,10 @@ pub fn Show.name(self) -> Str {
   if @title.is_blank() { "Our Quilt Show" } else { @title }
 }
 
+// Two snapshots differ if anything in the show has changed. Comparing the shows themselves with ==
+// would miss a new order of classes.
+pub fn Show.snapshot(self) -> Text { json.encode(self) }
+
 pub fn Show.entry(self, number: EntryNumber) -> Entry {
   @entries.get(number) else fail Refusal.no_such_entry
 }
