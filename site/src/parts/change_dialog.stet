@@ -1,21 +1,13 @@
-// Changes to an entry that may have been judged. Each is tried on a copy of the show first, so the
-// helper sees what it will do to the ribbons before it's made.
-import widgets/dialog { AlertDialog }
+// A change to an entry that may have been judged, with a forecast of what it does to the ribbons.
 import widgets/toasts
 import ../art/rosette { Rosette }
 import ../desk
 import ../pause
-import ../rules/consequences { Consequence, consequences_of }
+import ../rules/consequences { consequences_of }
 import ../rules/corrections { Correction }
 import ../rules/entries { Entry }
-
-type Forecast = allowed(List<Consequence>) | refused(Text)
-
-fn forecast(opened_on: Entry, correction: Correction) -> Forecast {
-  var trial = copy desk.show
-  correction.submit(edit trial, opened_on) catch refusal { return :refused(refusal.sentence()) }
-  :allowed(consequences_of(desk.show, trial))
-}
+import ../rules/shows { Show }
+import ./trial_dialog { TrialDialog, try_on_a_copy }
 
 // `entry` is as it was when the dialog opened.
 pub view ChangeDialog(
@@ -25,7 +17,7 @@ pub view ChangeDialog(
   on.close,
   children: view(),
 ) {
-  live outlook = forecast(entry, correction)
+  live trial = try_on_a_copy(show => correction.submit(edit show, entry))
   live latest = desk.show.latest(entry) else entry
 
   fn accept() {
@@ -38,38 +30,33 @@ pub view ChangeDialog(
     }
   }
 
-  <AlertDialog
+  <TrialDialog
     class.roomy={correction is :describe(_, _)}
     aria-label="{correction.verb} No. {@latest.number}"
+    heading="{correction.verb} {@latest.label()}"
+    verb={correction.verb}
+    trial={@trial}
+    is_ready={is_ready}
+    on.accept={accept()}
     on.close={on.close()}
   >
-    <h2>"{correction.verb} {@latest.label()}"</h2>
-    <form on.submit={accept()}>
-      children()
-      match @outlook {
-        :allowed(consequences) => <Consequences consequences={consequences}/>
-        :refused(why) => <p class="alert danger" role="alert">{why}</p>
-      }
-      <footer>
-        <button type="button" on.click={on.close()}>"Cancel"</button>
-        <button class="primary" disabled={not is_ready or @outlook is :refused(_)}>
-          {correction.verb}
-        </button>
-      </footer>
-    </form>
-  </AlertDialog>
+    view forecast(after) { <Consequences after={after}/> }
+    children()
+  </TrialDialog>
 }
 
-view Consequences(consequences: [Consequence]) {
+view Consequences(after: Show) {
+  live consequences = consequences_of(desk.show, after)
+
   <div class="consequences" role="status">
-    for consequence in consequences {
+    for consequence in @consequences {
       <div class="consequence">
         <Rosette ribbon={consequence.ribbon}/>
         <p><b>{desk.schedule.full_name(consequence.ribbon)}</b><span>{consequence.words}</span></p>
       </div>
     }
     <p class="muted">
-      if consequences.is_empty() {
+      if @consequences.is_empty() {
         "No ribbon changes hands."
       } else {
         "No other ribbon changes hands."

@@ -1,9 +1,10 @@
-import widgets/dialog { AlertDialog }
 import ../../desk
 import ../../parts/condition_picker { ConditionPicker }
+import ../../parts/trial_dialog { TrialDialog, try_on_a_copy }
 import ../../rules/revisions { Revision }
 import ../../rules/ribbons { ClassId, ConditionId, Place, SpecialId }
 import ../../rules/schedules { Class, Keeping, Limit, Schedule, Special }
+import ../../rules/shows { Show }
 
 pub type Subject =
   | class(ClassId?)
@@ -129,15 +130,6 @@ view LimitDialog(on.close) {
   </RevisionDialog>
 }
 
-type Forecast = takes_back(List<Text>) | refused(Text)
-
-fn forecast(revision: Revision, opened_on: Schedule) -> Forecast {
-  var trial = copy desk.show
-  revision.submit(edit trial, opened_on) catch refusal { return :refused(refusal.sentence()) }
-  lost = desk.show.winners.filter((ribbon, _) => not trial.winners.has(ribbon))
-  :takes_back(lost.map((ribbon, number) => "{desk.schedule.short_name(ribbon)} from No. {number}"))
-}
-
 view RevisionDialog(
   heading: Str,
   revision: Revision,
@@ -147,24 +139,30 @@ view RevisionDialog(
   children: view(),
 ) {
   var opened_on = desk.schedule
-  live outlook = forecast(revision, @opened_on)
+  live trial = try_on_a_copy(show => revision.submit(edit show, @opened_on))
 
-  <AlertDialog aria-label={heading} on.close={on.close()}>
-    <h2>{heading}</h2>
-    <form on.submit={if revise(heading, revision, @opened_on) { on.close() }}>
-      children()
-      match @outlook {
-        :takes_back(lost) => if not lost.is_empty() {
-          <p class="alert warning" role="alert">"This takes back {lost.join(" and ")}."</p>
-        }
-        :refused(why) => <p class="alert danger" role="alert">{why}</p>
-      }
-      <footer>
-        <button type="button" on.click={on.close()}>"Cancel"</button>
-        <button class="primary" disabled={not is_ready or @outlook is :refused(_)}>{verb}</button>
-      </footer>
-    </form>
-  </AlertDialog>
+  <TrialDialog
+    aria-label={heading}
+    heading={heading}
+    verb={verb}
+    trial={@trial}
+    is_ready={is_ready}
+    on.accept={if revise(heading, revision, @opened_on) { on.close() }}
+    on.close={on.close()}
+  >
+    view forecast(after) { <TakenBack after={after}/> }
+    children()
+  </TrialDialog>
+}
+
+view TakenBack(after: Show) {
+  lost = desk.show.winners
+    .filter((ribbon, _) => not after.winners.has(ribbon))
+    .map((ribbon, number) => "{desk.schedule.short_name(ribbon)} from No. {number}")
+
+  if not lost.is_empty() {
+    <p class="alert warning" role="alert">"This takes back {lost.join(" and ")}."</p>
+  }
 }
 
 pub fn revise(label: Str, revision: Revision, opened_on: Schedule) -> ignorable Bool {
