@@ -5,6 +5,7 @@ import widgets/toasts
 import ./art/rosette { Rosette }
 import ./desk
 import ./parts/unread_shows { DownloadButton }
+import ./screens/judging/bench
 import ./screens/judging/keys
 import ./typing
 import ./unread_saves
@@ -21,7 +22,7 @@ pub view Frame(children: view()) {
 
   fn press(key: KeyEvent) {
     // The verdict keys are heard here, so that they work while the focus is in the bar.
-    if router.segments().is_empty() { keys.press(key) }
+    if bench.is_judging_open() { keys.press(key) }
     match @listener.press(key, travel_keys) else return {
       :back => desk.undo_change()
       :forward => desk.redo_change()
@@ -42,7 +43,7 @@ pub view Frame(children: view()) {
           <Icon name={icons.message_square_text}/>"Cards"
         </a>
       </nav>
-      <div class="row history">
+      <div class="row {typing.guarded_class}">
         <button
           class="ghost"
           aria-label="Undo"

@@ -1,8 +1,14 @@
 // A helper who takes down the judge's words doesn't look where the focus is. Left alone, her spaces
 // would press the button that she last tapped, and her letters would pick from an open menu.
 import browser
-import router
 import widgets/menus
+import ./screens/judging/bench
+
+// All of Judging is guarded from stray typing. Elsewhere, only what's inside this class is.
+pub const guarded_class: Literal = "guarded-from-typing"
+
+// Stray typing goes to the box that has this class, if one is up.
+pub const comment_box_class: Literal = "takes-stray-typing"
 
 // The focus is where a tap or a letter found it, so Space and Enter aren't meant for that control.
 var is_focus_stray = false
@@ -25,7 +31,7 @@ action follow_tap() {
 fn hear(key: KeyboardEvent) {
   follow_tap.stop()
   focused = document.active_element else return
-  is_guarded = router.segments().is_empty() or focused.closest(".history, .card-dialog") is not none
+  is_guarded = bench.is_judging_open() or focused.closest(".{guarded_class}") is not none
   if not is_guarded or focused.matches("input, select, textarea") or not is_typed(key) { return }
   is_press = key.key is " " | "Enter" and focused.matches("a, button") and not @is_focus_stray
   if is_press { return }
@@ -52,5 +58,5 @@ fn is_typed(key: KeyboardEvent) -> Bool {
 // A card that's behind an open dialog can't be written on.
 fn comment_box() -> HTMLTextAreaElement? {
   front = document.query_selector("dialog[open]") else document.document_element
-  front.query_selector(".critique textarea")?.as<HTMLTextAreaElement>()
+  front.query_selector(".{comment_box_class}")?.as<HTMLTextAreaElement>()
 }

@@ -24,7 +24,8 @@ pub view ChangeDialog(
     label = "{correction.past_tense} No. {correction.number_after(@latest.number)}"
     (made, opened_on) = (copy correction, copy entry)
     if desk.change(label, show => made.submit(edit show, opened_on)) {
-      if made is :hold | :release { pause.begin() }
+      // The stage pauses after any verdict, and this dialog may have been covering it.
+      if made.is_verdict() { pause.begin() }
       toasts.show(label, kind: :success)
       on.close()
     }

@@ -2,6 +2,7 @@ import ../desk
 import ../rules/critiques { Aspect, Critique, Mark }
 import ../rules/entries { Entry, EntryNumber }
 import ../rules/judging { set_critique }
+import ../typing
 
 // The judge's marks and comments. Each is saved as it's entered, so none is lost if the queue moves
 // on.
@@ -28,6 +29,7 @@ pub view CritiqueForm(entry: Entry) {
     <label>
       "Judge's comments"
       <textarea
+        class={typing.comment_box_class}
         key={entry.id()}
         value={entry.critique.comment}
         on.input={write(entry.number, value)}

@@ -17,6 +17,9 @@ pub table Correction             | verb: Str    | past_tense: Str {
   remove                         | "Remove"     | "Removed"
 }
 
+// The judge's own word on a quilt. The others are the guild's, or put a mistake right.
+pub fn Correction.is_verdict(self) -> Bool { self is :hold | :release }
+
 // The number that the quilt has afterwards.
 pub fn Correction.number_after(self, number: EntryNumber) -> EntryNumber {
   if self is :describe(corrected, _) { corrected } else { number }

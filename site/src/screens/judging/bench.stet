@@ -1,4 +1,5 @@
 // Which contest is in front of the judge, and the calls that the helper taps in.
+import router
 import ../../desk
 import ../../pause
 import ../../rules/entries { EntryNumber, Verdict }
@@ -13,6 +14,18 @@ pub type Call =
   | reopen(Ribbon)
   | judge_again(Contest)
   | go_to(Contest)
+
+// A verdict or "Next" may be tapped twice, and the second tap would answer a new question. The
+// other two calls give no verdict, and are made only from beside the stage.
+fn Call.needs_a_pause(self) -> Bool {
+  match self {
+    :look(_, _) | :prefer(_, _, _) | :pin(_, _) | :withhold(_) | :go_to(_) => true
+    :reopen(_) | :judge_again(_) => false
+  }
+}
+
+// Judging is the screen at "/".
+pub fn is_judging_open() -> Bool { router.segments().is_empty() }
 
 var chosen: Contest? = none
 
@@ -66,7 +79,7 @@ pub fn enter(call: Call) {
     :go_to(next) => choose(next)
   }
 
-  if call is not :reopen(_) | :judge_again(_) { pause.begin() }
+  if call.needs_a_pause() { pause.begin() }
 }
 
 fn name_of(ribbon: Ribbon) -> Text { desk.schedule.full_name(ribbon) }
