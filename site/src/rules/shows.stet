@@ -129,6 +129,8 @@ pub fn Show.tally_of(self, maker: Maker) -> Int {
   eligibility.tally(@schedule, @entries, @winners, maker.identity)
 }
 
+pub fn Show.has_reached_limit(self, maker: Maker) -> Bool { @schedule.limit == @tally_of(maker) }
+
 // Whether the ribbon could go to this quilt, in place of any other that has it. Its maker may have
 // to give up a lesser one.
 pub fn Show.is_eligible(self, entry: Entry, ribbon: Ribbon) -> Bool {

@@ -2,9 +2,9 @@ import ../../art/patchwork { Patchwork }
 import ../../desk
 import ../../parts/entry_menu { EntryDialogs, EntryMenu, Request }
 import ../../rules/entries { Entry }
-import ../../rules/giving_up { limit_bars }
+import ../../rules/limit_marks { is_marked_at_limit }
 import ../../rules/queues
-import ../../rules/ribbons { Contest, Ribbon }
+import ../../rules/ribbons { Contest }
 
 // Every quilt that a contest is about, so that the helper can see why one wasn't brought up.
 pub view FieldList(contest: Contest) {
@@ -39,22 +39,9 @@ fn standing(entry: Entry, contest: Contest) -> Text {
     return if contest is :class(_) { desk.schedule.short_name(won) } else { "Winner" }
   }
 
-  if entry.is_in_the_running() and is_at_limit(entry, ribbons) {
+  if is_marked_at_limit(desk.show, desk.queue, entry, contest) {
     "Maker at the limit"
   } else {
     entry.status()
   }
-}
-
-fn is_at_limit(entry: Entry, ribbons: [Ribbon]) -> Bool {
-  if desk.schedule.keeping == :first_won {
-    return desk.schedule.limit == desk.show.tally_of(entry.maker)
-      and ribbons.all(ribbon => desk.schedule.counts_toward_limit(ribbon))
-  }
-
-  // A quilt may contend for first place and be barred from third, so this goes by the next ribbon.
-  offered = ribbons.filter(ribbon => not desk.show.withheld.has(ribbon))
-  last = offered.last() else return false
-  next = offered.first_where(ribbon => not desk.queue.step(ribbon).is_settled()) else last
-  limit_bars(desk.show, entry, next)
 }
