@@ -22,9 +22,8 @@ pub fn consequences_of(before: Show, after: Show) -> List<Consequence> {
       (some(holder), none) if step == :no_contenders =>
         "Leaves No. {holder.number}, and no other quilt is eligible"
       (some(holder), none) => "Leaves No. {holder.number}, and goes back to the judge"
-      (none, none)
-        if not step.is_settled() and lacks_a_quilt(before, ribbon) and has_a_quilt(after, ribbon) =>
-          "Gains an eligible quilt, and goes back to the judge"
+      (none, none) if not step.is_settled() and gains_a_quilt(before, after, ribbon) =>
+        "Gains an eligible quilt, and goes back to the judge"
       else => return none
     }
 
@@ -36,14 +35,18 @@ pub fn consequences_of(before: Show, after: Show) -> List<Consequence> {
   })
 }
 
+fn gains_a_quilt(before: Show, after: Show, ribbon: Ribbon) -> Bool {
+  is_known_to_have_no_contender(before, ribbon) and has_quilts_enough_for(after, ribbon)
+}
+
 // That isn't known while one of its contest's quilts has yet to be seen.
-fn lacks_a_quilt(show: Show, ribbon: Ribbon) -> Bool {
+fn is_known_to_have_no_contender(show: Show, ribbon: Ribbon) -> Bool {
   not show.entries.any((_, entry) => show.is_eligible(entry, ribbon))
     and not field(show, ribbon.contest()).any(entry => entry.needs_first_look())
 }
 
 // A lone quilt is eligible for every open place, but only the best of them will go to it.
-fn has_a_quilt(show: Show, ribbon: Ribbon) -> Bool {
+fn has_quilts_enough_for(show: Show, ribbon: Ribbon) -> Bool {
   eligible = contenders(show, ribbon)
   if eligible.is_empty() { return false }
   better = show.schedule.ribbons_in(ribbon.contest())

@@ -8,7 +8,7 @@ import ./bench
 // A contest's ribbons as they stand, with the ways for the judge to have second thoughts.
 pub view RibbonBoard(contest: Contest) {
   ribbons = desk.schedule.ribbons_in(contest)
-  has_begun = ribbons.any(ribbon => is_decided(ribbon))
+  has_begun = ribbons.any(ribbon => is_given_or_withheld(ribbon))
     or desk.show.comparisons.made.any(made => made.contest == contest)
 
   <div class="panel">
@@ -26,7 +26,7 @@ pub view RibbonBoard(contest: Contest) {
   </div>
 }
 
-fn is_decided(ribbon: Ribbon) -> Bool {
+fn is_given_or_withheld(ribbon: Ribbon) -> Bool {
   desk.show.winners.has(ribbon) or desk.show.withheld.has(ribbon)
 }
 
@@ -35,7 +35,7 @@ view RibbonMenu(ribbon: Ribbon) {
 
   <menus.Menu class="ghost icon small" aria-label="Change {desk.schedule.short_name(ribbon)}">
     view label() { <Icon name={icons.ellipsis_vertical}/> }
-    if is_decided(ribbon) {
+    if is_given_or_withheld(ribbon) {
       <menus.MenuItem on.click={bench.enter(:reopen(ribbon))}>
         if is_withheld { "Offer it again" } else { "Take it back" }
       </menus.MenuItem>
