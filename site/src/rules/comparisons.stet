@@ -47,9 +47,7 @@ pub fn Comparisons.record(edit self, comparison: Comparison) {
   }
 }
 
-// Forgets what was said in a contest. A class's quilts lose their other wins and losses too,
-// outside the special awards. For another contest, if what was said elsewhere puts one of its
-// quilts ahead of another, the last link of that chain goes, or the judge couldn't change her mind.
+// Forgets what was said in a contest, and what was said elsewhere that would still decide it.
 pub fn Comparisons.forget(edit self, contest: Contest, quilts: [EntryNumber]) {
   claim every one in quilts {
     every other in quilts { not is_ahead(@made, contest, one, other) }
@@ -67,19 +65,44 @@ pub fn Comparisons.forget(edit self, contest: Contest, quilts: [EntryNumber]) {
     @made.has(made) == ((old @made).has(made) and made.contest != contest and not is_outdated)
   }
 
-  beaten = @beaten_by(quilts, contest)
-  @made.retain(made => {
-    (has_won, has_lost) = (quilts.has(made.winner), quilts.has(made.loser))
-    is_last_link = has_lost and (has_won or beaten.has(made.winner))
-    is_outdated = if contest is :class(_) { has_won or has_lost } else { is_last_link }
-    not (made.contest == contest or (made.bears_on(contest) and is_outdated))
-  })
+  kept = if contest is :class(_) {
+    @without_wins_and_losses(quilts, contest)
+  } else {
+    @without_last_links(quilts, contest)
+  }
+
+  @made = kept.filter(made => made.contest != contest)
 
   proof orders.a_chain_has_a_last_link(@made, contest)
   proof orders.forgetting_adds_no_chain(old @made, @made, contest)
   prove every other: Contest { has_no_circle(@made, other) } by {
     orders.forgetting_adds_no_chain(old @made, @made, other)
   }
+}
+
+// A class's quilts start afresh, except in the special awards.
+fn Comparisons.without_wins_and_losses(
+  self,
+  quilts: [EntryNumber],
+  contest: Contest,
+) -> List<Comparison> {
+  @made.filter(made => {
+    not (made.bears_on(contest) and (quilts.has(made.winner) or quilts.has(made.loser)))
+  })
+}
+
+// If a chain of verdicts puts one of these quilts ahead of another, its last link goes, or the
+// judge couldn't change her mind.
+fn Comparisons.without_last_links(
+  self,
+  quilts: [EntryNumber],
+  contest: Contest,
+) -> List<Comparison> {
+  beaten = @beaten_by(quilts, contest)
+  @made.filter(made => {
+    is_last_link = quilts.has(made.loser) and (quilts.has(made.winner) or beaten.has(made.winner))
+    not (made.bears_on(contest) and is_last_link)
+  })
 }
 
 // What was said of either number is now said of the other. Unlike giving one's verdicts to the
