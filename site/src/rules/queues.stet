@@ -184,12 +184,6 @@ fn waits_its_turn(show: Show, contest: Contest) -> Bool {
 }
 
 fn step_for(show: Show, ribbon: Ribbon, is_due: Bool) -> Step {
-  // Only eligible contenders are brought up.
-  claim if result is :compare(one, other) {
-    is_contender(show, one, ribbon) and is_contender(show, other, ribbon)
-  }
-
-  claim if result is :confirm(leader) { is_contender(show, leader, ribbon) }
   claim result.is_fair(show, ribbon)
   claim result.needs_judge() == (is_due and not is_decided(show, ribbon))
 

@@ -277,6 +277,7 @@ pub fn Show.withhold(edit self, ribbon: Ribbon) {
   claim takes_back_only(old self, self, ribbon) and changes_only_ribbons(old self, self)
 
   // Nobody loses another ribbon by it, except a Best of Show that rested on this first place.
+  // That follows from takes_back_only, but is said here without its helpers, which might slip.
   claim every other, number in old @winners {
     other == ribbon
       or @winners.get(other) == number
