@@ -14,7 +14,7 @@ test "a double tap gives one verdict, and a released quilt doesn't come back" {
   tab.click("Release")
   call(tab, "Release")
   expect on_stage(tab) == [302] and tab.texts(css(".stage hgroup p")) == ["First look · 4 to see"]
-  for verdict in ["Release", "Hold", "Release", "Hold"] { call(tab, verdict) }
+  call(tab, "Release; Hold; Release; Hold")
   expect on_stage(tab) == [303, 305]
 }
 
